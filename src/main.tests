@@ -1,0 +1,22 @@
+// Tests of the whole server. Each finds every route by itself.
+import server/access_test { Customer }
+import server/request_search
+import server/scenarios
+import ./duties { Duties }
+import ./school { hire, log_in, with_server }
+
+fn set_up_school(name: Str) -> Customer {
+  coordinator = log_in("meera")
+  visitor = hire(coordinator, "{name}-visitor", Duties {})
+  Customer { people: [coordinator, visitor], refused: [(visitor, "POST PUT /people/*")] }
+}
+
+// The staff of one school share everything, so this is about strangers and duties.
+test "each route refuses strangers, and people without the duty" with scenarios {
+  set_time_limit(5m)
+  access_test.run(with_server, set_up_school, [:shared("/*")])
+}
+
+test "no sequence of requests breaks a rule" (seed: request_search.Seed) with scenarios {
+  request_search.run(with_server, seed, set_up_school)
+}

@@ -1,0 +1,27 @@
+// The stored data, and the rules that every change to it follows.
+import server/saved_state { Tx }
+import server/store
+import ./duties { coordinator_role, Duties }
+
+pub type State {
+  pub duties: store.Table<Text, Duties> = store.Table(),  // by member id
+}
+
+pub State is store.Tables
+
+pub const database = saved_state.Database<State>.new()
+
+// Someone who hasn't been given any duties can only read.
+pub fn State.duties_of(self, member_id: Str) -> Duties { @duties.get(member_id) else Duties {} }
+
+pub State is saved_state.Stored {
+  keeps_members = true
+
+  fn rules(before: State, after: State, edit tx: Tx) {
+    State { duties: _ } = after  // A new table won't compile until it's listed here.
+
+    by_coordinator =
+      after.duties.all_changes(before.duties, (_, _, _) => tx.role >= coordinator_role)
+    tx.guard_rule("only a coordinator gives out duties", by_coordinator)
+  }
+}
