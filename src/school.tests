@@ -22,3 +22,12 @@ pub fn hire(coordinator: TestClient, name: Str, duties: Duties) -> TestClient {
   expect coordinator.post("/people", new_person(name, duties)).status() == 201
   log_in(name)
 }
+
+pub fn id_of(client: TestClient, name: Str) -> Text {
+  listing = json.parse(client.get("/people").body)
+  for person in listing.at("people").items() {
+    if person.at("name").text() == name { return person.at("id").text() }
+  }
+
+  panic("nobody has that name")
+}

@@ -1,5 +1,5 @@
 import server/scenarios { anonymous }
-import ../school { hire, log_in, new_person, with_server }
+import ../school { hire, id_of, log_in, new_person, with_server }
 
 with scenarios
 
@@ -11,5 +11,44 @@ test "only a coordinator adds people" {
     expect tara.post("/people", second_account).status() == 403
     expect anonymous().post("/people", second_account).status() == 401
     expect meera.post("/people", new_person("Tara", Duties {})).status() == 409
+  })
+}
+
+test "a coordinator changes someone's duties, and they can't themselves" {
+  with_server(() => {
+    meera = log_in("meera")
+    tara = hire(meera, "tara", Duties { transcribes: true })
+    path = "/people/{id_of(meera, "tara")}/duties"
+    expect tara.put(path, `{"proofreads":true}`).status() == 403
+    expect meera.put(path, `{"teaches":["Science"]}`).status() == 200
+    expect tara.get("/people").json_at("people.1.duties")
+      == json.encode(Duties { teaches: ["Science"] })
+    expect meera.put("/people/nobody/duties", `{}`).status() == 404
+  })
+}
+
+test "someone who has left is shut out, and keeps their id if they come back" {
+  with_server(() => {
+    meera = log_in("meera")
+    tara = hire(meera, "tara", Duties {})
+    id = id_of(meera, "tara")
+    expect meera.put("/people/{id}/access", `{"is_active":false}`).status() == 204
+    expect tara.get("/people").status() == 401
+    expect meera.put("/people/{id}/access", `{"is_active":true}`).status() == 204
+    expect id_of(log_in("tara"), "tara") == id
+  })
+}
+
+test "people change their own passwords, and a coordinator resets a forgotten one" {
+  with_server(() => {
+    meera = log_in("meera")
+    tara = hire(meera, "tara", Duties {})
+    change = `{"old_password":"tara password","new_password":"known only to me"}`
+    expect tara.post("/password", change).status() == 200
+    expect anonymous().post("/login", "name=tara&password=tara+password", :form).status() == 401
+
+    path = "/people/{id_of(meera, "tara")}/password"
+    expect meera.put(path, `{"password":"tara password"}`).status() == 204
+    expect log_in("tara").get("/people").status() == 200
   })
 }
