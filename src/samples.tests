@@ -1,0 +1,16 @@
+// The sample tables, and helpers for writing braille in tests.
+import json { Json }
+import ./braille { Braille, Sequence }
+import ./symbols { Reader, Symbol }
+
+pub const english_table: Str = embed "../tables/english.json"
+pub const hindi_table: Str = embed "../tables/hindi.json"
+
+data TableFile is Json { symbols: List<Symbol> }
+
+pub fn symbols_in(table: Str) -> List<Symbol> { json.decode<TableFile>(table).symbols }
+pub fn english() -> Reader { Reader(symbols_in(english_table)) }
+pub fn hindi() -> Reader { Reader(symbols_in(hindi_table)) }
+
+pub fn sequence(text: Str) -> Sequence { Sequence.read(text) else panic("it isn't a sequence") }
+pub fn brailled(text: Str) -> Braille { Braille.read(text) else panic("it isn't braille") }
