@@ -12,11 +12,13 @@ import server/saved_state
 import ./duties { coordinator_role }
 import ./routes/accounts
 import ./routes/people
+import ./routes/tables
 import ./state { database }
 
 fn add_routes(edit router: http.Router<Text>) {
   accounts.add_routes(edit router)
   people.add_routes(edit router)
+  tables.add_routes(edit router)
   router.health("/healthz", () => true)
 }
 
@@ -31,7 +33,7 @@ pub fn main() {
   http_config = http.Config {
     max_body: 65_536,
     staff_role: coordinator_role,
-    logged_params: ["id"],
+    logged_params: ["id", "name", "number"],
   }
 
   // Check the settings first, since opening the data may upgrade it, and that can't be undone.

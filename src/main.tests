@@ -1,14 +1,27 @@
 // Tests of the whole server. Each finds every route by itself.
+import json
 import server/access_test { Customer }
 import server/request_search
 import server/scenarios
 import ./duties { Duties }
+import ./samples { english_table }
 import ./school { hire, log_in, with_server }
 
 fn set_up_school(name: Str) -> Customer {
   coordinator = log_in("meera")
   visitor = hire(coordinator, "{name}-visitor", Duties {})
-  Customer { people: [coordinator, visitor], refused: [(visitor, "POST PUT /people/*")] }
+  _ = coordinator.put("/tables/english", english_table)
+  _ = hire(coordinator, "{name}-newcomer", Duties {}).post(
+    "/password",
+    json.object()
+      .put("old_password", "{name}-newcomer password")
+      .put("new_password", "one of my own")
+      .finish(),
+  )
+  Customer {
+    people: [coordinator, visitor],
+    refused: [(visitor, "POST PUT /* except /login /logout /password")],
+  }
 }
 
 // The staff of one school share everything, so this is about strangers and duties.

@@ -5,7 +5,10 @@ import unicode
 // its shape. Braille shows neither, so both are evened out.
 pub fn normalize(text: Str) -> Text {
   var visible = ""
-  for letter in text.chars { if not unicode.is_default_ignorable(letter) { visible.push_char(letter) } }
+  for letter in text.chars {
+    if not unicode.is_default_ignorable(letter) { visible.push_char(letter) }
+  }
+
   unicode.nfc(visible)
 }
 

@@ -2,9 +2,11 @@
 import server/saved_state { Tx }
 import server/store
 import ./duties { coordinator_role, Duties }
+import ./symbols { SymbolTable }
 
 pub type State {
-  pub duties: store.Table<Text, Duties> = store.Table(),  // by member id
+  pub duties: store.Table<Text, Duties> = store.Table(),       // by member id
+  pub tables: store.Table<Text, SymbolTable> = store.Table(),  // by name
 }
 
 pub State is store.Tables
@@ -18,10 +20,17 @@ pub State is saved_state.Stored {
   keeps_members = true
 
   fn rules(before: State, after: State, edit tx: Tx) {
-    State { duties: _ } = after  // A new table won't compile until it's listed here.
+    State { duties: _, tables } = after  // A new table won't compile until it's listed here.
 
     by_coordinator =
       after.duties.all_changes(before.duties, (_, _, _) => tx.role >= coordinator_role)
     tx.guard_rule("only a coordinator gives out duties", by_coordinator)
+
+    // Pages know that their findings are out of date only by this.
+    version_rises = tables.all_changes(
+      before.tables,
+      (_, was, now) => (now?.version else 0) > (was?.version else 0),
+    )
+    tx.guard_rule("a changed symbol table has a new version", version_rises)
   }
 }

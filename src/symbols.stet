@@ -29,6 +29,13 @@ pub data Symbol { braille: Sequence, print: Meaning, kind: Kind = "other", after
 
 pub Symbol is Json
 
+pub type TableName = Text
+  where 1 <= it.size <= 64 and it.bytes.all(byte => byte is 'a'..='z' | '0'..='9' | '-'),
+    "must have 1 to 64 small letters, digits and hyphens"
+
+// `version` goes up whenever the symbols change.
+pub data SymbolTable { version: Int, symbols: List<Symbol> }
+
 // Returns the position of the first symbol that applies to the same cells in the same place as an
 // earlier one, so that the table wouldn't say which to read.
 pub fn find_clash(symbols: [Symbol]) -> Size? {
