@@ -1,0 +1,52 @@
+import ./braille { Braille }
+import ./print as print_text
+import ./samples { brailled, english, hindi }
+import ./symbols { Reader }
+
+fn heard(reader: Reader, text: Str, cells: Braille) -> List<Text> {
+  compare.compare(reader, print_text.words(text), cells.words()).map(found => say_mismatch(found))
+}
+
+expect heard(english(), "Hi", brailled("⠓⠊")) == [
+  "Braille word 1 reads: hi. The print has: Hi. "
+    + "At character 1, the print has capital H, and the braille has the letter h. "
+    + "The cells are dots 1 2 5, then dots 2 4.",
+]
+
+expect heard(english(), "a.", brailled("⠁")) == [
+  "Braille word 1 reads: a. The print has: a full stop. "
+    + "At character 2, the print has full stop, and the braille has nothing. The cells are dot 1.",
+]
+
+expect heard(english(), "a fork", brailled("⠁ ⠿⠅")) == [
+  "Braille word 2 has cells that are missing from the symbol table: dots 1 2 3 4 5 6. "
+    + "The whole word is dots 1 2 3 4 5 6, then dots 1 3. The print has: fork.",
+]
+
+expect heard(english(), "a √2", brailled("⠁"))
+  == ["After braille word 1, the braille leaves out: symbol number 8730 2."]
+
+expect heard(english(), "", brailled("⠃"))
+  == ["Braille word 1 is not in the print. It reads: b. The cells are dots 1 2."]
+
+test "spellings that sound alike are told apart" {
+  expect heard(hindi(), "की", brailled("⠅⠊"))[0]
+    .contains("the print has the sign ी, symbol number 2368,")
+  expect heard(hindi(), "१", brailled("⠼⠁"))[0]
+    .contains("the devanagari digit १, and the braille has the digit 1.")
+}
+
+expect say_prose("Use ⠼,\n\tnot #.") == "Use braille dots 3 4 5 6 , not symbol number 35 ."
+
+test "a finding has only letters, digits, spaces and pauses" (letters: List<Char>, cells: Braille) {
+  text = letters.map(letter => "{letter}").join("")
+  for sentence in heard(hindi(), text, cells) {
+    expect sentence.char_list().all(letter => {
+      label = unicode.category(letter).label
+      label.starts_with("L")
+        or label.starts_with("M")
+        or label == "Nd"
+        or letter is ' ' | '.' | ',' | ':'
+    })
+  }
+}
