@@ -11,6 +11,7 @@ import server/members
 import server/saved_state
 import ./duties { coordinator_role }
 import ./routes/accounts
+import ./routes/books
 import ./routes/people
 import ./routes/tables
 import ./state { database }
@@ -19,6 +20,7 @@ fn add_routes(edit router: http.Router<Text>) {
   accounts.add_routes(edit router)
   people.add_routes(edit router)
   tables.add_routes(edit router)
+  books.add_routes(edit router)
   router.health("/healthz", () => true)
 }
 

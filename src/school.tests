@@ -3,6 +3,7 @@ import json
 import server/scenarios { TestClient, anonymous, as_user }
 import ./duties { Duties }
 import ./main
+import ./samples { english_table }
 
 pub fn with_server(scene: fn()) {
   settings: List<Text> = ["COORDINATOR_NAME=meera", "COORDINATOR_PASSWORD=meera password"]
@@ -30,4 +31,39 @@ pub fn id_of(client: TestClient, name: Str) -> Text {
   }
 
   panic("nobody has that name")
+}
+
+// Takes the first and last print page of each chapter.
+pub fn new_book(chapters: [(Int, Int)]) -> Text {
+  headings = chapters.map(((first, last)) => {
+    json.object()
+      .put("title", "Animals")
+      .object("pages", json.object().put("first", first).put("last", last))
+      .finish()
+  })
+
+  `{"title":"Our World","subject":"Science","table":"english","chapters":[`
+    + headings.join(",")
+    + "]}"
+}
+
+// One person for each duty, and the path of a science book that has just been planned.
+pub data School {
+  coordinator: TestClient,
+  transcriber: TestClient,
+  proofreader: TestClient,
+  teacher: TestClient,
+  book: Text,
+}
+
+pub fn School.open(chapters: [(Int, Int)], name: Str = "our") -> School {
+  coordinator = log_in("meera")
+  expect coordinator.put("/tables/english", english_table).status() == 200
+  School {
+    transcriber: hire(coordinator, "{name}-transcriber", Duties { transcribes: true }),
+    proofreader: hire(coordinator, "{name}-proofreader", Duties { proofreads: true }),
+    teacher: hire(coordinator, "{name}-teacher", Duties { teaches: ["science"] }),
+    book: "/books/{coordinator.post("/books", new_book(chapters)).text_at("id")}",
+    coordinator,
+  }
 }

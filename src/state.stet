@@ -1,12 +1,15 @@
 // The stored data, and the rules that every change to it follows.
+import error
 import server/saved_state { Tx }
 import server/store
+import ./book { Book }
 import ./duties { coordinator_role, Duties }
 import ./symbols { SymbolTable }
 
 pub type State {
   pub duties: store.Table<Text, Duties> = store.Table(),       // by member id
   pub tables: store.Table<Text, SymbolTable> = store.Table(),  // by name
+  pub books: store.Table<Text, Book> = store.Table(),
 }
 
 pub State is store.Tables
@@ -16,11 +19,14 @@ pub const database = saved_state.Database<State>.new()
 // Someone who hasn't been given any duties can only read.
 pub fn State.duties_of(self, member_id: Str) -> Duties { @duties.get(member_id) else Duties {} }
 
+pub fn State.book(self, id: Str) -> Book { error.found(@books.get(id)) }
+
 pub State is saved_state.Stored {
   keeps_members = true
 
   fn rules(before: State, after: State, edit tx: Tx) {
-    State { duties: _, tables } = after  // A new table won't compile until it's listed here.
+    // A new table won't compile until it's listed here.
+    State { duties: _, tables, books: _ } = after
 
     by_coordinator =
       after.duties.all_changes(before.duties, (_, _, _) => tx.role >= coordinator_role)

@@ -1,0 +1,71 @@
+// Textbooks, and which print pages each chapter has.
+import error
+import json { Json }
+import server/http { Created, Reply, Request, Response, SignedIn, Staff }
+import server/verbs { Verbs }
+import ../book { Book, Heading, Title }
+import ../duties { Subject }
+import ../page_range { PageRange }
+import ../state { database }
+import ../symbols { TableName }
+
+pub fn add_routes(edit router: http.Router<Text>) {
+  router.read("GET /books", list)
+  router.write("POST /books", create)
+  router.read("GET /books/:id", show)
+}
+
+data Listed is Json { id: Text, title: Text, subject: Text }
+data Books is Json { books: List<Listed>, next: Text? }
+
+type Limit = Int where 1 <= it <= 200
+data Wanted is http.Query { from: Text = "", limit: Limit = 50 }
+
+fn list(_: SignedIn<Text>, request: Request, wanted: Wanted) -> Books {
+  database.read(request, state => {
+    found = state.books.all().page(wanted.from, wanted.limit, (id, book) => {
+      Listed { id, title: book.title, subject: book.subject }
+    })
+
+    Books { books: found.items, next: found.next }
+  })
+}
+
+data ChapterLine { number: Int, title: Text, pages: PageRange }
+
+data BookView is Json {
+  id: Text,
+  title: Text,
+  subject: Text,
+  table: Text,
+  chapters: List<ChapterLine>,
+}
+
+fn view(id: Str, book: Book) -> BookView {
+  var chapters = List<ChapterLine>()
+  for at, chapter in book.chapters {
+    chapters.push(ChapterLine { number: at + 1, title: chapter.title, pages: chapter.pages })
+  }
+
+  BookView { id, title: book.title, subject: book.subject, table: book.table, chapters }
+}
+
+fn show(_: SignedIn<Text>, request: Request, id: Str) -> BookView {
+  database.read(request, state => view(id, state.book(id)))
+}
+
+data NewBook is Json { title: Title, subject: Subject, table: TableName, chapters: List<Heading> }
+
+fn create(caller: Staff<Text>, request: Request, new: NewBook) -> Response {
+  book = Book(new.title, new.subject, new.table, new.chapters)
+  database.write(request, caller, (state, tx) => {
+    error.check(
+      state.tables.has(new.table),
+      "There is no such symbol table.",
+      code: "no_such_table",
+    )
+    id = tx.new_id()
+    state.books.insert(id, book)
+    Created(view(id, book)).respond()
+  })
+}
