@@ -15,7 +15,8 @@ pub data Heading { title: Title, pages: PageRange }
 
 pub Heading is Json
 
-pub data Chapter { title: Title, pages: PageRange }
+// `transcribers` is everyone who has ever changed one of its pages.
+pub data Chapter { title: Title, pages: PageRange, transcribers: List<Text> = [] }
 
 // `table` is the symbol table for passages that don't name another.
 pub type Book {
@@ -61,3 +62,11 @@ fn check_contents(contents: [Heading]) {
 
 pub fn Book.first_page(self) -> Int { @chapters[0].pages.first }
 pub fn Book.last_page(self) -> Int { @chapters[@chapters.size - 1].pages.last }
+
+// Call this in every change to what a page says.
+pub fn Book.record_edit(edit self, page: Int, transcriber: Text) {
+  at = @chapters.find_where(chapter => chapter.pages.has(page))
+    else fail error.not_found("The book has no print page {page}.")
+
+  @chapters[at].transcribers.push_unique(transcriber)
+}

@@ -12,6 +12,7 @@ import server/saved_state
 import ./duties { coordinator_role }
 import ./routes/accounts
 import ./routes/books
+import ./routes/pages
 import ./routes/people
 import ./routes/tables
 import ./state { database }
@@ -21,6 +22,7 @@ fn add_routes(edit router: http.Router<Text>) {
   people.add_routes(edit router)
   tables.add_routes(edit router)
   books.add_routes(edit router)
+  pages.add_routes(edit router)
   router.health("/healthz", () => true)
 }
 

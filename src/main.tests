@@ -4,13 +4,13 @@ import server/access_test { Customer }
 import server/request_search
 import server/scenarios
 import ./duties { Duties }
-import ./samples { english_table }
-import ./school { hire, log_in, with_server }
+import ./school { hire, passage, School, with_server }
 
 fn set_up_school(name: Str) -> Customer {
-  coordinator = log_in("meera")
+  school = School.open([(1, 1), (2, 3)], name)
+  coordinator = school.coordinator
   visitor = hire(coordinator, "{name}-visitor", Duties {})
-  _ = coordinator.put("/tables/english", english_table)
+  _ = school.submit(1, [passage("the", "⠮", "diagram"), passage("a", "⠁")])
   _ = hire(coordinator, "{name}-newcomer", Duties {}).post(
     "/password",
     json.object()

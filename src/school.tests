@@ -1,6 +1,6 @@
 // Helpers for scenes, which run the real server on a simulated network, disk and clock.
 import json
-import server/scenarios { TestClient, anonymous, as_user }
+import server/scenarios { Reply, TestClient, anonymous, as_user }
 import ./duties { Duties }
 import ./main
 import ./samples { english_table }
@@ -66,4 +66,14 @@ pub fn School.open(chapters: [(Int, Int)], name: Str = "our") -> School {
     book: "/books/{coordinator.post("/books", new_book(chapters)).text_at("id")}",
     coordinator,
   }
+}
+
+pub fn passage(print: Str, cells: Str, kind: Str = "text") -> Text {
+  json.object().put("kind", kind).put("print", print).put("braille", cells).finish()
+}
+
+pub fn new_page(passages: [Text]) -> Text { `{"passages":[` + passages.join(",") + "]}" }
+
+pub fn School.submit(self, page: Int, passages: [Text]) -> Reply {
+  @transcriber.put("{@book}/pages/{page}", new_page(passages))
 }

@@ -4,12 +4,14 @@ import server/saved_state { Tx }
 import server/store
 import ./book { Book }
 import ./duties { coordinator_role, Duties }
-import ./symbols { SymbolTable }
+import ./page { OpenTable, Page, Transcript }
+import ./symbols { Reader, SymbolTable }
 
 pub type State {
   pub duties: store.Table<Text, Duties> = store.Table(),       // by member id
   pub tables: store.Table<Text, SymbolTable> = store.Table(),  // by name
   pub books: store.Table<Text, Book> = store.Table(),
+  pub pages: store.Table<(Text, Int), Page> = store.Table(),  // by book and print page number
 }
 
 pub State is store.Tables
@@ -21,12 +23,33 @@ pub fn State.duties_of(self, member_id: Str) -> Duties { @duties.get(member_id) 
 
 pub fn State.book(self, id: Str) -> Book { error.found(@books.get(id)) }
 
+pub fn State.page(self, book_id: Str, number: Int) -> Page {
+  error.found(@pages.get((book_id, number)))
+}
+
+// For a table that a request's body names.
+pub fn State.table(self, name: Str) -> SymbolTable {
+  @tables.get(name)
+    else fail error.bad_request("There is no such symbol table.", code: "no_such_table")
+}
+
+pub fn State.open_tables(self, transcripts: [Transcript]) -> Map<Text, OpenTable> {
+  var open = Map<Text, OpenTable>()
+  for transcript in transcripts {
+    if open.has(transcript.table) { continue }
+    saved = @table(transcript.table)
+    open[transcript.table] = OpenTable { version: saved.version, reader: Reader(saved.symbols) }
+  }
+
+  open
+}
+
 pub State is saved_state.Stored {
   keeps_members = true
 
   fn rules(before: State, after: State, edit tx: Tx) {
     // A new table won't compile until it's listed here.
-    State { duties: _, tables, books: _ } = after
+    State { duties: _, tables, books: _, pages: _ } = after
 
     by_coordinator =
       after.duties.all_changes(before.duties, (_, _, _) => tx.role >= coordinator_role)

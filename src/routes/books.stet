@@ -1,5 +1,4 @@
 // Textbooks, and which print pages each chapter has.
-import error
 import json { Json }
 import server/http { Created, Reply, Request, Response, SignedIn, Staff }
 import server/verbs { Verbs }
@@ -59,11 +58,7 @@ data NewBook is Json { title: Title, subject: Subject, table: TableName, chapter
 fn create(caller: Staff<Text>, request: Request, new: NewBook) -> Response {
   book = Book(new.title, new.subject, new.table, new.chapters)
   database.write(request, caller, (state, tx) => {
-    error.check(
-      state.tables.has(new.table),
-      "There is no such symbol table.",
-      code: "no_such_table",
-    )
+    _ = state.table(new.table)  // This fails if there's no such table.
     id = tx.new_id()
     state.books.insert(id, book)
     Created(view(id, book)).respond()

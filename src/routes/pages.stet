@@ -1,0 +1,106 @@
+// Submitting a print page with its braille, and reading what the comparison found.
+import json { Json }
+import server/http { Request, Response, SignedIn }
+import server/verbs { Verbs }
+import ../access
+import ../braille { Braille }
+import ../compare { Problem }
+import ../page { Page, Passage, PassageKind, Transcript }
+import ../page_range { PageNumber }
+import ../speech
+import ../state { database }
+import ../symbols { TableName }
+
+pub fn add_routes(edit router: http.Router<Text>) {
+  router.read("GET /books/:id/pages/:number", show)
+  router.with(http.Options { max_body: 512 << 10 }, group => {
+    group.write("PUT /books/:id/pages/:number", submit)
+  })
+}
+
+table problem_code(problem: Problem) -> Str {
+  :unknown_cells(_, _, _)  => "unknown_cells"
+  :different_word(_, _, _) => "different_word"
+  :extra_word(_, _)        => "extra_word"
+  :missing_words(_)        => "missing_words"
+}
+
+data FindingView { number: Int, kind: Text, text: Text }
+
+data PassageView {
+  number: Int,
+  kind: PassageKind,
+  table: Text,
+  print: Text,
+  braille: Braille,
+  findings: List<FindingView>,
+}
+
+data PageView is Json { number: Int, revision: Int, passages: List<PassageView> }
+
+fn view_passage(number: Int, passage: Passage) -> PassageView {
+  var findings = List<FindingView>()
+  for at, finding in passage.findings {
+    findings.push(FindingView {
+      number: at + 1,
+      kind: problem_code(finding.mismatch.problem),
+      text: speech.say_mismatch(finding.mismatch),
+    })
+  }
+
+  Transcript { kind, print, braille, table } = passage.transcript
+  PassageView { number, kind, table, print, braille, findings }
+}
+
+fn view(number: Int, page: Page) -> PageView {
+  passages = List.filled_by(page.passages.size, at => view_passage(at + 1, page.passages[at]))
+  PageView { number, revision: page.revision, passages }
+}
+
+fn show(_: SignedIn<Text>, request: Request, id: Str, number: PageNumber) -> PageView {
+  database.read(request, state => view(number, state.page(id, number)))
+}
+
+// `kind` has no default, since a diagram that was taken for text would never reach a teacher.
+data NewPassage { kind: PassageKind, print: Text, braille: Braille, table: TableName? }
+
+type NewPassages = List<NewPassage>
+  where is_page_sized(it),
+    "may have up to 200 passages, 20,000 print characters and 10,000 braille characters"
+
+fn is_page_sized(passages: [NewPassage]) -> Bool {
+  passages.size <= 200
+    and passages.sum(passage => passage.print.char_count()) <= 20_000
+    and passages.sum(passage => passage.braille.text().char_count()) <= 10_000
+}
+
+data NewPage is Json { passages: NewPassages }
+
+fn submit(
+  caller: SignedIn<Text>,
+  request: Request,
+  id: Str,
+  number: PageNumber,
+  new: NewPage,
+) -> Response {
+  database.write(request, caller, (state, tx) => {
+    access.check_transcriber(state, tx)
+    var book = state.book(id)
+    transcripts = new.passages.map(passage => {
+      NewPassage { kind, print, braille, table } = passage
+      Transcript { kind, print, braille, table: table else book.table }
+    })
+
+    // Sending the same page again mustn't undo anyone's checking.
+    earlier = state.pages.get((id, number))
+    if earlier is some(same) and same.transcripts() == transcripts {
+      return http.json_of(200, view(number, same))
+    }
+
+    book.record_edit(number, tx.user_id)
+    page = (earlier else Page {}).compared(transcripts, state.open_tables(transcripts))
+    state.books.put(id, book)
+    state.pages.put((id, number), page)
+    http.json_of(200, view(number, page))
+  })
+}
