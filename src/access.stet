@@ -9,3 +9,15 @@ pub fn check_transcriber(state: State, tx: Tx) {
     fail error.forbidden("Only a transcriber may do that.", code: "not_a_transcriber")
   }
 }
+
+pub fn check_proofreader(state: State, tx: Tx) {
+  if not state.duties_of(tx.user_id).proofreads {
+    fail error.forbidden("Only a touch proofreader may do that.", code: "not_a_proofreader")
+  }
+}
+
+pub fn check_teacher(state: State, tx: Tx, subject: Str) {
+  if not state.duties_of(tx.user_id).is_teacher_of(subject) {
+    fail error.forbidden("Only a teacher of the book's subject may do that.", code: "not_a_teacher")
+  }
+}

@@ -63,10 +63,23 @@ fn check_contents(contents: [Heading]) {
 pub fn Book.first_page(self) -> Int { @chapters[0].pages.first }
 pub fn Book.last_page(self) -> Int { @chapters[@chapters.size - 1].pages.last }
 
+// Returns the index of the chapter that has this page.
+pub fn Book.find_chapter(self, page: Int) -> Size {
+  @chapters.find_where(chapter => chapter.pages.has(page))
+    else fail error.not_found("The book has no print page {page}.")
+}
+
 // Call this in every change to what a page says.
 pub fn Book.record_edit(edit self, page: Int, transcriber: Text) {
-  at = @chapters.find_where(chapter => chapter.pages.has(page))
-    else fail error.not_found("The book has no print page {page}.")
-
+  at = @find_chapter(page)
   @chapters[at].transcribers.push_unique(transcriber)
+}
+
+pub fn Chapter.check_independent(self, proofreader: Text) {
+  if @transcribers.has(proofreader) {
+    fail error.forbidden(
+      "You transcribed part of this chapter, so someone else has to check it.",
+      code: "own_work",
+    )
+  }
 }

@@ -12,6 +12,7 @@ import server/saved_state
 import ./duties { coordinator_role }
 import ./routes/accounts
 import ./routes/books
+import ./routes/decisions
 import ./routes/pages
 import ./routes/people
 import ./routes/tables
@@ -23,6 +24,7 @@ fn add_routes(edit router: http.Router<Text>) {
   tables.add_routes(edit router)
   books.add_routes(edit router)
   pages.add_routes(edit router)
+  decisions.add_routes(edit router)
   router.health("/healthz", () => true)
 }
 

@@ -11,6 +11,8 @@ fn set_up_school(name: Str) -> Customer {
   coordinator = school.coordinator
   visitor = hire(coordinator, "{name}-visitor", Duties {})
   _ = school.submit(1, [passage("the", "⠮", "diagram"), passage("a", "⠁")])
+  _ = school.rule(page: 1, revision: 1)
+  _ = school.review(page: 1, revision: 1)
   _ = hire(coordinator, "{name}-newcomer", Duties {}).post(
     "/password",
     json.object()
@@ -19,7 +21,7 @@ fn set_up_school(name: Str) -> Customer {
       .finish(),
   )
   Customer {
-    people: [coordinator, visitor],
+    people: [coordinator, school.transcriber, school.proofreader, school.teacher, visitor],
     refused: [(visitor, "POST PUT /* except /login /logout /password")],
   }
 }

@@ -77,3 +77,25 @@ pub fn new_page(passages: [Text]) -> Text { `{"passages":[` + passages.join(",")
 pub fn School.submit(self, page: Int, passages: [Text]) -> Reply {
   @transcriber.put("{@book}/pages/{page}", new_page(passages))
 }
+
+pub fn School.page(self, page: Int) -> Reply { @coordinator.get("{@book}/pages/{page}") }
+
+pub fn School.rule(
+  self,
+  page: Int,
+  revision: Int,
+  finding: Int = 1,
+  verdict: Str = "accept",
+  note: Str = "",
+) -> Reply {
+  body = json.object().put("revision", revision).put("verdict", verdict).put("note", note)
+  @proofreader.post(
+    "{@book}/pages/{page}/rulings",
+    body.put("passage", 1).put("finding", finding).finish(),
+  )
+}
+
+pub fn School.review(self, page: Int, revision: Int, verdict: Str = "accept") -> Reply {
+  body = json.object().put("revision", revision).put("verdict", verdict).put("passage", 1)
+  @teacher.post("{@book}/pages/{page}/reviews", body.finish())
+}

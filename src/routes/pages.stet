@@ -5,6 +5,7 @@ import server/verbs { Verbs }
 import ../access
 import ../braille { Braille }
 import ../compare { Problem }
+import ../decision { Decision }
 import ../page { Page, Passage, PassageKind, Transcript }
 import ../page_range { PageNumber }
 import ../speech
@@ -25,7 +26,7 @@ table problem_code(problem: Problem) -> Str {
   :missing_words(_)        => "missing_words"
 }
 
-data FindingView { number: Int, kind: Text, text: Text }
+data FindingView { number: Int, kind: Text, text: Text, ruling: Decision? }
 
 data PassageView {
   number: Int,
@@ -34,6 +35,7 @@ data PassageView {
   print: Text,
   braille: Braille,
   findings: List<FindingView>,
+  review: Decision?,
 }
 
 data PageView is Json { number: Int, revision: Int, passages: List<PassageView> }
@@ -45,11 +47,12 @@ fn view_passage(number: Int, passage: Passage) -> PassageView {
       number: at + 1,
       kind: problem_code(finding.mismatch.problem),
       text: speech.say_mismatch(finding.mismatch),
+      ruling: finding.ruling,
     })
   }
 
   Transcript { kind, print, braille, table } = passage.transcript
-  PassageView { number, kind, table, print, braille, findings }
+  PassageView { number, kind, table, print, braille, findings, review: passage.review }
 }
 
 fn view(number: Int, page: Page) -> PageView {

@@ -1,0 +1,73 @@
+// Braille readers rule on findings, and subject teachers review the descriptions of diagrams.
+import json { Json }
+import server/http { Request, Response, SignedIn }
+import server/saved_state { Tx }
+import server/verbs { Verbs }
+import ../access
+import ../decision { Decision, Note, Verdict }
+import ../page_range { PageNumber }
+import ../state { database }
+
+pub fn add_routes(edit router: http.Router<Text>) {
+  router.write("POST /books/:id/pages/:number/rulings", rule)
+  router.write("POST /books/:id/pages/:number/reviews", review)
+}
+
+// People count passages and findings from 1.
+type Ordinal = Int where it >= 1
+
+fn decided(tx: Tx, verdict: Verdict, note: Note) -> Decision {
+  Decision { verdict, note, by: tx.user_id, at: tx.now }
+}
+
+data Ruling is Json {
+  revision: Int,
+  passage: Ordinal,
+  finding: Ordinal,
+  verdict: Verdict,
+  note: Note = "",
+}
+
+fn rule(
+  caller: SignedIn<Text>,
+  request: Request,
+  id: Str,
+  number: PageNumber,
+  ruling: Ruling,
+) -> Response {
+  database.write(request, caller, (state, tx) => {
+    access.check_proofreader(state, tx)
+    book = state.book(id)
+    book.chapters[book.find_chapter(number)].check_independent(tx.user_id)
+
+    var page = state.page(id, number)
+    page.rule(
+      ruling.revision,
+      ruling.passage - 1,
+      ruling.finding - 1,
+      decided(tx, ruling.verdict, ruling.note),
+    )
+    state.pages.put((id, number), page)
+    http.empty(204)
+  })
+}
+
+data Review is Json { revision: Int, passage: Ordinal, verdict: Verdict, note: Note = "" }
+
+fn review(
+  caller: SignedIn<Text>,
+  request: Request,
+  id: Str,
+  number: PageNumber,
+  new: Review,
+) -> Response {
+  database.write(request, caller, (state, tx) => {
+    book = state.book(id)
+    access.check_teacher(state, tx, book.subject)
+
+    var page = state.page(id, number)
+    page.review(new.revision, new.passage - 1, decided(tx, new.verdict, new.note))
+    state.pages.put((id, number), page)
+    http.empty(204)
+  })
+}
