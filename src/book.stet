@@ -2,6 +2,7 @@
 import error
 import json { Json }
 import server/store
+import ./decision { Decision }
 import ./duties { Subject }
 import ./page_range { PageRange }
 import ./symbols { TableName }
@@ -15,8 +16,15 @@ pub data Heading { title: Title, pages: PageRange }
 
 pub Heading is Json
 
-// `transcribers` is everyone who has ever changed one of its pages.
-pub data Chapter { title: Title, pages: PageRange, transcribers: List<Text> = [] }
+pub data Chapter {
+  title: Title,
+  pages: PageRange,
+  revision: Int = 0,              // the book's `edit_count` when one of these pages last changed
+  transcribers: List<Text> = [],  // everyone who has ever changed one
+  proofreading: Decision? = none,
+}
+
+pub fn Chapter.is_signed_off(self) -> Bool { @proofreading?.verdict == :accept }
 
 // `table` is the symbol table for passages that don't name another.
 pub type Book {
@@ -24,10 +32,18 @@ pub type Book {
   pub readonly subject: Subject,
   pub readonly table: TableName,
   pub readonly chapters: List<Chapter>,
+  edit_count: Int = 0,
 }
   claim @chapters.size > 0
   claim every at in 1..@chapters.size {
     @chapters[at].pages.first - 1 == @chapters[at - 1].pages.last
+  }
+
+  // Nobody has signed off their own work.
+  claim every chapter in @chapters {
+    if chapter.proofreading is some(decision) and decision.verdict is :accept {
+      not chapter.transcribers.has(decision.by)
+    }
   }
 
 pub Book is store.Row
@@ -63,6 +79,10 @@ fn check_contents(contents: [Heading]) {
 pub fn Book.first_page(self) -> Int { @chapters[0].pages.first }
 pub fn Book.last_page(self) -> Int { @chapters[@chapters.size - 1].pages.last }
 
+pub fn Book.chapter(self, at: Int) -> Chapter {
+  @chapters.get(at) else fail error.not_found("The book has no such chapter.")
+}
+
 // Returns the index of the chapter that has this page.
 pub fn Book.find_chapter(self, page: Int) -> Size {
   @chapters.find_where(chapter => chapter.pages.has(page))
@@ -72,7 +92,28 @@ pub fn Book.find_chapter(self, page: Int) -> Size {
 // Call this in every change to what a page says.
 pub fn Book.record_edit(edit self, page: Int, transcriber: Text) {
   at = @find_chapter(page)
-  @chapters[at].transcribers.push_unique(transcriber)
+  @edit_count += 1
+  edit chapter = @chapters[at]
+  chapter.revision = @edit_count
+  chapter.transcribers.push_unique(transcriber)
+
+  // A verdict that sent the chapter back stays, since its note says what else to correct.
+  if chapter.is_signed_off() { chapter.proofreading = none }
+}
+
+pub fn Book.record_proofreading(edit self, at: Int, revision: Int, decision: Decision) {
+  claim if succeeds { (old @chapters)[at].revision == revision }
+
+  chapter = @chapter(at)
+  chapter.check_independent(decision.by)
+  if revision != chapter.revision {
+    fail error.conflict(
+      "The chapter is now at revision {chapter.revision}. Read it again.",
+      code: "changed",
+    )
+  }
+
+  @chapters[at].proofreading = decision
 }
 
 pub fn Chapter.check_independent(self, proofreader: Text) {

@@ -12,6 +12,7 @@ import server/saved_state
 import ./duties { coordinator_role }
 import ./routes/accounts
 import ./routes/books
+import ./routes/chapters
 import ./routes/decisions
 import ./routes/pages
 import ./routes/people
@@ -25,6 +26,7 @@ fn add_routes(edit router: http.Router<Text>) {
   books.add_routes(edit router)
   pages.add_routes(edit router)
   decisions.add_routes(edit router)
+  chapters.add_routes(edit router)
   router.health("/healthz", () => true)
 }
 

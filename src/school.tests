@@ -99,3 +99,22 @@ pub fn School.review(self, page: Int, revision: Int, verdict: Str = "accept") ->
   body = json.object().put("revision", revision).put("verdict", verdict).put("passage", 1)
   @teacher.post("{@book}/pages/{page}/reviews", body.finish())
 }
+
+pub fn School.chapter(self, chapter: Int) -> Reply {
+  @coordinator.get("{@book}/chapters/{chapter}")
+}
+
+pub fn School.proofread(self, chapter: Int, verdict: Str = "accept", note: Str = "") -> Reply {
+  @proofread_revision(chapter, @chapter(chapter).int_at("revision"), verdict, note)
+}
+
+pub fn School.proofread_revision(
+  self,
+  chapter: Int,
+  revision: Int,
+  verdict: Str = "accept",
+  note: Str = "",
+) -> Reply {
+  body = json.object().put("revision", revision).put("verdict", verdict).put("note", note)
+  @proofreader.post("{@book}/chapters/{chapter}/proofreading", body.finish())
+}

@@ -13,10 +13,10 @@ pub fn add_routes(edit router: http.Router<Text>) {
   router.write("POST /books/:id/pages/:number/reviews", review)
 }
 
-// People count passages and findings from 1.
-type Ordinal = Int where it >= 1
+// People count chapters, passages and findings from 1.
+pub type Ordinal = Int where it >= 1
 
-fn decided(tx: Tx, verdict: Verdict, note: Note) -> Decision {
+pub fn decided(tx: Tx, verdict: Verdict, note: Note) -> Decision {
   Decision { verdict, note, by: tx.user_id, at: tx.now }
 }
 

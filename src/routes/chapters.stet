@@ -1,0 +1,64 @@
+// Where a chapter stands, and its touch proofreader's verdict.
+import error
+import json { Json }
+import server/http { Request, Response, SignedIn }
+import server/verbs { Verbs }
+import ../access
+import ../decision { Decision, Note, Verdict }
+import ../page_range { PageRange }
+import ../state { database }
+import ./decisions { decided, Ordinal }
+
+pub fn add_routes(edit router: http.Router<Text>) {
+  router.read("GET /books/:id/chapters/:number", show)
+  router.write("POST /books/:id/chapters/:number/proofreading", proofread)
+}
+
+data ChapterView is Json {
+  number: Int,
+  title: Text,
+  pages: PageRange,
+  revision: Int,
+  transcribers: List<Text>,
+  proofreading: Decision?,
+}
+
+fn show(_: SignedIn<Text>, request: Request, id: Str, number: Ordinal) -> ChapterView {
+  database.read(request, state => {
+    book = state.book(id)
+    chapter = book.chapter(number - 1)
+    ChapterView {
+      number,
+      title: chapter.title,
+      pages: chapter.pages,
+      revision: chapter.revision,
+      transcribers: chapter.transcribers,
+      proofreading: chapter.proofreading,
+    }
+  })
+}
+
+data Proofreading is Json { revision: Int, verdict: Verdict, note: Note = "" }
+
+fn proofread(
+  caller: SignedIn<Text>,
+  request: Request,
+  id: Str,
+  number: Ordinal,
+  new: Proofreading,
+) -> Response {
+  database.write(request, caller, (state, tx) => {
+    access.check_proofreader(state, tx)
+    var book = state.book(id)
+    pages = book.chapter(number - 1).pages
+    for page in pages.first..=pages.last {
+      if not state.pages.has((id, page)) {
+        fail error.conflict("Print page {page} has not been submitted yet.", code: "incomplete")
+      }
+    }
+
+    book.record_proofreading(number - 1, new.revision, decided(tx, new.verdict, new.note))
+    state.books.put(id, book)
+    http.empty(204)
+  })
+}

@@ -1,0 +1,55 @@
+import server/scenarios
+import ../duties { Duties }
+import ../school { hire, new_page, passage, School, with_server }
+
+with scenarios
+
+test "a touch proofreader signs off a chapter once all its pages are in" {
+  with_server(() => {
+    school = School.open([(1, 2)])
+    _ = school.submit(1, [passage("a", "⠁")])
+    expect school.proofread(1).text_at("message") == "Print page 2 has not been submitted yet."
+    _ = school.submit(2, [])
+    expect School { ..school, proofreader: school.coordinator }.proofread(1).status() == 403
+    expect school.proofread(1).status() == 204
+    expect school.chapter(1).text_at("proofreading.verdict") == "accept"
+    expect school.chapter(2).status() == 404
+  })
+}
+
+test "a transcriber can't proofread their chapter, even after someone has redone their page" {
+  with_server(() => {
+    var school = School.open([(1, 1), (2, 2)])
+    school.proofreader =
+      hire(school.coordinator, "both", Duties { transcribes: true, proofreads: true })
+    _ = school.proofreader.put("{school.book}/pages/1", new_page([]))
+    for page in 1..=2 { _ = school.submit(page, [passage("a", "⠁")]) }
+    expect school.proofread(1).text_at("error") == "own_work"
+    expect school.proofread(2).status() == 204
+  })
+}
+
+test "changing a page undoes the sign-off, and sending it again doesn't" {
+  with_server(() => {
+    school = School.open([(1, 1)])
+    _ = school.submit(1, [passage("a", "⠁")])
+    revision = school.chapter(1).int_at("revision")
+    expect school.proofread_revision(1, revision).status() == 204
+
+    _ = school.submit(1, [passage("a", "⠁")])
+    expect school.chapter(1).contains(`"accept"`)
+    _ = school.submit(1, [passage("b", "⠃")])
+    expect not school.chapter(1).contains(`"accept"`)
+    expect school.proofread_revision(1, revision).text_at("error") == "changed"
+  })
+}
+
+test "the note on a chapter that was sent back stays while it's corrected" {
+  with_server(() => {
+    school = School.open([(1, 1)])
+    _ = school.submit(1, [passage("a", "⠁")])
+    _ = school.proofread(1, "send_back", "Indent the first line.")
+    _ = school.submit(1, [passage("a", "  ⠁")])
+    expect school.chapter(1).text_at("proofreading.note") == "Indent the first line."
+  })
+}
