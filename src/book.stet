@@ -4,6 +4,7 @@ import json { Json }
 import server/store
 import ./decision { Decision }
 import ./duties { Subject }
+import ./layout { Format }
 import ./page_range { PageRange }
 import ./symbols { TableName }
 
@@ -31,6 +32,7 @@ pub type Book {
   pub readonly title: Title,
   pub readonly subject: Subject,
   pub readonly table: TableName,
+  pub readonly format: Format,
   pub readonly chapters: List<Chapter>,
   edit_count: Int = 0,
 }
@@ -48,12 +50,19 @@ pub type Book {
 
 pub Book is store.Row
 
-pub fn Book.new(title: Title, subject: Subject, table: TableName, contents: [Heading]) -> Book {
+pub fn Book.new(
+  title: Title,
+  subject: Subject,
+  table: TableName,
+  format: Format,
+  contents: [Heading],
+) -> Book {
   check_contents(contents)
   Book {
     title,
     subject,
     table,
+    format,
     chapters: contents.map(heading => Chapter { title: heading.title, pages: heading.pages }),
   }
 }

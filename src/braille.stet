@@ -18,6 +18,15 @@ pub fn to_unicode(cells: [Cell]) -> Text {
   text
 }
 
+// Braille ASCII, in the order of the cells' values.
+const ascii = ` A1B'K2L@CIF/MSP"E3H9O6R^DJG>NTQ,*5<-U8V.%[$+X!&;:4\0Z7(_?W]#Y)=`
+
+pub fn to_ascii(cells: [Cell]) -> Text {
+  var text = ""
+  for cell in cells { text.push_char(Char(ascii[cell])) }
+  text
+}
+
 // One or more cells, with no blank among them.
 pub data Sequence { cells: List<Cell> } where not cells.is_empty() and not cells.has(blank)
 

@@ -14,6 +14,7 @@ import ./routes/accounts
 import ./routes/books
 import ./routes/chapters
 import ./routes/decisions
+import ./routes/embossing
 import ./routes/pages
 import ./routes/people
 import ./routes/tables
@@ -27,6 +28,7 @@ fn add_routes(edit router: http.Router<Text>) {
   pages.add_routes(edit router)
   decisions.add_routes(edit router)
   chapters.add_routes(edit router)
+  embossing.add_routes(edit router)
   router.health("/healthz", () => true)
 }
 

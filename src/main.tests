@@ -13,7 +13,7 @@ fn set_up_school(name: Str) -> Customer {
   _ = school.submit(1, [passage("the", "⠮", "diagram"), passage("a", "⠁")])
   _ = school.rule(page: 1, revision: 1)
   _ = school.review(page: 1, revision: 1)
-  _ = school.proofread(1)
+  for verdict in ["send_back", "accept"] { _ = school.proofread(1, verdict) }
   _ = hire(coordinator, "{name}-newcomer", Duties {}).post(
     "/password",
     json.object()

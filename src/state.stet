@@ -5,6 +5,7 @@ import server/store
 import ./book { Book }
 import ./duties { coordinator_role, Duties }
 import ./page { OpenTable, Page, Transcript }
+import ./page_range { PageRange }
 import ./symbols { Reader, SymbolTable }
 
 pub type State {
@@ -25,6 +26,14 @@ pub fn State.book(self, id: Str) -> Book { error.found(@books.get(id)) }
 
 pub fn State.page(self, book_id: Str, number: Int) -> Page {
   error.found(@pages.get((book_id, number)))
+}
+
+pub fn State.check_submitted(self, book_id: Str, wanted: PageRange) {
+  for number in wanted.first..=wanted.last {
+    if not @pages.has((book_id, number)) {
+      fail error.conflict("Print page {number} has not been submitted yet.", code: "incomplete")
+    }
+  }
 }
 
 // For a table that a request's body names.

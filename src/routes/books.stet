@@ -4,6 +4,7 @@ import server/http { Created, Reply, Request, Response, SignedIn, Staff }
 import server/verbs { Verbs }
 import ../book { Book, Heading, Title }
 import ../duties { Subject }
+import ../layout { Format }
 import ../page_range { PageRange }
 import ../state { database }
 import ../symbols { TableName }
@@ -37,6 +38,7 @@ data BookView is Json {
   title: Text,
   subject: Text,
   table: Text,
+  format: Format,
   chapters: List<ChapterLine>,
 }
 
@@ -46,17 +48,30 @@ fn view(id: Str, book: Book) -> BookView {
     chapters.push(ChapterLine { number: at + 1, title: chapter.title, pages: chapter.pages })
   }
 
-  BookView { id, title: book.title, subject: book.subject, table: book.table, chapters }
+  BookView {
+    id,
+    title: book.title,
+    subject: book.subject,
+    table: book.table,
+    format: book.format,
+    chapters,
+  }
 }
 
 fn show(_: SignedIn<Text>, request: Request, id: Str) -> BookView {
   database.read(request, state => view(id, state.book(id)))
 }
 
-data NewBook is Json { title: Title, subject: Subject, table: TableName, chapters: List<Heading> }
+data NewBook is Json {
+  title: Title,
+  subject: Subject,
+  table: TableName,
+  format: Format = Format {},
+  chapters: List<Heading>,
+}
 
 fn create(caller: Staff<Text>, request: Request, new: NewBook) -> Response {
-  book = Book(new.title, new.subject, new.table, new.chapters)
+  book = Book(new.title, new.subject, new.table, new.format, new.chapters)
   database.write(request, caller, (state, tx) => {
     _ = state.table(new.table)  // This fails if there's no such table.
     id = tx.new_id()

@@ -1,5 +1,4 @@
 // Where a chapter stands, and its touch proofreader's verdict.
-import error
 import json { Json }
 import server/http { Request, Response, SignedIn }
 import server/verbs { Verbs }
@@ -50,13 +49,7 @@ fn proofread(
   database.write(request, caller, (state, tx) => {
     access.check_proofreader(state, tx)
     var book = state.book(id)
-    pages = book.chapter(number - 1).pages
-    for page in pages.first..=pages.last {
-      if not state.pages.has((id, page)) {
-        fail error.conflict("Print page {page} has not been submitted yet.", code: "incomplete")
-      }
-    }
-
+    state.check_submitted(id, book.chapter(number - 1).pages)
     book.record_proofreading(number - 1, new.revision, decided(tx, new.verdict, new.note))
     state.books.put(id, book)
     http.empty(204)

@@ -1,0 +1,130 @@
+// Lays print pages out on sheets for an embosser. A sheet is one embossed side.
+import json { Json }
+import ./braille { blank, Cell }
+import ./page { Page }
+import ./page_range { PageNumber }
+
+pub type LineWidth = Int where 20 <= it <= 60
+pub type SheetHeight = Int where 10 <= it <= 50
+pub type VolumeSize = Int where 1 <= it <= 300
+
+pub data Format {
+  cells_per_line: LineWidth = 40,
+  lines_per_sheet: SheetHeight = 25,
+  sheets_per_volume: VolumeSize = 80,
+}
+
+pub Format is Json
+
+// The last line of each sheet is kept for its number.
+pub fn Format.text_lines_per_sheet(self) -> Int { @lines_per_sheet - 1 }
+
+pub fn Format.text_lines_per_volume(self) -> Int { @text_lines_per_sheet() * @sheets_per_volume }
+
+// Breaks a line at its blanks. A word that's wider than a whole line is cut.
+fn wrap(line: [Cell], width: LineWidth, emit: fn([Cell])) {
+  var rest = trim_end(line)
+  while rest.size > width {
+    end = rest[..=width].find_last_where(cell => cell == blank) else width
+    emit(trim_end(rest[..end]))
+    rest = trim_start(rest[end..])
+  }
+
+  emit(rest)
+}
+
+fn trim_start(cells: [Cell]) -> [Cell] {
+  cells[(cells.find_where(cell => cell != blank) else cells.size)..]
+}
+
+fn trim_end(cells: [Cell]) -> [Cell] {
+  if cells.find_last_where(cell => cell != blank) is some(last) {
+    cells[..=last]
+  } else {
+    cells[..0]
+  }
+}
+
+// These are the only cells that the layout adds. English and Bharati braille agree on them.
+const page_rule: Cell = 0b100100                                  // dots 3 6
+const number_sign: Cell = 0b111100                                // dots 3 4 5 6
+const digits: [Cell; 10] = [26, 1, 3, 9, 25, 17, 11, 27, 19, 10]  // the letters j, and a to i
+
+fn number_cells(number: Int) -> List<Cell> {
+  require number >= 0
+
+  var cells: List<Cell> = [number_sign]
+  decimal = "{number}"
+  for digit in decimal.bytes { cells.push(digits[digit - '0']) }
+  cells
+}
+
+// Returns a full line, with `filler` between its two ends.
+fn spread(left: [Cell], filler: Cell, right: [Cell], width: LineWidth) -> List<Cell> {
+  left + List.filled(width - left.size - right.size, filler) + right
+}
+
+// Every print page, even a blank one, begins with a rule that ends in its number, so that a pupil
+// can find the page that the class is on.
+fn each_line(number: PageNumber, page: Page, width: LineWidth, emit: fn([Cell])) {
+  emit(spread([], page_rule, number_cells(number), width))
+  for passage in page.passages {
+    for line in passage.transcript.braille.lines { wrap(line, width, emit) }
+  }
+}
+
+pub fn count_lines(number: PageNumber, page: Page, format: Format) -> Size {
+  var count: Size = 0
+  each_line(number, page, format.cells_per_line, _ => count += 1)
+  count
+}
+
+// `:brf` is Braille ASCII, which embossers take.
+pub type Encoding = brf | unicode
+
+// A file for an embosser, as it's written. A proof copy has no volume number.
+pub type Sheets {
+  format: Format,
+  encoding: Encoding,
+  volume_number: Int?,
+  text: Text = "",
+  sheet_number: Int = 1,
+  lines_on_sheet: Int = 0,
+}
+
+pub fn Sheets.new(format: Format, encoding: Encoding, volume_number: Int?) -> Sheets {
+  Sheets { format, encoding, volume_number }
+}
+
+pub fn Sheets.add_page(edit self, number: PageNumber, page: Page) {
+  each_line(number, page, @format.cells_per_line, line => {
+    @write_line(line)
+    if @lines_on_sheet == @format.text_lines_per_sheet() { @end_sheet() }
+  })
+}
+
+// Does nothing if the sheet is still empty.
+pub fn Sheets.end_sheet(edit self) {
+  if @lines_on_sheet == 0 { return }
+  while @lines_on_sheet < @format.text_lines_per_sheet() { @write_line([]) }
+  volume = @volume_number.map(number => number_cells(number)) else List<Cell>()
+  @write_line(spread(volume, blank, number_cells(@sheet_number), @format.cells_per_line))
+  @text.add("\u{c}")
+  @sheet_number += 1
+  @lines_on_sheet = 0
+}
+
+pub fn Sheets.finish(take self) -> Text {
+  @end_sheet()
+  @text
+}
+
+fn Sheets.write_line(edit self, cells: [Cell]) {
+  @text.add(match @encoding {
+    :brf => braille.to_ascii(cells)
+    :unicode => braille.to_unicode(cells)
+  })
+
+  @text.add("\r\n")
+  @lines_on_sheet += 1
+}

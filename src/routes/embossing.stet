@@ -1,0 +1,48 @@
+// Files for an embosser or a braille display.
+import server/http { Request, Response, SignedIn }
+import server/verbs { Verbs }
+import ../layout { Encoding, Sheets }
+import ../page_range { PageRange }
+import ../state { database, State }
+import ./decisions { Ordinal }
+
+pub fn add_routes(edit router: http.Router<Text>) {
+  router.read("GET /books/:id/chapters/:number/proof", proof_copy)
+}
+
+data Wanted is http.Query { encoding: Encoding = :brf }
+
+// What the touch proofreader reads. Its header has the revision that their verdict has to name.
+fn proof_copy(
+  _: SignedIn<Text>,
+  request: Request,
+  id: Str,
+  number: Ordinal,
+  wanted: Wanted,
+) -> Response {
+  (revision, text) = database.read(request, state => {
+    chapter = state.book(id).chapter(number - 1)
+    state.check_submitted(id, chapter.pages)
+    (chapter.revision, emboss(state, id, chapter.pages, wanted.encoding, none))
+  })
+
+  http.text(200, text).header("chapter-revision", "{revision}")
+}
+
+fn emboss(
+  state: State,
+  id: Str,
+  pages: PageRange,
+  encoding: Encoding,
+  volume_number: Int?,
+) -> Text {
+  book = state.book(id)
+  var sheets = Sheets(book.format, encoding, volume_number)
+  for number in pages.first..=pages.last {
+    if book.chapters.any(chapter => chapter.pages.first == number) { sheets.end_sheet() }
+    state.pages.read((id, number), page => sheets.add_page(number, page))
+      else panic("only pages that have been submitted are embossed")
+  }
+
+  sheets.finish()
+}
