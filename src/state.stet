@@ -42,6 +42,8 @@ pub fn State.table(self, name: Str) -> SymbolTable {
     else fail error.bad_request("There is no such symbol table.", code: "no_such_table")
 }
 
+pub fn State.table_version(self, name: Str) -> Int? { @tables.read(name, saved => saved.version) }
+
 pub fn State.open_tables(self, transcripts: [Transcript]) -> Map<Text, OpenTable> {
   var open = Map<Text, OpenTable>()
   for transcript in transcripts {

@@ -3,6 +3,7 @@ import json { Json }
 import server/http { Request, Response, SignedIn }
 import server/verbs { Verbs }
 import ../access
+import ../clearance { Obstacle }
 import ../decision { Decision, Note, Verdict }
 import ../page_range { PageRange }
 import ../state { database }
@@ -20,6 +21,8 @@ data ChapterView is Json {
   revision: Int,
   transcribers: List<Text>,
   proofreading: Decision?,
+  obstacles: List<Obstacle>,
+  is_cleared: Bool,
 }
 
 fn show(_: SignedIn<Text>, request: Request, id: Str, number: Ordinal) -> ChapterView {
@@ -33,6 +36,8 @@ fn show(_: SignedIn<Text>, request: Request, id: Str, number: Ordinal) -> Chapte
       revision: chapter.revision,
       transcribers: chapter.transcribers,
       proofreading: chapter.proofreading,
+      obstacles: clearance.obstacles(state, id, chapter),
+      is_cleared: clearance.is_cleared(state, id, chapter),
     }
   })
 }

@@ -53,3 +53,24 @@ test "the note on a chapter that was sent back stays while it's corrected" {
     expect school.chapter(1).text_at("proofreading.note") == "Indent the first line."
   })
 }
+
+test "a chapter is cleared only when every finding and description has been accepted" {
+  with_server(() => {
+    school = School.open([(1, 1)])
+    expect school.chapter(1).text_at("obstacles.0.holdup") == "not_submitted"
+
+    _ = school.submit(1, [passage("the", "⠮", "diagram")])
+    _ = school.proofread(1)
+    expect school.chapter(1).json_at("obstacles")
+      == `[{"page":1,"holdup":"ruling_due"},{"page":1,"holdup":"review_due"}]`
+
+    for ruling in ["accept", "send_back"] {
+      for review in ["accept", "send_back"] {
+        _ = school.rule(page: 1, revision: 1, verdict: ruling)
+        _ = school.review(page: 1, revision: 1, verdict: review)
+        expect school.chapter(1).json_at("is_cleared")
+          == "{ruling == "accept" and review == "accept"}"
+      }
+    }
+  })
+}
