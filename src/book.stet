@@ -7,6 +7,7 @@ import ./duties { Subject }
 import ./layout { Format }
 import ./page_range { PageRange }
 import ./symbols { TableName }
+import ./volumes { divide, each_page_once, Extent, run_through, Volume }
 
 pub type Title = Text
   where not it.is_blank() and it.char_count() <= 200, "must have 1 to 200 characters"
@@ -34,6 +35,8 @@ pub type Book {
   pub readonly table: TableName,
   pub readonly format: Format,
   pub readonly chapters: List<Chapter>,
+  pub readonly released_count: Size = 0,  // Chapters are released in order.
+  pub readonly volumes: List<Volume> = [],
   edit_count: Int = 0,
 }
   claim @chapters.size > 0
@@ -48,7 +51,45 @@ pub type Book {
     }
   }
 
+  // Every released chapter has been signed off.
+  claim @released_count <= @chapters.size
+  claim every at in 0..@released_count { @chapters[at].proofreading?.verdict == :accept }
+
+  // The volumes run through the released chapters.
+  claim if @released_count == 0 {
+    @volumes.is_empty()
+  } else {
+    run_through(@volumes, @chapters[0].pages.first, @chapters[@released_count - 1].pages.last)
+  }
+
 pub Book is store.Row
+
+// A page of a released chapter is in exactly one volume, and any other page is in none.
+pub proof fn every_page_is_accounted_for(book: Book, page: Int) {
+  claim book.volumes.count(volume => volume.pages.first <= page <= volume.pages.last)
+    == if is_in_first_chapters(book, book.released_count, page) { 1 } else { 0 }
+
+  if book.released_count > 0 {
+    chapters_leave_no_gap(book, book.released_count, page)
+    last = book.chapters[book.released_count - 1].pages.last
+    each_page_once(book.volumes, book.chapters[0].pages.first, last, page)
+  }
+}
+
+spec fn is_in_first_chapters(book: Book, count: Int, page: Int) -> Bool {
+  any at, chapter in book.chapters {
+    at < count and chapter.pages.first <= page <= chapter.pages.last
+  }
+}
+
+proof fn chapters_leave_no_gap(book: Book, count: Int, page: Int) {
+  require 1 <= count <= book.chapters.size
+  claim book.chapters[0].pages.first <= book.chapters[count - 1].pages.last
+  claim is_in_first_chapters(book, count, page)
+    == (book.chapters[0].pages.first <= page <= book.chapters[count - 1].pages.last)
+
+  if count > 1 { chapters_leave_no_gap(book, count - 1, page) }
+}
 
 pub fn Book.new(
   title: Title,
@@ -85,22 +126,28 @@ fn check_contents(contents: [Heading]) {
   }
 }
 
-pub fn Book.first_page(self) -> Int { @chapters[0].pages.first }
-pub fn Book.last_page(self) -> Int { @chapters[@chapters.size - 1].pages.last }
-
 pub fn Book.chapter(self, at: Int) -> Chapter {
   @chapters.get(at) else fail error.not_found("The book has no such chapter.")
 }
 
-// Returns the index of the chapter that has this page.
-pub fn Book.find_chapter(self, page: Int) -> Size {
-  @chapters.find_where(chapter => chapter.pages.has(page))
+// Returns the index of the chapter that has this page, as long as it can still be worked on.
+pub fn Book.find_open_chapter(self, page: Int) -> Size {
+  at = @chapters.find_where(chapter => chapter.pages.has(page))
     else fail error.not_found("The book has no print page {page}.")
+
+  @check_unreleased(at)
+  at
+}
+
+fn Book.check_unreleased(self, at: Int) {
+  if at < @released_count {
+    fail error.conflict("Chapter {at + 1} has already been released.", code: "released")
+  }
 }
 
 // Call this in every change to what a page says.
 pub fn Book.record_edit(edit self, page: Int, transcriber: Text) {
-  at = @find_chapter(page)
+  at = @find_open_chapter(page)
   @edit_count += 1
   edit chapter = @chapters[at]
   chapter.revision = @edit_count
@@ -114,6 +161,7 @@ pub fn Book.record_proofreading(edit self, at: Int, revision: Int, decision: Dec
   claim if succeeds { (old @chapters)[at].revision == revision }
 
   chapter = @chapter(at)
+  @check_unreleased(at)
   chapter.check_independent(decision.by)
   if revision != chapter.revision {
     fail error.conflict(
@@ -132,4 +180,18 @@ pub fn Chapter.check_independent(self, proofreader: Text) {
       code: "own_work",
     )
   }
+}
+
+// Lays out the chapters up to `chapter_count` in new volumes. `extents` has one for each new page.
+pub fn Book.release(edit self, chapter_count: Int, extents: [Extent]) {
+  proved require every at in @released_count..chapter_count {
+    at < @chapters.size and @chapters[at].is_signed_off()
+  }
+
+  last = @chapter(chapter_count - 1).pages.last
+  @check_unreleased(chapter_count - 1)
+
+  pages = PageRange { first: @chapters[@released_count].pages.first, last }
+  @volumes.append(divide(pages, extents, @format))
+  @released_count = chapter_count
 }

@@ -10,10 +10,20 @@ fn set_up_school(name: Str) -> Customer {
   school = School.open([(1, 1), (2, 3)], name)
   coordinator = school.coordinator
   visitor = hire(coordinator, "{name}-visitor", Duties {})
-  _ = school.submit(1, [passage("the", "⠮", "diagram"), passage("a", "⠁")])
+  _ = school.submit(1, [
+    passage("the", "⠮", "diagram"),
+    `{"kind":"text","print":"a","braille":"⠁","table":"english"}`,
+  ])
   _ = school.rule(page: 1, revision: 1)
   _ = school.review(page: 1, revision: 1)
   for verdict in ["send_back", "accept"] { _ = school.proofread(1, verdict) }
+  _ = school.release(1)
+
+  // The second chapter is left open, for the generated requests to work on.
+  for page in 2..=3 { _ = school.submit(page, [passage("the", "⠮", "diagram")]) }
+  _ = school.rule(page: 2, revision: 1)
+  _ = school.review(page: 2, revision: 1)
+  _ = school.proofread(2)
   _ = hire(coordinator, "{name}-newcomer", Duties {}).post(
     "/password",
     json.object()

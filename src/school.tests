@@ -118,3 +118,10 @@ pub fn School.proofread_revision(
   body = json.object().put("revision", revision).put("verdict", verdict).put("note", note)
   @proofreader.post("{@book}/chapters/{chapter}/proofreading", body.finish())
 }
+
+pub fn School.release(self, through_chapter: Int) -> Reply {
+  @coordinator.post(
+    "{@book}/releases",
+    json.object().put("through_chapter", through_chapter).finish(),
+  )
+}

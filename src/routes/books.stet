@@ -1,4 +1,4 @@
-// Textbooks, and which print pages each chapter has.
+// Textbooks: planning their chapters, and releasing those as volumes.
 import json { Json }
 import server/http { Created, Reply, Request, Response, SignedIn, Staff }
 import server/verbs { Verbs }
@@ -6,13 +6,16 @@ import ../book { Book, Heading, Title }
 import ../duties { Subject }
 import ../layout { Format }
 import ../page_range { PageRange }
+import ../release { release }
 import ../state { database }
 import ../symbols { TableName }
+import ./decisions { Ordinal }
 
 pub fn add_routes(edit router: http.Router<Text>) {
   router.read("GET /books", list)
   router.write("POST /books", create)
   router.read("GET /books/:id", show)
+  router.write("POST /books/:id/releases", release_chapters)
 }
 
 data Listed is Json { id: Text, title: Text, subject: Text }
@@ -31,7 +34,8 @@ fn list(_: SignedIn<Text>, request: Request, wanted: Wanted) -> Books {
   })
 }
 
-data ChapterLine { number: Int, title: Text, pages: PageRange }
+data ChapterLine { number: Int, title: Text, pages: PageRange, is_released: Bool }
+data VolumeLine { number: Int, pages: PageRange, sheets: Int }
 
 data BookView is Json {
   id: Text,
@@ -40,12 +44,23 @@ data BookView is Json {
   table: Text,
   format: Format,
   chapters: List<ChapterLine>,
+  volumes: List<VolumeLine>,
 }
 
 fn view(id: Str, book: Book) -> BookView {
   var chapters = List<ChapterLine>()
   for at, chapter in book.chapters {
-    chapters.push(ChapterLine { number: at + 1, title: chapter.title, pages: chapter.pages })
+    chapters.push(ChapterLine {
+      number: at + 1,
+      title: chapter.title,
+      pages: chapter.pages,
+      is_released: at < book.released_count,
+    })
+  }
+
+  var volumes = List<VolumeLine>()
+  for at, volume in book.volumes {
+    volumes.push(VolumeLine { number: at + 1, pages: volume.pages, sheets: volume.sheets })
   }
 
   BookView {
@@ -55,6 +70,7 @@ fn view(id: Str, book: Book) -> BookView {
     table: book.table,
     format: book.format,
     chapters,
+    volumes,
   }
 }
 
@@ -76,6 +92,16 @@ fn create(caller: Staff<Text>, request: Request, new: NewBook) -> Response {
     _ = state.table(new.table)  // This fails if there's no such table.
     id = tx.new_id()
     state.books.insert(id, book)
+    Created(view(id, book)).respond()
+  })
+}
+
+data Release is Json { through_chapter: Ordinal }
+
+fn release_chapters(caller: Staff<Text>, request: Request, id: Str, new: Release) -> Response {
+  database.write(request, caller, (state, _) => {
+    book = release(state, id, new.through_chapter)
+    state.books.put(id, book)
     Created(view(id, book)).respond()
   })
 }

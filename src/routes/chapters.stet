@@ -23,12 +23,14 @@ data ChapterView is Json {
   proofreading: Decision?,
   obstacles: List<Obstacle>,
   is_cleared: Bool,
+  is_released: Bool,
 }
 
 fn show(_: SignedIn<Text>, request: Request, id: Str, number: Ordinal) -> ChapterView {
   database.read(request, state => {
     book = state.book(id)
     chapter = book.chapter(number - 1)
+    is_released = number <= book.released_count  // Later changes to a table don't affect it.
     ChapterView {
       number,
       title: chapter.title,
@@ -36,8 +38,9 @@ fn show(_: SignedIn<Text>, request: Request, id: Str, number: Ordinal) -> Chapte
       revision: chapter.revision,
       transcribers: chapter.transcribers,
       proofreading: chapter.proofreading,
-      obstacles: clearance.obstacles(state, id, chapter),
-      is_cleared: clearance.is_cleared(state, id, chapter),
+      obstacles: if is_released { [] } else { clearance.obstacles(state, id, chapter) },
+      is_cleared: is_released or clearance.is_cleared(state, id, chapter),
+      is_released,
     }
   })
 }

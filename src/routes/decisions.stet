@@ -38,7 +38,7 @@ fn rule(
   database.write(request, caller, (state, tx) => {
     access.check_proofreader(state, tx)
     book = state.book(id)
-    book.chapters[book.find_chapter(number)].check_independent(tx.user_id)
+    book.chapters[book.find_open_chapter(number)].check_independent(tx.user_id)
 
     var page = state.page(id, number)
     page.rule(
@@ -64,6 +64,7 @@ fn review(
   database.write(request, caller, (state, tx) => {
     book = state.book(id)
     access.check_teacher(state, tx, book.subject)
+    _ = book.find_open_chapter(number)  // This fails once the page has been released.
 
     var page = state.page(id, number)
     page.review(new.revision, new.passage - 1, decided(tx, new.verdict, new.note))

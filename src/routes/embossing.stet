@@ -1,4 +1,5 @@
 // Files for an embosser or a braille display.
+import error
 import server/http { Request, Response, SignedIn }
 import server/verbs { Verbs }
 import ../layout { Encoding, Sheets }
@@ -8,6 +9,7 @@ import ./decisions { Ordinal }
 
 pub fn add_routes(edit router: http.Router<Text>) {
   router.read("GET /books/:id/chapters/:number/proof", proof_copy)
+  router.read("GET /books/:id/volumes/:number", show_volume)
 }
 
 data Wanted is http.Query { encoding: Encoding = :brf }
@@ -27,6 +29,22 @@ fn proof_copy(
   })
 
   http.text(200, text).header("chapter-revision", "{revision}")
+}
+
+fn show_volume(
+  _: SignedIn<Text>,
+  request: Request,
+  id: Str,
+  number: Ordinal,
+  wanted: Wanted,
+) -> Response {
+  text = database.read(request, state => {
+    book = state.book(id)
+    volume = book.volumes.get(number - 1) else fail error.not_found("The book has no such volume.")
+    emboss(state, id, volume.pages, wanted.encoding, number)
+  })
+
+  http.text(200, text)
 }
 
 fn emboss(

@@ -1,4 +1,5 @@
 // Submitting a print page with its braille, and reading what the comparison found.
+import error
 import json { Json }
 import server/http { Request, Response, SignedIn }
 import server/verbs { Verbs }
@@ -6,6 +7,7 @@ import ../access
 import ../braille { Braille }
 import ../compare { Problem }
 import ../decision { Decision }
+import ../layout
 import ../page { Page, Passage, PassageKind, Transcript }
 import ../page_range { PageNumber }
 import ../speech
@@ -102,6 +104,10 @@ fn submit(
 
     book.record_edit(number, tx.user_id)
     page = (earlier else Page {}).compared(transcripts, state.open_tables(transcripts))
+    if layout.count_lines(number, page, book.format) > book.format.text_lines_per_volume() {
+      fail error.bad_request("This page alone is longer than a volume.", code: "page_too_long")
+    }
+
     state.books.put(id, book)
     state.pages.put((id, number), page)
     http.json_of(200, view(number, page))
