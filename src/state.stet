@@ -6,6 +6,7 @@ import ./book { Book }
 import ./duties { coordinator_role, Duties }
 import ./page { OpenTable, Page, Transcript }
 import ./page_range { PageRange }
+import ./rules as book_rules
 import ./symbols { Reader, SymbolTable }
 
 pub type State {
@@ -72,5 +73,27 @@ pub State is saved_state.Stored {
       (_, was, now) => (now?.version else 0) > (was?.version else 0),
     )
     tx.guard_rule("a changed symbol table has a new version", version_rises)
+
+    tx.guard_rule("released work never changes", book_rules.keeps_released_work(before, after))
+    tx.guard_rule(
+      "only a cleared chapter is released",
+      book_rules.releases_only_cleared(before, after),
+    )
+    tx.guard_rule(
+      "an edit names its transcriber, and undoes the sign-off",
+      book_rules.records_edits(before, after, tx.user_id),
+    )
+    tx.guard_rule(
+      "a chapter never forgets a transcriber",
+      book_rules.keeps_transcribers(before, after),
+    )
+    tx.guard_rule(
+      "a touch proofreader signs for themselves",
+      book_rules.has_true_proofreaders(before, after, tx.user_id),
+    )
+    tx.guard_rule(
+      "rulings come from braille readers, and reviews from the subject's teachers",
+      book_rules.has_true_decisions(before, after, tx.user_id),
+    )
   }
 }

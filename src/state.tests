@@ -1,9 +1,13 @@
 // These tests break each rule in `State.rules` on purpose. The routes never do, so nothing else
 // would notice if a rule were weakened or removed.
-import ./samples { english_table, symbols_in }
+import ./book { Heading }
+import ./decision { Decision }
+import ./layout { Format }
+import ./samples { brailled, english_table, page_of, symbols_in }
+import ./volumes { extents_of }
 
 // Returns the name of the rule that stops `user_id` from making this edit, if any does.
-fn broken_rule(before: State, user_id: Str, make_edit: fn(edit State)) -> Text? {
+fn broken_rule(before: State, user_id: Str, make_edit: fn(edit State) fails error.Error) -> Text? {
   var after = copy before, tx = saved_state.fake_tx(user_id, Moment.epoch())
   make_edit(edit after)
   saved_state.run_rules(before, after, edit tx)
@@ -23,4 +27,86 @@ test "a symbol table can't change unnoticed" {
     version: 1,
     symbols: [],
   })) == "a changed symbol table has a new version"
+}
+
+fn accepted_by(id: Str) -> Decision {
+  Decision { verdict: :accept, note: "", by: id, at: Moment.epoch() }
+}
+
+fn planned_book() -> Book {
+  heading = Heading { title: "Animals", pages: PageRange { first: 1, last: 1 } }
+  Book("Our World", "Science", "english", Format {}, [heading])
+}
+
+fn State.edit_book(edit self, make_edit: fn(edit Book) fails error.Error) {
+  _ = @books.update("book", make_edit)
+}
+
+fn State.edit_page(edit self, make_edit: fn(edit Page) fails error.Error) {
+  _ = @pages.update(("book", 1), make_edit)
+}
+
+// Tara has transcribed the book's one page, which has a diagram with a finding. Pranav has signed
+// the chapter off, and Sunita teaches the subject.
+fn signed_off() -> State {
+  var state = State {}
+  state.duties.put("pranav", Duties { proofreads: true })
+  state.duties.put("sunita", Duties { teaches: ["Science"] })
+  state.tables.put("english", SymbolTable { version: 1, symbols: [] })
+  state.books.put("book", planned_book())
+
+  diagram = Transcript { kind: :diagram, print: "the", braille: brailled("⠮"), table: "english" }
+  state.pages.put(("book", 1), Page {}.compared([diagram], state.open_tables([diagram])))
+  state.edit_book(it => it.record_edit(1, "tara"))
+  state.edit_book(it => it.record_proofreading(0, 1, accepted_by("pranav")))
+  state
+}
+
+test "a released page or volume can't change" {
+  var before = signed_off()
+  before.edit_book(it => it.release(1, extents_of([2])))
+  rule = "released work never changes"
+  expect broken_rule(before, "tara", state => state.pages.put(("book", 1), page_of("⠁"))) == rule
+  expect broken_rule(before, "meera", state => state.books.put("book", signed_off().book("book")))
+    == rule
+}
+
+test "a sign-off alone doesn't release a chapter" {
+  expect broken_rule(
+    signed_off(),
+    "meera",
+    state => state.edit_book(it => it.release(1, extents_of([2]))),
+  ) == "only a cleared chapter is released"
+}
+
+test "a page can't be edited under a sign-off, or in someone else's name" {
+  rule = "an edit names its transcriber, and undoes the sign-off"
+  expect broken_rule(signed_off(), "tara", state => state.pages.put(("book", 1), page_of("⠁")))
+    == rule
+  expect rule == broken_rule(signed_off(), "pranav", state => {
+    state.pages.put(("book", 1), page_of("⠁"))
+    state.edit_book(it => it.record_edit(1, "tara"))
+  })
+}
+
+test "a chapter's transcribers can't be wiped" {
+  expect broken_rule(signed_off(), "meera", state => state.books.put("book", planned_book()))
+    == "a chapter never forgets a transcriber"
+}
+
+test "each decision comes from someone who has that duty, in their own name" {
+  (user, signer) = (each("pranav", "sunita"), each("pranav", "sunita"))
+  decision = Decision { ..accepted_by(signer), note: "Read again." }
+  proofread = broken_rule(
+    signed_off(),
+    user,
+    state => state.edit_book(it => it.record_proofreading(0, 1, decision)),
+  )
+  ruled =
+    broken_rule(signed_off(), user, state => state.edit_page(it => it.rule(1, 0, 0, decision)))
+  reviewed =
+    broken_rule(signed_off(), user, state => state.edit_page(it => it.review(1, 0, decision)))
+  expect (proofread is none) == (user == "pranav" and signer == user)
+  expect (ruled is none) == (user == "pranav" and signer == user)
+  expect (reviewed is none) == (user == "sunita" and signer == user)
 }
