@@ -17,6 +17,7 @@ import ./routes/decisions
 import ./routes/embossing
 import ./routes/pages
 import ./routes/people
+import ./routes/recheck
 import ./routes/tables
 import ./state { database }
 
@@ -29,6 +30,7 @@ fn add_routes(edit router: http.Router<Text>) {
   decisions.add_routes(edit router)
   chapters.add_routes(edit router)
   embossing.add_routes(edit router)
+  recheck.add_routes(edit router)
   router.health("/healthz", () => true)
 }
 

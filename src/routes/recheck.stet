@@ -1,0 +1,43 @@
+// Comparing a book's pages again, after a symbol table has changed.
+import json { Json }
+import server/http { Request, Staff }
+import server/verbs { Verbs }
+import ../clearance
+import ../state { database, State }
+
+pub fn add_routes(edit router: http.Router<Text>) {
+  router.with(http.Options { time_limit: 10m }, group => {
+    group.write("POST /books/:id/recheck", recheck)
+  })
+}
+
+data Rechecked is Json { pages: List<Int> }
+
+// Each page is a change of its own, so other writers don't wait for the whole book, and a recheck
+// that was cut short can simply be asked for again.
+fn recheck(caller: Staff<Text>, request: Request, id: Str) -> Rechecked {
+  submitted = database.read(request, state => {
+    _ = state.book(id)  // This fails if there's no such book.
+    state.pages.all().under(id).keys()
+  })
+
+  var pages = List<Int>()
+  for (_, number) in submitted {
+    if database.change(caller, (state, _) => recheck_page(edit state, id, number)) {
+      pages.push(number)
+    }
+  }
+
+  Rechecked { pages }
+}
+
+// Returns false if the page didn't need it.
+fn recheck_page(edit state: State, id: Str, number: Int) -> Bool {
+  if state.book(id).volumes.any(volume => volume.pages.has(number)) { return false }
+  if not clearance.holdups(state, id, number).has(:table_changed) { return false }
+
+  page = state.page(id, number)
+  transcripts = page.transcripts()
+  state.pages.put((id, number), page.compared(transcripts, state.open_tables(transcripts)))
+  true
+}

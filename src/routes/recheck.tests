@@ -1,0 +1,69 @@
+import server/scenarios { Reply }
+import ../samples { english_table }
+import ../school { passage, School, with_server }
+
+with scenarios
+
+fn add_contraction(school: School) {
+  table = english_table.replace(`{"symbols": [`, `{"symbols": [{"braille":"⠮","print":"the"},`)
+  expect school.coordinator.put("/tables/english", table).int_at("version") == 2
+}
+
+fn ask_for_recheck(school: School) -> Reply { school.coordinator.post("{school.book}/recheck", "") }
+
+test "cells that are dropped from a table go to a person, even in a cleared chapter" {
+  with_server(() => {
+    school = School.open([(1, 1)])
+    add_contraction(school)
+    expect school.submit(1, [passage("the", "⠮")]).int_at("passages.0.findings.size") == 0
+    _ = school.proofread(1)
+
+    _ = school.coordinator.put("/tables/english", english_table)
+    expect school.chapter(1).text_at("obstacles.0.holdup") == "table_changed"
+    expect school.release(1).status() == 409
+
+    _ = ask_for_recheck(school)
+    expect school.page(1).text_at("passages.0.findings.0.kind") == "unknown_cells"
+    expect school.release(1).status() == 409
+    _ = school.rule(page: 1, revision: 2)
+    expect school.release(1).status() == 201
+  })
+}
+
+test "a new symbol ends its findings, and the other rulings stay with theirs" {
+  with_server(() => {
+    school = School.open([(1, 1)])
+    _ = school.submit(1, [passage("the cat", "⠮ ⠉⠕⠞")])
+    _ = school.rule(page: 1, revision: 1, finding: 1)
+    _ = school.rule(page: 1, revision: 1, finding: 2, verdict: "send_back")
+    add_contraction(school)
+    _ = ask_for_recheck(school)
+    expect school.page(1).int_at("passages.0.findings.size") == 1
+    expect school.page(1).text_at("passages.0.findings.0.ruling.verdict") == "send_back"
+  })
+}
+
+test "released pages are left alone" {
+  with_server(() => {
+    school = School.open([(1, 1), (2, 2)])
+    for page in 1..=2 { _ = school.submit(page, [passage("a", "⠁")]) }
+    _ = school.proofread(1)
+    _ = school.release(1)
+    add_contraction(school)
+    expect ask_for_recheck(school).json_at("pages") == "[2]"
+    expect ask_for_recheck(school).json_at("pages") == "[]"
+    expect school.chapter(1).json_at("obstacles") == "[]"
+  })
+}
+
+test "whatever fails during a recheck, another finishes it" {
+  with_server(() => {
+    school = School.open([(1, 2)])
+    for page in 1..=2 { _ = school.submit(page, [passage("the", "⠮")]) }
+    add_contraction(school)
+    _ = simulate(() => ask_for_recheck(school))
+    expect ask_for_recheck(school).status() == 200
+    expect school.chapter(1).json_at("obstacles") == "[]"
+    for page in 1..=2 { expect school.page(page).int_at("revision") == 2 }
+  })
+}
