@@ -7,6 +7,7 @@ import ../duties { Subject }
 import ../layout { Format }
 import ../page_range { PageRange }
 import ../release { release }
+import ../reports
 import ../state { database }
 import ../symbols { TableName }
 import ./decisions { Ordinal }
@@ -15,6 +16,7 @@ pub fn add_routes(edit router: http.Router<Text>) {
   router.read("GET /books", list)
   router.write("POST /books", create)
   router.read("GET /books/:id", show)
+  router.read("GET /books/:id/report", report)
   router.write("POST /books/:id/releases", release_chapters)
 }
 
@@ -76,6 +78,10 @@ fn view(id: Str, book: Book) -> BookView {
 
 fn show(_: SignedIn<Text>, request: Request, id: Str) -> BookView {
   database.read(request, state => view(id, state.book(id)))
+}
+
+fn report(_: SignedIn<Text>, request: Request, id: Str) -> Response {
+  http.text(200, database.read(request, state => reports.on_book(state, id)))
 }
 
 data NewBook is Json {

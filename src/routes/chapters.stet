@@ -6,11 +6,13 @@ import ../access
 import ../clearance { Obstacle }
 import ../decision { Decision, Note, Verdict }
 import ../page_range { PageRange }
+import ../reports
 import ../state { database }
 import ./decisions { decided, Ordinal }
 
 pub fn add_routes(edit router: http.Router<Text>) {
   router.read("GET /books/:id/chapters/:number", show)
+  router.read("GET /books/:id/chapters/:number/report", report)
   router.write("POST /books/:id/chapters/:number/proofreading", proofread)
 }
 
@@ -43,6 +45,10 @@ fn show(_: SignedIn<Text>, request: Request, id: Str, number: Ordinal) -> Chapte
       is_released,
     }
   })
+}
+
+fn report(_: SignedIn<Text>, request: Request, id: Str, number: Ordinal) -> Response {
+  http.text(200, database.read(request, state => reports.on_chapter(state, id, number)))
 }
 
 data Proofreading is Json { revision: Int, verdict: Verdict, note: Note = "" }

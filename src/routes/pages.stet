@@ -10,12 +10,14 @@ import ../decision { Decision }
 import ../layout
 import ../page { Page, Passage, PassageKind, Transcript }
 import ../page_range { PageNumber }
+import ../reports
 import ../speech
 import ../state { database }
 import ../symbols { TableName }
 
 pub fn add_routes(edit router: http.Router<Text>) {
   router.read("GET /books/:id/pages/:number", show)
+  router.read("GET /books/:id/pages/:number/report", report)
   router.with(http.Options { max_body: 512 << 10 }, group => {
     group.write("PUT /books/:id/pages/:number", submit)
   })
@@ -64,6 +66,10 @@ fn view(number: Int, page: Page) -> PageView {
 
 fn show(_: SignedIn<Text>, request: Request, id: Str, number: PageNumber) -> PageView {
   database.read(request, state => view(number, state.page(id, number)))
+}
+
+fn report(_: SignedIn<Text>, request: Request, id: Str, number: PageNumber) -> Response {
+  http.text(200, database.read(request, state => reports.on_page(number, state.page(id, number))))
 }
 
 // `kind` has no default, since a diagram that was taken for text would never reach a teacher.

@@ -1,0 +1,128 @@
+// Reports to listen to. Each is plain sentences, with one item on a line.
+import ./book { Book }
+import ./clearance { Holdup }
+import ./decision { Decision }
+import ./page { Page }
+import ./page_range { PageRange }
+import ./speech { say_mismatch, say_prose }
+import ./state { State }
+
+pub fn on_page(number: Int, page: Page) -> Text {
+  count = page.passages.sum(passage => passage.findings.size)
+  summary: Text = if page.passages.is_empty() {
+    "It is blank"
+  } else {
+    "It has {count.with_noun("finding", "findings")}"
+  }
+
+  var report = "Print page {number}, revision {page.revision}. {summary}.\n"
+  for at, passage in page.passages {
+    if passage.transcript.kind is :diagram {
+      report.add(
+        "Passage {at + 1} describes a diagram. {say_decision(passage.review, "teacher")}\n"
+      )
+    }
+
+    for index, finding in passage.findings {
+      report.add("Passage {at + 1}, finding {index + 1}. {say_mismatch(finding.mismatch)} ")
+      report.add("{say_decision(finding.ruling, "braille reader")}\n")
+    }
+  }
+
+  report
+}
+
+pub fn on_chapter(state: State, book_id: Str, number: Int) -> Text {
+  book = state.book(book_id)
+  chapter = book.chapter(number - 1)
+  var report = "{say_chapter(state, book_id, book, number - 1)}\n"
+  if number <= book.released_count { return report }
+
+  obstacles = clearance.obstacles(state, book_id, chapter)
+  for holdup in Holdup.all {
+    pages = obstacles.filter(obstacle => obstacle.holdup == holdup).map(obstacle => obstacle.page)
+    if not pages.is_empty() {
+      report.add("{holdup.phrase} {say_pages(into_ranges(pages))}.\n")
+    }
+  }
+
+  report.add("The chapter is at revision {chapter.revision}. ")
+  report.add("{say_decision(chapter.proofreading, "touch proofreader")}\n")
+  report
+}
+
+pub fn on_book(state: State, book_id: Str) -> Text {
+  book = state.book(book_id)
+  var report = "{as_sentence(book.title)}\n"
+  for at in 0..book.chapters.size { report.add("{say_chapter(state, book_id, book, at)}\n") }
+  for at, volume in book.volumes {
+    sheets = volume.sheets.with_noun("sheet", "sheets")
+    report.add("Volume {at + 1} has {say_pages([volume.pages])}, on {sheets}.\n")
+  }
+
+  if book.chapters.get(book.released_count) is some(next) {
+    rest = PageRange {
+      first: next.pages.first,
+      last: book.chapters[book.chapters.size - 1].pages.last,
+    }
+
+    report.add("Not yet in a volume: {say_pages([rest])}.\n")
+  } else {
+    report.add("Every print page is in a volume.\n")
+  }
+
+  report
+}
+
+fn say_chapter(state: State, book_id: Str, book: Book, at: Int) -> Text {
+  chapter = book.chapters[at]
+  stage = if at < book.released_count {
+    "has been released"
+  } else if clearance.is_cleared(state, book_id, chapter) {
+    "has been cleared for release"
+  } else {
+    "has not been cleared"
+  }
+
+  "Chapter {at + 1}, {say_pages([chapter.pages])}: {as_sentence(chapter.title)} It {stage}."
+}
+
+fn say_decision(decision: Decision?, decider: Str) -> Text {
+  Decision { verdict, note, .. } = decision else return "It is waiting for a {decider}."
+  said: Text = match verdict {
+    :accept => "A {decider} accepted it."
+    :send_back => "A {decider} sent it back."
+  }
+
+  if note.is_blank() { said } else { "{said} Their note says: {as_sentence(note)}" }
+}
+
+fn as_sentence(text: Str) -> Text {
+  spoken = say_prose(text)
+  if spoken.char_list().last() is some('.' | '?' | '!' | '।') { spoken } else { "{spoken}." }
+}
+
+// Takes pages in rising order.
+fn into_ranges(pages: [Int]) -> List<PageRange> {
+  var ranges = List<PageRange>()
+  for page in pages {
+    if edit ranges.last() is some(range) and range.last + 1 == page {
+      range.last = page
+    } else {
+      ranges.push(PageRange { first: page, last: page })
+    }
+  }
+
+  ranges
+}
+
+fn say_pages(ranges: [PageRange]) -> Text {
+  if ranges is [only] and only.size() == 1 { return "print page {only.first}" }
+  spoken: List<Text> = ranges.map(range => if range.size() == 1 {
+    "{range.first}"
+  } else {
+    "{range.first} to {range.last}"
+  })
+
+  "print pages {spoken.join(", and ")}"
+}

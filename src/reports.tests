@@ -1,0 +1,55 @@
+import server/scenarios
+import ./school { passage, School, with_server }
+
+expect say_pages(into_ranges([1, 3, 4, 5, 9])) == "print pages 1, and 3 to 5, and 9"
+
+test "a page's report has its findings and decisions" with scenarios {
+  with_server(() => {
+    school = School.open([(1, 1)])
+    _ = school.submit(1, [passage("the", "⠮", "diagram"), passage("a cat", "⠁")])
+    _ = school.rule(page: 1, revision: 1, verdict: "send_back", note: "Class 1 has not met ⠮")
+    report = school.proofreader.get("{school.book}/pages/1/report")
+    expect report.header("content-type") == "text/plain; charset=utf-8"
+    expect report.body == """
+      Print page 1, revision 1. It has 2 findings.
+      Passage 1 describes a diagram. It is waiting for a teacher.
+      Passage 1, finding 1. Braille word 1 has cells that are missing from the symbol table: dots 2 3 4 6. The whole word is dots 2 3 4 6. The print has: the. A braille reader sent it back. Their note says: Class 1 has not met braille dots 2 3 4 6.
+      Passage 2, finding 1. After braille word 1, the braille leaves out: cat. It is waiting for a braille reader.
+
+      """
+  })
+}
+
+test "a chapter's report says what it's waiting for" with scenarios {
+  with_server(() => {
+    school = School.open([(1, 4)])
+    _ = school.submit(2, [passage("the", "⠮", "diagram")])
+    _ = school.review(page: 2, revision: 1, verdict: "send_back")
+    expect school.transcriber.get("{school.book}/chapters/1/report").body == """
+      Chapter 1, print pages 1 to 4: Animals. It has not been cleared.
+      Nothing has been submitted for print pages 1, and 3 to 4.
+      Findings are waiting for a braille reader on print page 2.
+      A teacher has asked for corrections on print page 2.
+      The chapter is at revision 1. It is waiting for a touch proofreader.
+
+      """
+  })
+}
+
+test "a book's report accounts for every print page" with scenarios {
+  with_server(() => {
+    school = School.open([(1, 2), (3, 3), (4, 9)])
+    for page in 1..=3 { _ = school.submit(page, []) }
+    for chapter in 1..=2 { _ = school.proofread(chapter) }
+    _ = school.release(1)
+    expect school.teacher.get("{school.book}/report").body == """
+      Our World.
+      Chapter 1, print pages 1 to 2: Animals. It has been released.
+      Chapter 2, print page 3: Animals. It has been cleared for release.
+      Chapter 3, print pages 4 to 9: Animals. It has not been cleared.
+      Volume 1 has print pages 1 to 2, on 1 sheet.
+      Not yet in a volume: print pages 3 to 9.
+
+      """
+  })
+}
