@@ -126,6 +126,37 @@ fn check_contents(contents: [Heading]) {
   }
 }
 
+// Corrects the contents. Once work on a chapter has begun, it has to keep its pages, since its
+// transcribers and its sign-off are about those.
+pub fn Book.replan(edit self, contents: [Heading]) {
+  check_contents(contents)
+  for at, chapter in @chapters {
+    is_kept = if at < @released_count {
+      contents.get(at) is some(heading) and heading.pages == chapter.pages
+    } else {
+      chapter.transcribers.is_empty() or contents.any(heading => heading.pages == chapter.pages)
+    }
+
+    if not is_kept {
+      fail error.conflict(
+        "Work on chapter {at + 1} has begun, so it cannot be moved.",
+        code: "chapter_begun",
+      )
+    }
+  }
+
+  @chapters = List.filled_by(contents.size, at => {
+    Heading { title, pages } = contents[at]
+    earlier = if at < @released_count {
+      @chapters.get(at)
+    } else {
+      @chapters.first_where(chapter => chapter.pages == pages)
+    }
+
+    if earlier is some(chapter) { Chapter { ..chapter, title } } else { Chapter { title, pages } }
+  })
+}
+
 pub fn Book.chapter(self, at: Int) -> Chapter {
   @chapters.get(at) else fail error.not_found("The book has no such chapter.")
 }

@@ -34,17 +34,25 @@ pub fn id_of(client: TestClient, name: Str) -> Text {
 }
 
 // Takes the first and last print page of each chapter.
-pub fn new_book(chapters: [(Int, Int)]) -> Text {
-  headings = chapters.map(((first, last)) => {
-    json.object()
-      .put("title", "Animals")
-      .object("pages", json.object().put("first", first).put("last", last))
-      .finish()
+pub fn headings(chapters: [(Int, Int)]) -> List<SentHeading> {
+  chapters.map(((first, last)) => SentHeading {
+    title: "Animals",
+    pages: SentRange { first, last },
   })
+}
 
-  `{"title":"Our World","subject":"Science","table":"english","chapters":[`
-    + headings.join(",")
-    + "]}"
+// Unlike the server's own types, these can hold what it should refuse.
+pub data SentRange { first: Int, last: Int }
+pub data SentHeading { title: Text, pages: SentRange }
+pub SentHeading is json.Json
+
+pub fn new_book(chapters: [(Int, Int)]) -> Text {
+  json.object()
+    .put("title", "Our World")
+    .put("subject", "Science")
+    .put("table", "english")
+    .put("chapters", headings(chapters))
+    .finish()
 }
 
 // One person for each duty, and the path of a science book that has just been planned.

@@ -17,6 +17,7 @@ pub fn add_routes(edit router: http.Router<Text>) {
   router.write("POST /books", create)
   router.read("GET /books/:id", show)
   router.read("GET /books/:id/report", report)
+  router.write("PUT /books/:id/chapters", replan)
   router.write("POST /books/:id/releases", release_chapters)
 }
 
@@ -99,6 +100,17 @@ fn create(caller: Staff<Text>, request: Request, new: NewBook) -> Response {
     id = tx.new_id()
     state.books.insert(id, book)
     Created(view(id, book)).respond()
+  })
+}
+
+data Contents is Json { chapters: List<Heading> }
+
+fn replan(caller: Staff<Text>, request: Request, id: Str, new: Contents) -> Response {
+  database.write(request, caller, (state, _) => {
+    var book = state.book(id)
+    book.replan(new.chapters)
+    state.books.put(id, book)
+    http.json_of(200, view(id, book))
   })
 }
 

@@ -1,5 +1,5 @@
 import server/scenarios
-import ../school { new_book, School, with_server }
+import ../school { headings, new_book, School, with_server }
 
 with scenarios
 
@@ -22,5 +22,33 @@ test "chapters can't leave a gap, overlap or come out of order" {
     plans: List<List<(Int, Int)>> = [[], [(1, 2), (2, 3)], [(3, 4), (1, 2)], [(2, 1)], [(0, 1)]]
     for plan in plans { expect meera.post("/books", new_book(plan)).status() == 400 }
     expect meera.post("/books", new_book([(1, 1)]).replace("english", "tamil")).status() == 400
+  })
+}
+
+fn send_contents(school: School, chapters: [(Int, Int)]) -> scenarios.Reply {
+  body = json.object().put("chapters", headings(chapters)).finish()
+  school.coordinator.put("{school.book}/chapters", body)
+}
+
+test "the contents can be corrected around the chapters that have been begun" {
+  with_server(() => {
+    school = School.open([(2, 2), (3, 9)])
+    _ = school.submit(2, [])
+    _ = school.proofread(1)
+    expect send_contents(school, [(2, 3), (4, 9)]).text_at("error") == "chapter_begun"
+    expect send_contents(school, [(2, 2), (4, 9)]).text_at("error") == "bad_contents"
+    expect send_contents(school, [(1, 1), (2, 2), (3, 5), (6, 12)]).status() == 200
+    expect school.chapter(2).json_at("is_cleared") == "true"
+  })
+}
+
+test "no page can be put before those that have been released" {
+  with_server(() => {
+    school = School.open([(2, 2)])
+    _ = school.submit(2, [])
+    _ = school.proofread(1)
+    _ = school.release(1)
+    expect send_contents(school, [(1, 1), (2, 2)]).text_at("error") == "chapter_begun"
+    expect send_contents(school, [(2, 2), (3, 3)]).status() == 200
   })
 }
