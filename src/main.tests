@@ -6,6 +6,8 @@ import server/scenarios
 import ./duties { Duties }
 import ./school { hire, passage, School, with_server }
 
+const other_writes = "POST PUT /* except /login /logout /password"
+
 fn set_up_school(name: Str) -> Customer {
   school = School.open([(1, 1), (2, 3)], name)
   coordinator = school.coordinator
@@ -33,7 +35,15 @@ fn set_up_school(name: Str) -> Customer {
   )
   Customer {
     people: [coordinator, school.transcriber, school.proofreader, school.teacher, visitor],
-    refused: [(visitor, "POST PUT /* except /login /logout /password")],
+    refused: [
+      (visitor, other_writes),
+      (school.transcriber, "{other_writes} /books/:id/pages/:number"),
+      (school.teacher, "{other_writes} /books/:id/pages/:number/reviews"),
+      (
+        school.proofreader,
+        "{other_writes} /books/:id/pages/:number/rulings /books/:id/chapters/:number/proofreading",
+      ),
+    ],
   }
 }
 
@@ -44,5 +54,6 @@ test "each route refuses strangers, and people without the duty" with scenarios 
 }
 
 test "no sequence of requests breaks a rule" (seed: request_search.Seed) with scenarios {
+  set_time_limit(120s)
   request_search.run(with_server, seed, set_up_school)
 }
