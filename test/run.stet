@@ -1,0 +1,127 @@
+// Takes the largest book that the limits allow through the built server, and checks that its
+// volumes survive a kill. It's run in an empty folder, with PROGRAM, PORT and URL set.
+import exec
+import json { Json }
+import settings
+import unix
+import web
+
+const english_table: Str = embed "../tables/english.json"
+const password = "a long password"
+const chapter_count = 4
+const pages_per_chapter = 500
+
+data Session is Json { token: Text }
+data Volume { number: Int }
+data Book is Json { id: Text, volumes: List<Volume> }
+data Chapter is Json { revision: Int }
+
+// Starts the server, and waits until it says that it's ready.
+fn start() -> exec.Child {
+  program = settings.program("PROGRAM") else panic("PROGRAM isn't set")
+  options = exec.Start {
+    output: :pipe,
+    error: :inherit,
+    env: [
+      exec.Variable { name: "COORDINATOR_NAME", value: "meera" },
+      exec.Variable { name: "COORDINATOR_PASSWORD", value: password },
+    ],
+    overrides: exec.any_environment(),
+  }
+
+  :started(server) = exec.start(program, options) else panic("the server didn't start")
+  if Exec.stream(server, :output)?.next() is none { panic("the server didn't start") }
+  server
+}
+
+fn log_in(name: Str) -> web.Client {
+  url = settings.url("URL") else panic("URL isn't set")
+  var client = web.Client { site: web.site(url) }
+  login = json.object().put("name", name).put("password", password).finish()
+  client.auth = web.bearer_from_secret(client.post_json<Session>("/login", login).token, url)
+  client
+}
+
+fn send(client: web.Client, method: Literal, path: Url, body: Str) -> web.Response {
+  client.request(path, web.Request { method, body: :bytes("application/json", body.bytes) })
+}
+
+fn hire(coordinator: web.Client, name: Str, duty: Str) -> web.Client {
+  person = json.object()
+    .put("name", name)
+    .put("password", password)
+    .object("duties", json.object().put(duty, true))
+  _ = send(coordinator, "POST", "/people", person.finish())
+  log_in(name)
+}
+
+fn plan_book(coordinator: web.Client) -> Text {
+  headings = List.filled_by(chapter_count, at => {
+    pages = json.object()
+      .put("first", at * pages_per_chapter + 1)
+      .put("last", (at + 1) * pages_per_chapter)
+    json.object().put("title", "Cats").object("pages", pages).finish()
+  })
+
+  plan =
+    `{"title":"Cats","subject":"Science","table":"english","chapters":[` + headings.join(",") + "]}"
+  json.decode<Book>(send(coordinator, "POST", "/books", plan).body).id
+}
+
+fn page(print: Str, braille: Str) -> Text {
+  passage = json.object().put("kind", "text").put("print", print).put("braille", braille)
+  `{"passages":[` + passage.finish() + "]}"
+}
+
+fn count_in(response: web.Response, wanted: Str) -> Int { response.body.utf8_lossy().count(wanted) }
+
+fn main() {
+  var server = start()
+  coordinator = log_in("meera")
+  transcriber = hire(coordinator, "tara", "transcribes")
+  proofreader = hire(coordinator, "pranav", "proofreads")
+  _ = send(coordinator, "PUT", "/tables/english", english_table)
+  id = plan_book(coordinator)
+
+  worst =
+    send(transcriber, "PUT", "/books/{id}/pages/1", page("a ".repeat(10_000), "⠮ ".repeat(5_000)))
+  if count_in(worst, "unknown_cells") != 5_000 { panic("an unknown cell wasn't reported") }
+
+  full_page = page("cats ".repeat(2_000), "⠉⠁⠞⠎ ".repeat(2_000))
+  page_count = chapter_count * pages_per_chapter
+  for number in 1..=page_count {
+    _ = send(transcriber, "PUT", "/books/{id}/pages/{number}", full_page)
+  }
+
+  for number in 1..=chapter_count {
+    revision = proofreader.get_json<Chapter>("/books/{id}/chapters/{number}").revision
+    verdict = json.object().put("revision", revision).put("verdict", "accept").finish()
+    _ = send(proofreader, "POST", "/books/{id}/chapters/{number}/proofreading", verdict)
+  }
+
+  _ = send(
+    coordinator,
+    "POST",
+    "/books/{id}/releases",
+    json.object().put("through_chapter", chapter_count).finish(),
+  )
+  _ = exec.stop(server, :kill, 0s)
+  server = start()
+
+  var page_rules = 0, words = 0
+  for volume in coordinator.get_json<Book>("/books/{id}").volumes {
+    file = coordinator.get("/books/{id}/volumes/{volume.number}")
+    page_rules += count_in(file, "-#")
+    words += count_in(file, "CATS")
+  }
+
+  if page_rules != page_count or words != page_count * 2_000 {
+    panic("the volumes don't add up to the book")
+  }
+
+  // On Windows, :term is a kill.
+  stopped = exec.stop(server, :term, 10s)
+  if stopped is not :exited(0) and Process.system() is not :windows {
+    panic("the server didn't stop cleanly")
+  }
+}
