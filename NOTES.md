@@ -14,3 +14,18 @@
 4. No chapter is released until a braille reader has accepted each of its findings, and a teacher of the subject has accepted each description of a diagram.
 5. What pupils get is what was checked. A decision counts only for the text that the person read, and a released page never changes.
 6. Every finding can be read aloud: it's plain sentences, with no braille patterns or symbols for a screen reader to skip.
+
+## Other rules
+- The service knows a diagram, or a blank page, only because the transcriber says so. A diagram's `print` is its description, and is compared with its braille like any text.
+- The comparison ignores the amount of white space, invisible characters such as joiners, and the different ways of typing one letter. Capitals and punctuation count. A word that's divided between two lines is two words.
+- A symbol can't span words, and has to stand for some print. Where its table doesn't allow it, its cells count as missing. A table that gives the same cells two meanings in one place is refused.
+- Only six-dot braille is accepted. Anything else is refused as it's submitted.
+- The latest decision about a finding, a description or a chapter stands, even if it overrules someone else's. Earlier ones aren't kept.
+- Rulings, reviews and touch proofreading may come in any order, but proofreading needs all of the chapter's pages.
+- Sending a page again unchanged does nothing. On a changed page, a passage keeps its decisions if it's unchanged and in the same place. A chapter that was sent back keeps that verdict until a proofreader gives another.
+- When a table changes, unreleased pages that use it are held until they're rechecked. That gives each a new revision, and keeps the sign-off, the reviews, and the rulings on findings that remain.
+- Once a chapter has a page, its range of pages is fixed. Nothing can be put before a released chapter. Books, tables and accounts are never deleted.
+- Each release begins a new volume. A chapter begins on a new sheet, and in a new volume unless all of it fits. One that's longer than a volume is split between print pages, and a single page that's longer is refused.
+- Each print page begins with a rule of dots 3 6 and its number, and each passage on a new line. Long lines wrap at a blank, and a word wider than a line is cut with no hyphen. A sheet's last line has the volume's number on the left, and its own on the right. There's no title page.
+- Reports are in English, and quote the book's words in their own script. A sign that has no name here is spoken as its Unicode number.
+- Print pages are numbered from 1 to 2,000, with no Roman numerals, and a chapter has up to 500. A page has up to 200 passages, 20,000 print characters and 10,000 braille characters. A table has up to 10,000 symbols.
