@@ -18,6 +18,12 @@ pub fn compare(reader: Reader, printed: [Text], brailled: [Sequence]) -> List<Mi
     is_in_table(reader.symbols, brailled[at].cells) or reports_unknown(result, at)
   }
 
+  // Braille passes in silence only if it reads as the print does, word for word.
+  claim if result.is_empty() {
+    brailled.size == printed.size
+      and every at in 0..printed.size { reader.read(brailled[at]) == :text(printed[at]) }
+  }
+
   readings = brailled.map(word => reader.read(word))
   list_mismatches(printed, brailled, readings, propose_partners(printed, readings))
 }
@@ -57,7 +63,6 @@ fn list_mismatches(
     if readings[at] is :unknown(_) { reports_unknown(result, at) }
   }
 
-  // Braille passes in silence only if it reads as the print does, word for word.
   claim if result.is_empty() {
     readings.size == printed.size
       and every at in 0..printed.size { readings[at] == :text(printed[at]) }
