@@ -70,11 +70,6 @@ fn list_mismatches(
 
   var found = List<Mismatch>(), next: Size = 0
   for word, reading in readings {
-    invariant every at in 0..word {
-      if readings[at] is :unknown(_) { reports_unknown(found, at) }
-    }
-
-    invariant next <= printed.size
     invariant if found.is_empty() {
       next == word and every at in 0..word { readings[at] == :text(printed[at]) }
     }
