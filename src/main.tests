@@ -4,7 +4,7 @@ import server/access_test { Customer }
 import server/request_search
 import server/scenarios
 import ./duties { Duties }
-import ./school { hire, passage, School, with_server }
+import ./school { headings, hire, passage, School, with_server }
 
 const other_writes = "POST PUT /* except /login /logout /password"
 
@@ -20,6 +20,9 @@ fn set_up_school(name: Str) -> Customer {
   _ = school.review(page: 1, revision: 1)
   for verdict in ["send_back", "accept"] { _ = school.proofread(1, verdict) }
   _ = school.release(1)
+
+  contents = json.object().put("chapters", headings([(1, 1), (2, 3), (4, 4)])).finish()
+  _ = coordinator.put("{school.book}/chapters", contents)
 
   // The second chapter is left open, for the generated requests to work on.
   for page in 2..=3 { _ = school.submit(page, [passage("the", "⠮", "diagram")]) }
