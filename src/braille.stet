@@ -69,8 +69,19 @@ fn read_line(line: Str) -> List<Cell>? {
   cells
 }
 
-// A word ends at a blank cell, or at the end of its line.
+// The cells that a finger can feel.
+pub spec fn dotted(cells: [Cell]) -> [Cell] { cells.filter(cell => cell != blank) }
+
+// A word ends at a blank cell, or at the end of its line, and nowhere else.
+spec fn words_in(lines: [List<Cell>]) -> [List<Cell>] {
+  lines.flat_map(
+    line => line.split_where(cell => cell == blank).filter(cells => not cells.is_empty())
+  )
+}
+
 pub fn Braille.words(self) -> List<Sequence> {
+  claim result.map(word => word.cells) == words_in(@lines)
+
   var words = List<Sequence>()
   for line in @lines {
     for cells in line.split_where(cell => cell == blank) {
@@ -79,4 +90,33 @@ pub fn Braille.words(self) -> List<Sequence> {
   }
 
   words
+}
+
+// No cell that has a dot escapes the comparison.
+pub proof fn words_have_every_cell(lines: [List<Cell>]) {
+  claim words_in(lines).flat_map(cells => cells) == lines.flat_map(line => dotted(line))
+
+  if lines.last() is some(line) {
+    words_have_every_cell(lines[..lines.size - 1])
+    splitting_drops_only_blanks(line)
+    filter_flat_map(
+      line.split_where(cell => cell == blank),
+      cells => not cells.is_empty(),
+      cells => cells,
+    )
+  }
+}
+
+proof fn splitting_drops_only_blanks(line: [Cell]) {
+  decreases line.size
+  claim line.split_where(cell => cell == blank).flat_map(cells => cells) == dotted(line)
+
+  if line.find_where(cell => cell == blank) is some(end) {
+    splitting_drops_only_blanks(line[end + 1..])
+    filter_all(line[..end], cell => cell != blank)
+    prove line == line[..end] + [blank] + line[end + 1..]
+    prove dotted(line) == line[..end] + dotted(line[end + 1..])
+  } else {
+    filter_all(line, cell => cell != blank)
+  }
 }

@@ -1,7 +1,7 @@
 // The automatic comparison of braille with its print, word by word.
 import diff
 import ./braille { Sequence }
-import ./symbols { is_in_table, Reader, Reading }
+import ./symbols { is_in_table, Reader, Reading, reads_as }
 
 pub type Problem =
   | unknown_cells(braille: Sequence, unknown: List<Sequence>, print: Text?)
@@ -15,13 +15,13 @@ pub data Mismatch { word: Size, problem: Problem }
 pub fn compare(reader: Reader, printed: [Text], brailled: [Sequence]) -> List<Mismatch> {
   // A word with cells that are missing from the table is always reported, whatever the print says.
   claim every at in 0..brailled.size {
-    is_in_table(reader.symbols, brailled[at].cells) or reports_unknown(result, at)
+    is_in_table(reader.symbols, brailled[at]) or reports_unknown(result, at)
   }
 
   // Braille passes in silence only if it reads as the print does, word for word.
   claim if result.is_empty() {
     brailled.size == printed.size
-      and every at in 0..printed.size { reader.read(brailled[at]) == :text(printed[at]) }
+      and every at in 0..printed.size { reads_as(reader.symbols, brailled[at], printed[at]) }
   }
 
   readings = brailled.map(word => reader.read(word))

@@ -53,7 +53,7 @@ pub fn Page.compared(self, transcripts: [Transcript], tables: Map<Text, OpenTabl
 
 spec fn Passage.refers_unknown_cells(self, open: OpenTable) -> Bool {
   @table_version == open.version and every at, word in @transcript.braille.words() {
-    is_in_table(open.reader.symbols, word.cells) or any finding in @findings {
+    is_in_table(open.reader.symbols, word) or any finding in @findings {
       finding.mismatch.word == at and finding.mismatch.problem is :unknown_cells(_, _, _)
     }
   }

@@ -61,59 +61,143 @@ pub type Reader { pub readonly symbols: List<Symbol>, positions: Map<List<Cell>,
     every at in found { at < @symbols.size and @symbols[at].braille.cells == cells }
   }
 
+  claim every at, symbol in @symbols {
+    @positions.get(symbol.braille.cells) is some(found) and found.has(at)
+  }
+
+  claim every _, found in @positions {
+    every later in 0..found.size {
+      every earlier in 0..later { found[earlier] < found[later] }
+    }
+  }
+
 pub fn Reader.new(symbols: [Symbol]) -> Reader {
   claim result.symbols == symbols
 
   var positions = Map<List<Cell>, List<Size>>()
-  for at, symbol in symbols { positions.get_or_insert(symbol.braille.cells, []).push(at) }
+  for at, symbol in symbols {
+    invariant every _, found in positions {
+      every earlier in found { earlier < at }
+    }
+
+    positions.get_or_insert(symbol.braille.cells, []).push(at)
+  }
+
   Reader { symbols, positions }
 }
 
-// Finds the symbol that `cells` begin with. The longest wins, and among those with the same cells,
-// one that names the previous kind wins over one that applies anywhere.
+spec fn may_follow(symbol: Symbol, previous: Str?) -> Bool {
+  symbol.after.is_empty() or any kind in symbol.after { previous == kind[..] }
+}
+
+// Whether `cells` begin with this symbol, and its table allows it after the kind `previous`.
+spec fn applies(symbol: Symbol, cells: [Cell], previous: Str?) -> Bool {
+  size = symbol.braille.cells.size
+  size <= cells.size and cells[..size] == symbol.braille.cells and may_follow(symbol, previous)
+}
+
+// The longest symbol wins, and then one that names the previous kind.
+spec fn rank(symbol: Symbol) -> Int {
+  2 * symbol.braille.cells.size + if symbol.after.is_empty() { 0 } else { 1 }
+}
+
+// Only symbols that clash can tie, and then the first is read.
+spec fn wins(symbols: [Symbol], at: Int, cells: [Cell], previous: Str?) -> Bool {
+  0 <= at < symbols.size
+    and applies(symbols[at], cells, previous)
+    and every other, rival in symbols {
+      if applies(rival, cells, previous) {
+        rank(rival) < rank(symbols[at]) or (rank(rival) == rank(symbols[at]) and at <= other)
+      }
+    }
+}
+
+// The print that the table gives these cells, or none if reading comes to a place where no symbol
+// applies.
+spec fn spelling(symbols: [Symbol], cells: [Cell], previous: Str?) -> [u8]? {
+  decreases cells.size
+
+  if cells.is_empty() { return [] }
+  at = try range_list(0, symbols.size).find_where(at => wins(symbols, at, cells, previous))
+  symbol = symbols[at]
+  symbol.print.bytes + try spelling(symbols, cells[symbol.braille.cells.size..], symbol.kind)
+}
+
+pub spec fn is_in_table(symbols: [Symbol], word: Sequence) -> Bool {
+  spelling(symbols, word.cells, start_of_word) is not none
+}
+
+pub spec fn reads_as(symbols: [Symbol], word: Sequence, text: Text) -> Bool {
+  any spelled: Text {
+    spelling(symbols, word.cells, start_of_word) == spelled.bytes
+      and print.normalize(spelled) == text
+  }
+}
+
 fn Reader.find_symbol(self, cells: [Cell], previous: Str?) -> Size? {
-  claim if result is some(at) { at < @symbols.size and begins_with(cells, @symbols[at]) }
+  claim if result is some(at) {
+    wins(@symbols, at, cells, previous)
+  } else {
+    every symbol in @symbols { not applies(symbol, cells, previous) }
+  }
 
-  for size in reverse 1..=min(cells.size, max_symbol_cells) {
-    candidates = @positions.get(cells[..size]) else continue
-    for at in candidates {
-      if @symbols[at].after.any(kind => previous == kind[..]) { return at }
+  for size in reverse 1..min(cells.size, max_symbol_cells) + 1 {
+    invariant every symbol in @symbols {
+      if applies(symbol, cells, previous) { symbol.braille.cells.size < size }
     }
 
-    for at in candidates {
-      if @symbols[at].after.is_empty() { return at }
-    }
+    if @find_exactly(cells[..size], previous) is some(at) { return at }
   }
 
   none
 }
 
-spec fn begins_with(cells: [Cell], symbol: Symbol) -> Bool {
-  size = symbol.braille.cells.size
-  size <= cells.size and cells[..size] == symbol.braille.cells
-}
-
-// Whether `cells` are nothing but symbols of the table, end to end.
-pub spec fn is_in_table(symbols: [Symbol], cells: [Cell]) -> Bool {
-  cells.is_empty() or any symbol in symbols {
-    begins_with(cells, symbol) and is_in_table(symbols, cells[symbol.braille.cells.size..])
+// Chooses among the symbols that have just these cells.
+fn Reader.find_exactly(self, cells: [Cell], previous: Str?) -> Size? {
+  claim if result is some(at) {
+    at < @symbols.size
+      and @symbols[at].braille.cells == cells
+      and may_follow(@symbols[at], previous)
   }
+
+  claim every other, rival in @symbols {
+    if rival.braille.cells == cells and may_follow(rival, previous) {
+      result is some(at)
+        and (rank(rival) < rank(@symbols[at])
+          or (rank(rival) == rank(@symbols[at]) and at <= other))
+    }
+  }
+
+  candidates = try @positions.get(cells)
+  for at in candidates {
+    if @symbols[at].after.any(kind => previous == kind[..]) { return at }
+  }
+
+  for at in candidates {
+    if @symbols[at].after.is_empty() { return at }
+  }
+
+  none
 }
 
 // A word with any unknown cells has no text at all, so it can never be taken for its print.
 pub type Reading = text(Text) | unknown(List<Sequence>)
 
 pub fn Reader.read(self, word: Sequence) -> Reading {
-  claim if not is_in_table(@symbols, word.cells) { result is :unknown(_) }
+  claim (result is :text(_)) == is_in_table(@symbols, word)
+  claim if result is :text(reads) { reads_as(@symbols, word, reads) }
 
   var text = "", unknown = List<Sequence>(), rest = word.cells[..]
   var previous: Str? = start_of_word  // It's none after an unknown cell.
   while not rest.is_empty() {
-    invariant if unknown.is_empty() and is_in_table(@symbols, rest) {
-      is_in_table(@symbols, word.cells)
+    invariant if unknown.is_empty() and spelling(@symbols, rest, previous) is some(ending) {
+      spelling(@symbols, word.cells, start_of_word) == text.bytes + ending
+    } else {
+      spelling(@symbols, word.cells, start_of_word) is none
     }
 
     if @find_symbol(rest, previous) is some(at) {
+      proof winner_is_spelled(@symbols, at, rest, previous)
       symbol = @symbols[at]
       text.add(symbol.print)
       previous = symbol.kind
@@ -131,4 +215,16 @@ pub fn Reader.read(self, word: Sequence) -> Reading {
   }
 
   if unknown.is_empty() { :text(print.normalize(text)) } else { :unknown(unknown) }
+}
+
+proof fn winner_is_spelled(symbols: [Symbol], at: Int, cells: [Cell], previous: Str?) {
+  require wins(symbols, at, cells, previous)
+  claim if spelling(symbols, cells[symbols[at].braille.cells.size..], symbols[at].kind)
+      is some(ending) {
+    spelling(symbols, cells, previous) == symbols[at].print.bytes + ending
+  } else {
+    spelling(symbols, cells, previous) is none
+  }
+
+  find_at(range_list(0, symbols.size), other => wins(symbols, other, cells, previous), at)
 }
