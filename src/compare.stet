@@ -1,7 +1,7 @@
 // The automatic comparison of braille with its print, word by word.
 import diff
 import ./braille { Sequence }
-import ./symbols { is_in_table, Reader, Reading, reads_as }
+import ./symbols { is_in_table, Reader, Reading, reads_as, Symbol }
 
 pub type Problem =
   | unknown_cells(braille: Sequence, unknown: List<Sequence>, print: Text?)
@@ -24,13 +24,62 @@ pub fn compare(reader: Reader, printed: [Text], brailled: [Sequence]) -> List<Mi
       and every at in 0..printed.size { reads_as(reader.symbols, brailled[at], printed[at]) }
   }
 
+  // Nor can one mismatch hide behind another.
+  claim accounts_for(result, reader.symbols, printed, brailled)
+
   readings = brailled.map(word => reader.read(word))
-  list_mismatches(printed, brailled, readings, propose_partners(printed, readings))
+  partners = propose_partners(printed, readings)
+  list_mismatches(printed, brailled, readings, partners, proof_only(reader.symbols))
 }
 
 pub spec fn reports_unknown(mismatches: [Mismatch], word: Int) -> Bool {
   any mismatch in mismatches {
     mismatch.word == word and mismatch.problem is :unknown_cells(_, _, _)
+  }
+}
+
+// Whether the braille reads as the print does, once the words that the mismatches name are struck
+// out of both. It works back from the end.
+pub spec fn accounts_for(
+  mismatches: [Mismatch],
+  symbols: [Symbol],
+  printed: [Text],
+  brailled: [Sequence],
+) -> Bool {
+  decreases mismatches.size + brailled.size
+
+  if mismatches.last() is some(last) and last.braille_end() == brailled.size {
+    start = printed.size - last.print_words().size
+    return start >= 0
+      and printed[start..] == last.print_words()
+      and accounts_for(
+        mismatches[..mismatches.size - 1],
+        symbols,
+        printed[..start],
+        brailled[..last.word],
+      )
+  }
+
+  word = brailled.last() else return printed.is_empty() and mismatches.is_empty()
+  printed.last() is some(text)
+    and reads_as(symbols, word, text)
+    and accounts_for(
+      mismatches,
+      symbols,
+      printed[..printed.size - 1],
+      brailled[..brailled.size - 1],
+    )
+}
+
+spec fn Mismatch.braille_end(self) -> Int {
+  if @problem is :missing_words(_) { @word } else { @word + 1 }
+}
+
+spec fn Mismatch.print_words(self) -> [Text] {
+  match @problem {
+    :unknown_cells(_, _, some(print)) | :different_word(_, _, print) => [print]
+    :unknown_cells(_, _, none) | :extra_word(_, _) => []
+    :missing_words(words) => words
   }
 }
 
@@ -57,8 +106,14 @@ fn list_mismatches(
   brailled: [Sequence],
   readings: [Reading],
   partners: [Size?],
+  symbols: ProofOnly<List<Symbol>>,
 ) -> List<Mismatch> {
   require readings.size == brailled.size, partners.size == brailled.size
+  proved require every at, reading in readings {
+    if reading is :text(reads) { reads_as(symbols, brailled[at], reads) }
+  }
+
+  claim accounts_for(result, symbols, printed, brailled)
   claim every at in 0..readings.size {
     if readings[at] is :unknown(_) { reports_unknown(result, at) }
   }
@@ -70,6 +125,9 @@ fn list_mismatches(
 
   var found = List<Mismatch>(), next: Size = 0
   for word, reading in readings {
+    invariant next <= printed.size
+      and accounts_for(found, symbols, printed[..next], brailled[..word])
+    invariant if found.last() is some(last) { last.braille_end() <= word }
     invariant if found.is_empty() {
       next == word and every at in 0..word { readings[at] == :text(printed[at]) }
     }
@@ -80,6 +138,7 @@ fn list_mismatches(
         found.push(Mismatch { word, problem: :missing_words(printed[next..partner]) })
       }
 
+      prove accounts_for(found, symbols, printed[..partner], brailled[..word])
       expected = printed[partner]
       next = partner + 1
     }

@@ -1,10 +1,10 @@
 // One print page: its passages, what the comparison found in each, and what people decided.
 import error
 import ./braille { Braille }
-import ./compare { compare, Mismatch }
+import ./compare { accounts_for, compare, Mismatch, reports_unknown }
 import ./decision { Decision }
 import ./print
-import ./symbols { is_in_table, Reader, TableName }
+import ./symbols { is_in_table, Reader, Symbol, TableName }
 
 // A `diagram` is the description that stands in for one.
 pub type PassageKind = text | diagram
@@ -34,12 +34,13 @@ pub fn Page.transcripts(self) -> List<Transcript> { @passages.map(passage => pas
 // Returns the page that these transcripts make, once they've been compared with their print. A
 // passage keeps its decisions only if it's in the same place, and says just what it did.
 pub fn Page.compared(self, transcripts: [Transcript], tables: Map<Text, OpenTable>) -> Page {
+  claim result.revision > @revision
   claim result.passages.size == transcripts.size
   claim every at, passage in result.passages {
     passage.transcript == transcripts[at]
       and tables.get(transcripts[at].table) is some(open)
-      and passage.refers_unknown_cells(open)
-      and (passage.is_undecided() or @passages.get(at)?.transcript == transcripts[at])
+      and passage.is_compared_by(open)
+      and passage.inherits_from(@passages.get(at))
   }
 
   var passages = List<Passage>()
@@ -51,23 +52,63 @@ pub fn Page.compared(self, transcripts: [Transcript], tables: Map<Text, OpenTabl
   Page { revision: @revision + 1, passages }
 }
 
-spec fn Passage.refers_unknown_cells(self, open: OpenTable) -> Bool {
-  @table_version == open.version and every at, word in @transcript.braille.words() {
-    is_in_table(open.reader.symbols, word) or any finding in @findings {
-      finding.mismatch.word == at and finding.mismatch.problem is :unknown_cells(_, _, _)
+pub spec fn Passage.mismatches(self) -> [Mismatch] { @findings.map(finding => finding.mismatch) }
+
+// Its findings are all that the comparison found, and nothing else.
+spec fn Passage.is_compared_by(self, open: OpenTable) -> Bool {
+  @table_version == open.version
+    and @mismatches()
+      == compare(open.reader, print.words(@transcript.print), @transcript.braille.words())
+    and hides_nothing(@mismatches(), @transcript, open.reader.symbols)
+}
+
+// Every word that's unknown to the table, different, extra or missing is among the mismatches.
+pub spec fn hides_nothing(
+  mismatches: [Mismatch],
+  transcript: Transcript,
+  symbols: [Symbol],
+) -> Bool {
+  opaque
+  brailled = transcript.braille.words()
+  accounts_for(mismatches, symbols, print.words(transcript.print), brailled)
+    and every at, word in brailled {
+      is_in_table(symbols, word) or reports_unknown(mismatches, at)
     }
+}
+
+// An unchanged passage keeps its review, and each ruling stays with the very mismatch that it was
+// about. Any other passage has no decisions.
+spec fn Passage.inherits_from(self, earlier: Passage?) -> Bool {
+  if earlier is some(same) and same.transcript == @transcript {
+    @review == same.review and every finding in @findings {
+      if finding.ruling is none {
+        every ruled in same.findings { ruled.mismatch != finding.mismatch or ruled.ruling is none }
+      } else {
+        same.findings.has(finding)
+      }
+    }
+  } else {
+    @review is none and every finding in @findings { finding.ruling is none }
   }
 }
 
-spec fn Passage.is_undecided(self) -> Bool {
-  @review is none and every finding in @findings { finding.ruling is none }
-}
-
 fn compare_passage(transcript: Transcript, open: OpenTable, earlier: read Passage?) -> Passage {
+  claim result.transcript == transcript
+  claim result.is_compared_by(open)
+  claim result.inherits_from(earlier)
+
   var rulings = Map<Mismatch, Decision>(), review: Decision? = none
   if earlier is some(same) and same.transcript == transcript {
     review = same.review
-    for finding in same.findings {
+    for at, finding in same.findings {
+      invariant every mismatch, ruling in rulings {
+        same.findings.has(Finding { mismatch, ruling })
+      }
+
+      invariant every done in same.findings[..at] {
+        done.ruling is none or rulings.has(done.mismatch)
+      }
+
       if finding.ruling is some(ruling) { rulings[finding.mismatch] = ruling }
     }
   }
@@ -84,6 +125,19 @@ pub fn Page.rule(
   finding_index: Int,
   ruling: Decision,
 ) {
+  claim succeeds
+    == (revision == old @revision
+      and (old @passages).get(passage_index) is some(named)
+      and 0 <= finding_index < named.findings.size)
+
+  // The ruling goes to the finding that it names, and nothing else changes.
+  claim self
+    == if succeeds {
+      (old self).with_ruling(passage_index, finding_index, ruling)
+    } else {
+      old self
+    }
+
   @check_revision(revision)
   edit passage = @passages.get(passage_index) else fail no_such_passage()
   edit finding = passage.findings.get(finding_index)
@@ -92,6 +146,13 @@ pub fn Page.rule(
 }
 
 pub fn Page.review(edit self, revision: Int, passage_index: Int, review: Decision) {
+  claim succeeds
+    == (revision == old @revision
+      and (old @passages).get(passage_index) is some(named)
+      and named.transcript.kind is :diagram)
+
+  claim self == if succeeds { (old self).with_review(passage_index, review) } else { old self }
+
   @check_revision(revision)
   edit passage = @passages.get(passage_index) else fail no_such_passage()
   if passage.transcript.kind is not :diagram {
@@ -99,6 +160,18 @@ pub fn Page.review(edit self, revision: Int, passage_index: Int, review: Decisio
   }
 
   passage.review = review
+}
+
+spec fn Page.with_ruling(self, at: Int, index: Int, ruling: Decision) -> Page {
+  passage = @passages.get(at) else return self
+  finding = passage.findings.get(index) else return self
+  findings = passage.findings.with_item_at(index, Finding { ..finding, ruling })
+  Page { ..self, passages: @passages.with_item_at(at, Passage { ..passage, findings }) }
+}
+
+spec fn Page.with_review(self, at: Int, review: Decision) -> Page {
+  passage = @passages.get(at) else return self
+  Page { ..self, passages: @passages.with_item_at(at, Passage { ..passage, review }) }
 }
 
 fn no_such_passage() -> error.Error { error.not_found("The page has no such passage.") }

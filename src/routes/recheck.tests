@@ -43,6 +43,19 @@ test "a new symbol ends its findings, and the other rulings stay with theirs" {
   })
 }
 
+test "a ruling doesn't pass to a different finding about the same word" {
+  with_server(() => {
+    school = School.open([(1, 1)])
+    _ = school.submit(1, [passage("and", "⠮")])
+    expect school.rule(page: 1, revision: 1).status() == 204
+    add_contraction(school)
+    _ = ask_for_recheck(school)
+    expect school.page(1).text_at("passages.0.findings.0.kind") == "different_word"
+    expect school.chapter(1).json_at("obstacles") == `[{"page":1,"holdup":"ruling_due"}]`
+    expect school.rule(page: 1, revision: 1).text_at("error") == "changed"
+  })
+}
+
 test "released pages are left alone" {
   with_server(() => {
     school = School.open([(1, 1), (2, 2)])
