@@ -3,7 +3,7 @@
 ## Open questions
 - **May a released chapter be corrected?** The spec doesn't say. Pupils already hold it, and a second copy would put its pages in two volumes, so it's frozen. There are no errata or second editions.
 - **May a later chapter go out before an earlier one?** We assume not. A cleared chapter waits for those before it, so that the volumes follow the print book.
-- **Who is "its transcriber" when several people work on a chapter?** Everyone who has ever changed one of its pages. None of them may proofread it or rule on its findings.
+- **Who is "its transcriber" when several people work on a chapter?** Everyone who has ever changed one of its pages. None of them may proofread it or rule on its findings. A ruling that someone gave before their first edit stands while its passage is unchanged, since that passage isn't their work.
 - **May a teacher approve a description that they transcribed?** The spec asks for a second person only in touch proofreading, so they may.
 - **Is one account one person?** The service has to assume so. The coordinator makes accounts and resets passwords, and so could act as anyone.
 

@@ -1,9 +1,9 @@
 // The rules that tie books, pages and duties together. `State.rules` tests them on every change,
 // whichever route made it. The routes refuse first, with a better message.
-import ./book { Book }
+import ./book { Book, Chapter }
 import ./clearance
 import ./decision { Decision }
-import ./page { Finding, Page }
+import ./page { Finding, Page, Passage }
 import ./state { State }
 
 pub fn keeps_released_work(before: State, after: State) -> Bool {
@@ -13,8 +13,19 @@ pub fn keeps_released_work(before: State, after: State) -> Bool {
 
   keeps_pages and after.books.all_changes(before.books, (_, was, now) => {
     earlier = was else return true
-    now is some(book) and book.volumes.first_items(earlier.volumes.size) == earlier.volumes
+    now is some(book) and keeps_volumes(earlier, book)
   })
+}
+
+// A volume's file is laid out afresh each time, from the book's format and where its chapters
+// begin.
+fn keeps_volumes(earlier: Book, book: Book) -> Bool {
+  book.volumes.first_items(earlier.volumes.size) == earlier.volumes
+    and (earlier.volumes.is_empty() or book.format == earlier.format)
+    and book.released_count >= earlier.released_count
+    and every at in 0..earlier.released_count {
+      book.chapters[at].pages == earlier.chapters[at].pages
+    }
 }
 
 pub fn releases_only_cleared(before: State, after: State) -> Bool {
@@ -29,12 +40,45 @@ pub fn releases_only_cleared(before: State, after: State) -> Bool {
 pub fn records_edits(before: State, after: State, user_id: Text) -> Bool {
   after.pages.all_changes(before.pages, ((id, number), was, now) => {
     if was.map(page => page.transcripts()) == now.map(page => page.transcripts()) { return true }
+    if not before.duties_of(user_id).transcribes { return false }
     after.books.get(id) is some(book) and book.chapters.any(chapter => {
       chapter.pages.has(number)
         and chapter.transcribers.has(user_id)
         and not chapter.is_signed_off()
     })
   })
+}
+
+// A decision names the revision that was read, so different text or findings need a new one.
+pub fn raises_revisions(before: State, after: State) -> Bool {
+  after.pages.all_changes(before.pages, ((id, number), was, now) => {
+    earlier = was else return true
+    page = now else return false
+    if page.transcripts() != earlier.transcripts() {
+      return page.revision > earlier.revision
+        and chapter_with(before, id, number) is some(earlier_chapter)
+        and chapter_with(after, id, number) is some(chapter)
+        and chapter.revision > earlier_chapter.revision
+    }
+
+    page.revision > earlier.revision
+      or (page.revision == earlier.revision and has_same_findings(earlier, page))
+  })
+}
+
+fn has_same_findings(earlier: Page, page: Page) -> Bool {
+  every at, passage in page.passages {
+    earlier.passages.get(at) is some(same)
+      and same.findings.size == passage.findings.size
+      and every index, finding in passage.findings {
+        same.findings[index].mismatch == finding.mismatch
+      }
+  }
+}
+
+fn chapter_with(state: State, book_id: Str, number: Int) -> Chapter? {
+  book = try state.books.get(book_id)
+  book.chapters.first_where(chapter => chapter.pages.has(number))
 }
 
 pub fn keeps_transcribers(before: State, after: State) -> Bool {
@@ -69,26 +113,40 @@ pub fn has_true_decisions(before: State, after: State, user_id: Text) -> Bool {
   after.pages.all_changes(before.pages, ((id, _), was, now) => {
     page = now else return true
     is_teacher = before.books.get(id) is some(book) and duties.is_teacher_of(book.subject)
-    earlier_page = was else Page {}
-    for at, passage in page.passages {
-      var earlier_findings = Set<Finding>(), earlier_review: Decision? = none
-      if earlier_page.passages.get(at) is some(earlier)
-          and earlier.transcript == passage.transcript {
-        earlier_findings = Set.of(earlier.findings)
-        earlier_review = earlier.review
-      }
-
-      if passage.review is some(review) and earlier_review != review {
-        if not (is_teacher and review.by == user_id) { return false }
-      }
-
-      for finding in passage.findings {
-        if finding.ruling is some(ruling) and not earlier_findings.has(finding) {
-          if not (duties.proofreads and ruling.by == user_id) { return false }
-        }
-      }
+    earlier = was else Page {}
+    every at, passage in page.passages {
+      (not has_new_review(passage, earlier.passages.get(at))
+          or (is_teacher and passage.review?.by == user_id))
+        and new_rulings(passage, earlier.passages.get(at))
+          .all(ruling => duties.proofreads and ruling.by == user_id)
     }
-
-    true
   })
+}
+
+pub fn has_independent_rulings(before: State, after: State) -> Bool {
+  after.pages.all_changes(before.pages, ((id, number), was, now) => {
+    page = now else return true
+    transcribers = chapter_with(after, id, number)?.transcribers else List<Text>()
+    earlier = was else Page {}
+    every at, passage in page.passages {
+      new_rulings(passage, earlier.passages.get(at)).all(ruling => not transcribers.has(ruling.by))
+    }
+  })
+}
+
+// A decision that's carried over to different text, or to another finding, counts as a new one.
+fn new_rulings(passage: Passage, earlier: read Passage?) -> List<Decision> {
+  var kept = Set<Finding>()
+  if earlier is some(same) and same.transcript == passage.transcript {
+    kept = Set.of(same.findings)
+  }
+
+  passage.findings.filter_map(finding => if kept.has(finding) { none } else { finding.ruling })
+}
+
+fn has_new_review(passage: Passage, earlier: read Passage?) -> Bool {
+  passage.review is not none
+    and not (earlier is some(same)
+      and same.transcript == passage.transcript
+      and same.review == passage.review)
 }

@@ -95,5 +95,10 @@ pub State is saved_state.Stored {
       "rulings come from braille readers, and reviews from the subject's teachers",
       book_rules.has_true_decisions(before, after, tx.user_id),
     )
+    tx.guard_rule(
+      "nobody rules on a chapter that they transcribed",
+      book_rules.has_independent_rulings(before, after),
+    )
+    tx.guard_rule("what has changed has a new revision", book_rules.raises_revisions(before, after))
   }
 }

@@ -33,9 +33,9 @@ fn accepted_by(id: Str) -> Decision {
   Decision { verdict: :accept, note: "", by: id, at: Moment.epoch() }
 }
 
-fn planned_book() -> Book {
+fn planned_book(format: Format = Format {}) -> Book {
   heading = Heading { title: "Animals", pages: PageRange { first: 1, last: 1 } }
-  Book("Our World", "Science", "english", Format {}, [heading])
+  Book("Our World", "Science", "english", format, [heading])
 }
 
 fn State.edit_book(edit self, make_edit: fn(edit Book) fails error.Error) {
@@ -50,7 +50,8 @@ fn State.edit_page(edit self, make_edit: fn(edit Page) fails error.Error) {
 // the chapter off, and Sunita teaches the subject.
 fn signed_off() -> State {
   var state = State {}
-  state.duties.put("pranav", Duties { proofreads: true })
+  state.duties.put("tara", Duties { transcribes: true, proofreads: true })
+  state.duties.put("pranav", Duties { transcribes: true, proofreads: true })
   state.duties.put("sunita", Duties { teaches: ["Science"] })
   state.tables.put("english", SymbolTable { version: 1, symbols: [] })
   state.books.put("book", planned_book())
@@ -109,4 +110,83 @@ test "each decision comes from someone who has that duty, in their own name" {
   expect (proofread is none) == (user == "pranav" and signer == user)
   expect (ruled is none) == (user == "pranav" and signer == user)
   expect (reviewed is none) == (user == "sunita" and signer == user)
+}
+
+test "a released volume can't be given another format" {
+  var before = signed_off()
+  before.edit_page(it => it.rule(1, 0, 0, accepted_by("pranav")))
+  before.edit_page(it => it.review(1, 0, accepted_by("sunita")))
+  before.edit_book(it => it.release(1, extents_of([2])))
+
+  var narrower = planned_book(Format { cells_per_line: 20 })
+  narrower.record_edit(1, "tara")
+  narrower.record_proofreading(0, 1, accepted_by("pranav"))
+  narrower.release(1, extents_of([2]))
+  expect broken_rule(before, "meera", state => state.books.put("book", narrower))
+    == "released work never changes"
+}
+
+test "only a transcriber edits a page" {
+  user = each("tara", "sunita")
+  broken = broken_rule(signed_off(), user, state => {
+    state.pages.put(("book", 1), Page { revision: 2 })
+    state.edit_book(it => it.record_edit(1, user))
+  })
+
+  if user == "tara" {
+    expect broken is none
+  } else {
+    expect broken == "an edit names its transcriber, and undoes the sign-off"
+  }
+}
+
+test "a braille reader can't rule on a chapter that they transcribed" {
+  expect broken_rule(
+    signed_off(),
+    "tara",
+    state => state.edit_page(it => it.rule(1, 0, 0, accepted_by("tara"))),
+  ) == "nobody rules on a chapter that they transcribed"
+}
+
+test "a decision can't be moved to another finding, or to other text" {
+  (decided, moved_to) = each(("ruling", "finding"), ("ruling", "text"), ("review", "text"))
+  var before = signed_off()
+  before.edit_page(it => if decided == "ruling" {
+    it.rule(1, 0, 0, accepted_by("pranav"))
+  } else {
+    it.review(1, 0, accepted_by("sunita"))
+  })
+
+  broken = broken_rule(before, "tara", state => {
+    state.edit_book(it => it.record_edit(1, "tara"))
+    state.edit_page(it => {
+      it.revision += 1
+      edit passage = it.passages[0]
+      if moved_to == "text" {
+        passage.transcript.print = "and"
+      } else {
+        passage.findings[0].mismatch.word = 1
+      }
+    })
+  })
+
+  expect broken == "rulings come from braille readers, and reviews from the subject's teachers"
+}
+
+test "text or findings can't change under the revision that someone is reading" {
+  rule = "what has changed has a new revision"
+  expect rule == broken_rule(signed_off(), "meera", state => {
+    state.edit_page(it => it.passages[0].findings[0].mismatch.word = 1)
+  })
+
+  expect rule == broken_rule(signed_off(), "tara", state => {
+    state.pages.put(("book", 1), Page { revision: 1 })
+    state.edit_book(it => it.record_edit(1, "tara"))
+  })
+
+  // The page has a new revision here, and its chapter doesn't.
+  var unsigned = signed_off()
+  unsigned.edit_book(it => it.record_edit(1, "tara"))
+  expect rule
+    == broken_rule(unsigned, "tara", state => state.pages.put(("book", 1), Page { revision: 2 }))
 }
