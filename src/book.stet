@@ -163,10 +163,20 @@ pub fn Book.chapter(self, at: Int) -> Chapter {
 
 // Returns the index of the chapter that has this page, as long as it can still be worked on.
 pub fn Book.find_open_chapter(self, page: Int) -> Size {
+  claim if succeeds {
+    result >= @released_count
+      and @chapters.find_where(chapter => chapter.pages.has(page)) == Int(result)
+  }
+
+  claim if succeeds {
+    every volume in @volumes { not volume.pages.has(page) }
+  }
+
   at = @chapters.find_where(chapter => chapter.pages.has(page))
     else fail error.not_found("The book has no print page {page}.")
 
   @check_unreleased(at)
+  proof every_page_is_accounted_for(self, page)
   at
 }
 
@@ -174,6 +184,11 @@ fn Book.check_unreleased(self, at: Int) {
   if at < @released_count {
     fail error.conflict("Chapter {at + 1} has already been released.", code: "released")
   }
+}
+
+// If so, the next edit gives its chapter a revision that it has never had.
+pub spec fn Book.has_counted_edits(self) -> Bool {
+  @edit_count >= 0 and every chapter in @chapters { chapter.revision <= @edit_count }
 }
 
 // Call this in every change to what a page says.

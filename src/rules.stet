@@ -136,6 +136,15 @@ pub fn has_independent_rulings(before: State, after: State) -> Bool {
 
 // A decision that's carried over to different text, or to another finding, counts as a new one.
 fn new_rulings(passage: Passage, earlier: read Passage?) -> List<Decision> {
+  claim every ruling in result {
+    any finding in passage.findings {
+      finding.ruling == ruling
+        and not (earlier is some(same)
+          and same.transcript == passage.transcript
+          and same.findings.has(finding))
+    }
+  }
+
   var kept = Set<Finding>()
   if earlier is some(same) and same.transcript == passage.transcript {
     kept = Set.of(same.findings)

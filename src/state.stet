@@ -8,6 +8,7 @@ import ./page { OpenTable, Page, Transcript }
 import ./page_range { PageRange }
 import ./rules as book_rules
 import ./symbols { Reader, SymbolTable }
+import ./validity
 
 pub type State {
   pub duties: store.Table<Text, Duties> = store.Table(),       // by member id
@@ -59,46 +60,70 @@ pub fn State.open_tables(self, transcripts: [Transcript]) -> Map<Text, OpenTable
 pub State is saved_state.Stored {
   keeps_members = true
 
+  // Each rule is proved for every route, and is also tested on every change.
   fn rules(before: State, after: State, edit tx: Tx) {
     // A new table won't compile until it's listed here.
-    State { duties: _, tables, books: _, pages: _ } = after
+    State { duties, tables, books: _, pages: _ } = after
 
-    by_coordinator =
-      after.duties.all_changes(before.duties, (_, _, _) => tx.role >= coordinator_role)
-    tx.guard_rule("only a coordinator gives out duties", by_coordinator)
+    by_coordinator = duties.all_changes(before.duties, (_, _, _) => tx.role >= coordinator_role)
+    kept_duties = tx.keeps_rule("only a coordinator gives out duties", by_coordinator)
+    proved require kept_duties
 
     // Pages know that their findings are out of date only by this.
     version_rises = tables.all_changes(
       before.tables,
       (_, was, now) => (now?.version else 0) > (was?.version else 0),
     )
-    tx.guard_rule("a changed symbol table has a new version", version_rises)
+    kept_versions = tx.keeps_rule("a changed symbol table has a new version", version_rises)
+    proved require kept_versions
 
-    tx.guard_rule("released work never changes", book_rules.keeps_released_work(before, after))
-    tx.guard_rule(
+    kept_released =
+      tx.keeps_rule("released work never changes", book_rules.keeps_released_work(before, after))
+    proved require kept_released
+
+    kept_clearance = tx.keeps_rule(
       "only a cleared chapter is released",
       book_rules.releases_only_cleared(before, after),
     )
-    tx.guard_rule(
+    proved require kept_clearance
+
+    kept_edits = tx.keeps_rule(
       "an edit names its transcriber, and undoes the sign-off",
       book_rules.records_edits(before, after, tx.user_id),
     )
-    tx.guard_rule(
+    proved require kept_edits
+
+    kept_transcribers = tx.keeps_rule(
       "a chapter never forgets a transcriber",
       book_rules.keeps_transcribers(before, after),
     )
-    tx.guard_rule(
+    proved require kept_transcribers
+
+    kept_proofreaders = tx.keeps_rule(
       "a touch proofreader signs for themselves",
       book_rules.has_true_proofreaders(before, after, tx.user_id),
     )
-    tx.guard_rule(
+    proved require kept_proofreaders
+
+    kept_decisions = tx.keeps_rule(
       "rulings come from braille readers, and reviews from the subject's teachers",
       book_rules.has_true_decisions(before, after, tx.user_id),
     )
-    tx.guard_rule(
+    proved require kept_decisions
+
+    kept_independence = tx.keeps_rule(
       "nobody rules on a chapter that they transcribed",
       book_rules.has_independent_rulings(before, after),
     )
-    tx.guard_rule("what has changed has a new revision", book_rules.raises_revisions(before, after))
+    proved require kept_independence
+
+    raises_revisions = book_rules.raises_revisions(before, after)
+    tx.guard_rule("what has changed has a new revision", raises_revisions)
+
+    // Only the tests that break a rule on purpose skip proofs.
+    if not tx.skips_proof {
+      proved require if validity.counts_edits(before) { validity.counts_edits(after) }
+      proved require if validity.counts_edits(before) { raises_revisions }
+    }
   }
 }

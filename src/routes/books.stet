@@ -94,8 +94,8 @@ data NewBook is Json {
 }
 
 fn create(caller: Staff<Text>, request: Request, new: NewBook) -> Response {
-  book = Book(new.title, new.subject, new.table, new.format, new.chapters)
   database.write(request, caller, (state, tx) => {
+    book = Book(new.title, new.subject, new.table, new.format, new.chapters)
     _ = state.table(new.table)  // This fails if there's no such table.
     id = tx.new_id()
     state.books.insert(id, book)
