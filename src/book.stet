@@ -67,13 +67,17 @@ pub Book is store.Row
 // A page of a released chapter is in exactly one volume, and any other page is in none.
 pub proof fn every_page_is_accounted_for(book: Book, page: Int) {
   claim book.volumes.count(volume => volume.pages.first <= page <= volume.pages.last)
-    == if is_in_first_chapters(book, book.released_count, page) { 1 } else { 0 }
+    == if book.has_released(page) { 1 } else { 0 }
 
   if book.released_count > 0 {
     chapters_leave_no_gap(book, book.released_count, page)
     last = book.chapters[book.released_count - 1].pages.last
     each_page_once(book.volumes, book.chapters[0].pages.first, last, page)
   }
+}
+
+pub spec fn Book.has_released(self, page: Int) -> Bool {
+  is_in_first_chapters(self, @released_count, page)
 }
 
 spec fn is_in_first_chapters(book: Book, count: Int, page: Int) -> Bool {

@@ -73,7 +73,7 @@ fn read_line(line: Str) -> List<Cell>? {
 pub spec fn dotted(cells: [Cell]) -> [Cell] { cells.filter(cell => cell != blank) }
 
 // A word ends at a blank cell, or at the end of its line, and nowhere else.
-spec fn words_in(lines: [List<Cell>]) -> [List<Cell>] {
+pub spec fn words_in(lines: [List<Cell>]) -> [List<Cell>] {
   lines.flat_map(
     line => line.split_where(cell => cell == blank).filter(cells => not cells.is_empty())
   )

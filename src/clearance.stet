@@ -58,9 +58,9 @@ pub fn is_cleared(state: State, book_id: Str, chapter: Chapter) -> Bool {
 
 // The page has been compared through today's tables, and people have accepted all that they had to.
 spec fn is_settled(state: State, book_id: Str, number: Int) -> Bool {
-  state.pages.row((book_id, number)) is some(page) and every passage in page.passages {
-    state.tables.row(passage.transcript.table)?.version == passage.table_version
-      and (passage.transcript.kind is :text or passage.review?.verdict == :accept)
-      and every finding in passage.findings { finding.ruling?.verdict == :accept }
-  }
+  state.pages.row((book_id, number)) is some(page)
+    and page.is_accepted()
+    and every passage in page.passages {
+      state.tables.row(passage.transcript.table)?.version == passage.table_version
+    }
 }

@@ -15,7 +15,7 @@ pub data Mismatch { word: Size, problem: Problem }
 pub fn compare(reader: Reader, printed: [Text], brailled: [Sequence]) -> List<Mismatch> {
   // A word with cells that are missing from the table is always reported, whatever the print says.
   claim every at in 0..brailled.size {
-    is_in_table(reader.symbols, brailled[at]) or reports_unknown(result, at)
+    is_in_table(reader.symbols, brailled[at].cells) or reports_unknown(result, at)
   }
 
   // Braille passes in silence only if it reads as the print does, word for word.
@@ -25,11 +25,10 @@ pub fn compare(reader: Reader, printed: [Text], brailled: [Sequence]) -> List<Mi
   }
 
   // Nor can one mismatch hide behind another.
-  claim accounts_for(result, reader.symbols, printed, brailled)
+  claim is_complete(result, reader.symbols, printed, brailled)
 
   readings = brailled.map(word => reader.read(word))
-  partners = propose_partners(printed, readings)
-  list_mismatches(printed, brailled, readings, partners, proof_only(reader.symbols))
+  list_mismatches(printed, brailled, readings, propose_partners(printed, readings))
 }
 
 pub spec fn reports_unknown(mismatches: [Mismatch], word: Int) -> Bool {
@@ -39,36 +38,32 @@ pub spec fn reports_unknown(mismatches: [Mismatch], word: Int) -> Bool {
 }
 
 // Whether the braille reads as the print does, once the words that the mismatches name are struck
-// out of both. It works back from the end.
-pub spec fn accounts_for(
+// out of both.
+pub spec fn is_complete(
   mismatches: [Mismatch],
   symbols: [Symbol],
   printed: [Text],
   brailled: [Sequence],
 ) -> Bool {
-  decreases mismatches.size + brailled.size
-
-  if mismatches.last() is some(last) and last.braille_end() == brailled.size {
-    start = printed.size - last.print_words().size
-    return start >= 0
-      and printed[start..] == last.print_words()
-      and accounts_for(
-        mismatches[..mismatches.size - 1],
-        symbols,
-        printed[..start],
-        brailled[..last.word],
-      )
+  any readings: List<Reading> {
+    readings.size == brailled.size
+      and accounts_for(mismatches, printed, readings)
+      and every at, reading in readings {
+        if reading is :text(reads) { reads_as(symbols, brailled[at], reads) }
+      }
   }
+}
 
-  word = brailled.last() else return printed.is_empty() and mismatches.is_empty()
-  printed.last() is some(text)
-    and reads_as(symbols, word, text)
-    and accounts_for(
-      mismatches,
-      symbols,
-      printed[..printed.size - 1],
-      brailled[..brailled.size - 1],
-    )
+spec fn accounts_for(mismatches: [Mismatch], printed: [Text], readings: [Reading]) -> Bool {
+  corrected(readings, mismatches) == printed.map(word => Reading.text(word))
+}
+
+// Makes each mismatch's correction, from the last to the first. It's none if they're out of order.
+spec fn corrected(readings: [Reading], mismatches: [Mismatch]) -> [Reading]? {
+  last = mismatches.last() else return readings
+  if not (last.word <= last.braille_end() <= readings.size) { return none }
+  start = try corrected(readings[..last.word], mismatches[..mismatches.size - 1])
+  start + last.print_words().map(word => Reading.text(word)) + readings[last.braille_end()..]
 }
 
 spec fn Mismatch.braille_end(self) -> Int {
@@ -77,8 +72,9 @@ spec fn Mismatch.braille_end(self) -> Int {
 
 spec fn Mismatch.print_words(self) -> [Text] {
   match @problem {
-    :unknown_cells(_, _, some(print)) | :different_word(_, _, print) => [print]
-    :unknown_cells(_, _, none) | :extra_word(_, _) => []
+    :unknown_cells(_, _, expected) => if expected is some(print) { [print] } else { [] }
+    :different_word(_, _, print) => [print]
+    :extra_word(_, _) => []
     :missing_words(words) => words
   }
 }
@@ -106,14 +102,9 @@ fn list_mismatches(
   brailled: [Sequence],
   readings: [Reading],
   partners: [Size?],
-  symbols: ProofOnly<List<Symbol>>,
 ) -> List<Mismatch> {
   require readings.size == brailled.size, partners.size == brailled.size
-  proved require every at, reading in readings {
-    if reading is :text(reads) { reads_as(symbols, brailled[at], reads) }
-  }
-
-  claim accounts_for(result, symbols, printed, brailled)
+  claim accounts_for(result, printed, readings)
   claim every at in 0..readings.size {
     if readings[at] is :unknown(_) { reports_unknown(result, at) }
   }
@@ -125,8 +116,7 @@ fn list_mismatches(
 
   var found = List<Mismatch>(), next: Size = 0
   for word, reading in readings {
-    invariant next <= printed.size
-      and accounts_for(found, symbols, printed[..next], brailled[..word])
+    invariant next <= printed.size and accounts_for(found, printed[..next], readings[..word])
     invariant if found.last() is some(last) { last.braille_end() <= word }
     invariant if found.is_empty() {
       next == word and every at in 0..word { readings[at] == :text(printed[at]) }
@@ -138,7 +128,7 @@ fn list_mismatches(
         found.push(Mismatch { word, problem: :missing_words(printed[next..partner]) })
       }
 
-      prove accounts_for(found, symbols, printed[..partner], brailled[..word])
+      prove accounts_for(found, printed[..partner], readings[..word])
       expected = printed[partner]
       next = partner + 1
     }

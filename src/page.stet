@@ -1,7 +1,7 @@
 // One print page: its passages, what the comparison found in each, and what people decided.
 import error
-import ./braille { Braille }
-import ./compare { accounts_for, compare, Mismatch, reports_unknown }
+import ./braille { Braille, words_in }
+import ./compare { compare, is_complete, Mismatch, reports_unknown }
 import ./decision { Decision }
 import ./print
 import ./symbols { is_in_table, Reader, Symbol, TableName }
@@ -56,24 +56,22 @@ pub spec fn Passage.mismatches(self) -> [Mismatch] { @findings.map(finding => fi
 
 // Its findings are all that the comparison found, and nothing else.
 spec fn Passage.is_compared_by(self, open: OpenTable) -> Bool {
+  (printed, brailled) = (print.words(@transcript.print), @transcript.braille.words())
   @table_version == open.version
-    and @mismatches()
-      == compare(open.reader, print.words(@transcript.print), @transcript.braille.words())
-    and hides_nothing(@mismatches(), @transcript, open.reader.symbols)
+    and @mismatches() == compare(open.reader, printed, brailled)
+    and is_complete(@mismatches(), open.reader.symbols, printed, brailled)
+    and refers_unknown_cells(@mismatches(), @transcript.braille, open.reader.symbols)
 }
 
-// Every word that's unknown to the table, different, extra or missing is among the mismatches.
-pub spec fn hides_nothing(
+pub spec fn refers_unknown_cells(
   mismatches: [Mismatch],
-  transcript: Transcript,
+  braille: Braille,
   symbols: [Symbol],
 ) -> Bool {
   opaque
-  brailled = transcript.braille.words()
-  accounts_for(mismatches, symbols, print.words(transcript.print), brailled)
-    and every at, word in brailled {
-      is_in_table(symbols, word) or reports_unknown(mismatches, at)
-    }
+  every at, word in words_in(braille.lines) {
+    is_in_table(symbols, word) or reports_unknown(mismatches, at)
+  }
 }
 
 // An unchanged passage keeps its review, and each ruling stays with the very mismatch that it was
@@ -172,6 +170,13 @@ spec fn Page.with_ruling(self, at: Int, index: Int, ruling: Decision) -> Page {
 spec fn Page.with_review(self, at: Int, review: Decision) -> Page {
   passage = @passages.get(at) else return self
   Page { ..self, passages: @passages.with_item_at(at, Passage { ..passage, review }) }
+}
+
+pub spec fn Page.is_accepted(self) -> Bool {
+  every passage in @passages {
+    (passage.transcript.kind is :text or passage.review?.verdict == :accept)
+      and every finding in passage.findings { finding.ruling?.verdict == :accept }
+  }
 }
 
 fn no_such_passage() -> error.Error { error.not_found("The page has no such passage.") }

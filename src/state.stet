@@ -22,7 +22,16 @@ pub State is store.Tables
 pub const database = saved_state.Database<State>.new()
 
 // Someone who hasn't been given any duties can only read.
-pub fn State.duties_of(self, member_id: Str) -> Duties { @duties.get(member_id) else Duties {} }
+pub fn State.duties_of(self, member_id: Str) -> Duties {
+  // The rules and the routes both call this, so only this claim would notice a mistake in it.
+  claim if @duties.row(member_id) is some(given) {
+    result == given
+  } else {
+    not result.transcribes and not result.proofreads and result.teaches.is_empty()
+  }
+
+  @duties.get(member_id) else Duties {}
+}
 
 pub fn State.book(self, id: Str) -> Book { error.found(@books.get(id)) }
 
@@ -47,6 +56,14 @@ pub fn State.table(self, name: Str) -> SymbolTable {
 pub fn State.table_version(self, name: Str) -> Int? { @tables.read(name, saved => saved.version) }
 
 pub fn State.open_tables(self, transcripts: [Transcript]) -> Map<Text, OpenTable> {
+  claim if succeeds {
+    every name, opened in result {
+      @tables.row(name) is some(saved)
+        and opened.version == saved.version
+        and opened.reader.symbols == saved.symbols
+    }
+  }
+
   var open = Map<Text, OpenTable>()
   for transcript in transcripts {
     if open.has(transcript.table) { continue }
@@ -124,6 +141,10 @@ pub State is saved_state.Stored {
     if not tx.skips_proof {
       proved require if validity.counts_edits(before) { validity.counts_edits(after) }
       proved require if validity.counts_edits(before) { raises_revisions }
+      proved require if validity.refers_all_unknown(before) { validity.refers_all_unknown(after) }
+      proved require if validity.has_released_only_accepted(before) {
+        validity.has_released_only_accepted(after)
+      }
     }
   }
 }

@@ -123,8 +123,8 @@ spec fn spelling(symbols: [Symbol], cells: [Cell], previous: Str?) -> [u8]? {
   symbol.print.bytes + try spelling(symbols, cells[symbol.braille.cells.size..], symbol.kind)
 }
 
-pub spec fn is_in_table(symbols: [Symbol], word: Sequence) -> Bool {
-  spelling(symbols, word.cells, start_of_word) is not none
+pub spec fn is_in_table(symbols: [Symbol], word: [Cell]) -> Bool {
+  spelling(symbols, word, start_of_word) is not none
 }
 
 pub spec fn reads_as(symbols: [Symbol], word: Sequence, text: Text) -> Bool {
@@ -184,7 +184,7 @@ fn Reader.find_exactly(self, cells: [Cell], previous: Str?) -> Size? {
 pub type Reading = text(Text) | unknown(List<Sequence>)
 
 pub fn Reader.read(self, word: Sequence) -> Reading {
-  claim (result is :text(_)) == is_in_table(@symbols, word)
+  claim (result is :text(_)) == is_in_table(@symbols, word.cells)
   claim if result is :text(reads) { reads_as(@symbols, word, reads) }
 
   var text = "", unknown = List<Sequence>(), rest = word.cells[..]

@@ -1,11 +1,52 @@
 // What's true of the stored rows at all times. A new server starts out so, and `State.rules` proves
 // that every change keeps it so. None of this is tested as the server runs.
+import ./book { Book }
+import ./page { Page, Passage, refers_unknown_cells }
 import ./state { State }
+import ./symbols { SymbolTable }
 
-pub proof fn a_new_state_is_valid() { claim counts_edits(State {}) }
+pub proof fn a_new_state_is_valid() {
+  claim counts_edits(State {})
+  claim refers_all_unknown(State {})
+  claim has_released_only_accepted(State {})
+}
 
 pub spec fn counts_edits(state: State) -> Bool {
   every id: Text {
     if state.books.row(id) is some(book) { book.has_counted_edits() }
+  }
+}
+
+// Each word that's missing from today's table has a finding, unless its passage is held for a
+// recheck.
+pub spec fn refers_all_unknown(state: State) -> Bool {
+  every id: Text {
+    every number: Int {
+      if state.pages.row((id, number)) is some(page) {
+        every passage in page.passages {
+          is_referred_or_stale(passage, state.tables.row(passage.transcript.table))
+        }
+      }
+    }
+  }
+}
+
+spec fn is_referred_or_stale(passage: Passage, table: SymbolTable?) -> Bool {
+  current = table else return false
+  if passage.table_version == current.version {
+    refers_unknown_cells(passage.mismatches(), passage.transcript.braille, current.symbols)
+  } else {
+    passage.table_version < current.version
+  }
+}
+
+// Every page of every volume is stored, with all of its findings and descriptions accepted.
+pub spec fn has_released_only_accepted(state: State) -> Bool {
+  every id: Text {
+    every number: Int {
+      if state.books.row(id) is some(book) and book.has_released(number) {
+        state.pages.row((id, number)) is some(page) and page.is_accepted()
+      }
+    }
   }
 }

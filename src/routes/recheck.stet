@@ -2,6 +2,7 @@
 import json { Json }
 import server/http { Request, Staff }
 import server/verbs { Verbs }
+import ../book { every_page_is_accounted_for }
 import ../clearance
 import ../state { database, State }
 
@@ -33,7 +34,9 @@ fn recheck(caller: Staff<Text>, request: Request, id: Str) -> Rechecked {
 
 // Returns false if the page didn't need it.
 fn recheck_page(edit state: State, id: Str, number: Int) -> Bool {
-  if state.book(id).volumes.any(volume => volume.pages.has(number)) { return false }
+  book = state.book(id)
+  if book.volumes.any(volume => volume.pages.has(number)) { return false }
+  proof every_page_is_accounted_for(book, number)
   if not clearance.holdups(state, id, number).has(:table_changed) { return false }
 
   page = state.page(id, number)
