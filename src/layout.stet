@@ -3,6 +3,7 @@ import json { Json }
 import ./braille { blank, Cell }
 import ./page { Page }
 import ./page_range { PageNumber }
+import ./specs/wrapping { all_rows_of, rows_of, without_trailing }
 
 pub type LineWidth = Int where 20 <= it <= 60
 pub type SheetHeight = Int where 10 <= it <= 50
@@ -22,15 +23,20 @@ pub fn Format.text_lines_per_sheet(self) -> Int { @lines_per_sheet - 1 }
 pub fn Format.text_lines_per_volume(self) -> Int { @text_lines_per_sheet() * @sheets_per_volume }
 
 // Breaks a line at its blanks. A word that's wider than a whole line is cut.
-fn wrap(line: [Cell], width: LineWidth, emit: fn([Cell])) {
-  var rest = trim_end(line)
+fn wrap(line: [Cell], width: LineWidth) -> List<[Cell]> {
+  claim result == rows_of(without_trailing(line), width)
+
+  var rows = List<[Cell]>(), rest = trim_end(line)
   while rest.size > width {
+    invariant rows + rows_of(rest, width) == rows_of(without_trailing(line), width)
+
     end = rest[..=width].find_last_where(cell => cell == blank) else width
-    emit(trim_end(rest[..end]))
+    rows.push(trim_end(rest[..end]))
     rest = trim_start(rest[end..])
   }
 
-  emit(rest)
+  rows.push(rest)
+  rows
 }
 
 fn trim_start(cells: [Cell]) -> [Cell] {
@@ -66,17 +72,35 @@ fn spread(left: [Cell], filler: Cell, right: [Cell], width: LineWidth) -> List<C
 
 // Every print page, even a blank one, begins with a rule that ends in its number, so that a pupil
 // can find the page that the class is on.
-fn each_line(number: PageNumber, page: Page, width: LineWidth, emit: fn([Cell])) {
-  emit(spread([], page_rule, number_cells(number), width))
-  for passage in page.passages {
-    for line in passage.transcript.braille.lines { wrap(line, width, emit) }
-  }
+fn page_heading(number: PageNumber, width: LineWidth) -> List<Cell> {
+  spread([], page_rule, number_cells(number), width)
 }
 
-pub fn count_lines(number: PageNumber, page: Page, format: Format) -> Size {
-  var count: Size = 0
-  each_line(number, page, format.cells_per_line, _ => count += 1)
-  count
+fn wrap_page(page: Page, width: LineWidth) -> List<[Cell]> {
+  claim result == all_rows_of(page.braille_lines(), width)
+
+  var rows = List<[Cell]>()
+  for at, passage in page.passages {
+    invariant rows == all_rows_of(
+      page.passages[..at].map(done => done.transcript).flat_map(done => done.braille.lines),
+      width,
+    )
+
+    spec earlier = rows
+    for index, line in passage.transcript.braille.lines {
+      invariant rows == earlier + all_rows_of(passage.transcript.braille.lines[..index], width)
+
+      rows.append(wrap(line, width))
+    }
+  }
+
+  rows
+}
+
+pub fn count_lines(page: Page, format: Format) -> Size {
+  claim result == 1 + all_rows_of(page.braille_lines(), format.cells_per_line).size
+
+  1 + wrap_page(page, format.cells_per_line).size
 }
 
 // `:brf` is Braille ASCII, which embossers take.
@@ -97,10 +121,13 @@ pub fn Sheets.new(format: Format, encoding: Encoding, volume_number: Int?) -> Sh
 }
 
 pub fn Sheets.add_page(edit self, number: PageNumber, page: Page) {
-  each_line(number, page, @format.cells_per_line, line => {
-    @write_line(line)
-    if @lines_on_sheet == @format.text_lines_per_sheet() { @end_sheet() }
-  })
+  @add_line(page_heading(number, @format.cells_per_line))
+  for row in wrap_page(page, @format.cells_per_line) { @add_line(row) }
+}
+
+fn Sheets.add_line(edit self, cells: [Cell]) {
+  @write_line(cells)
+  if @lines_on_sheet == @format.text_lines_per_sheet() { @end_sheet() }
 }
 
 // Does nothing if the sheet is still empty.

@@ -1,9 +1,7 @@
 import ./samples { brailled, page_of }
 
 fn wrapped(line: Str) -> List<Text> {
-  var rows = List<Text>()
-  wrap(brailled(line).lines[0], 20, row => rows.push(braille.to_ascii(row)))
-  rows
+  wrap(brailled(line).lines[0], 20).map(row => braille.to_ascii(row))
 }
 
 expect wrapped("") == [""]
@@ -17,10 +15,10 @@ expect wrapped("  " + "⠁".repeat(19)) == ["", "A".repeat(19)]
 test "wrapping loses no cell, and no line is too wide" (words: List<List<Cell>>, width: LineWidth) {
   line = words.flat_map(word => word + [blank])
   var kept = List<Cell>()
-  wrap(line, width, row => {
+  for row in wrap(line, width) {
     expect row.size <= width
     kept.extend(row)
-  })
+  }
 
   expect kept.filter(cell => cell != blank) == line.filter(cell => cell != blank)
 }

@@ -1,6 +1,6 @@
 // One print page: its passages, what the comparison found in each, and what people decided.
 import error
-import ./braille { Braille, words_in }
+import ./braille { Braille, Cell, words_in }
 import ./compare { compare, is_complete, Mismatch, reports_unknown }
 import ./decision { Decision }
 import ./print
@@ -30,6 +30,10 @@ pub data Page { revision: Int = 0, passages: List<Passage> = [] }
 pub data OpenTable { version: Int, reader: Reader }
 
 pub fn Page.transcripts(self) -> List<Transcript> { @passages.map(passage => passage.transcript) }
+
+pub spec fn Page.braille_lines(self) -> [List<Cell>] {
+  @passages.map(passage => passage.transcript).flat_map(transcript => transcript.braille.lines)
+}
 
 // Returns the page that these transcripts make, once they've been compared with their print. A
 // passage keeps its decisions only if it's in the same place, and says just what it did.

@@ -17,8 +17,7 @@ pub fn release(state: State, book_id: Str, chapter_count: Int) -> Book {
 
     var lines = List<Size>()
     for number in chapter.pages.first..=chapter.pages.last {
-      count =
-        state.pages.read((book_id, number), page => layout.count_lines(number, page, book.format))
+      count = state.pages.read((book_id, number), page => layout.count_lines(page, book.format))
       lines.push(count else panic("a cleared chapter has all of its pages"))
     }
 
