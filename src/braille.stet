@@ -9,7 +9,14 @@ const first_pattern = 0x2800
 
 pub fn cell_of(pattern: Char) -> Cell? { Cell.of(try u8.of(Int(pattern) - first_pattern)) }
 
+// U+2800 and the 63 patterns after it, in UTF-8.
+pub spec fn unicode_bytes(cells: [Cell]) -> [u8] {
+  cells.flat_map(cell => [0xe2, 0xa0, u8(0x80 + cell)])
+}
+
 pub fn to_unicode(cells: [Cell]) -> Text {
+  claim result.bytes == unicode_bytes(cells)
+
   var text = ""
   for cell in cells {
     text.push_char(Char.of(first_pattern + u32(cell)) else panic("every cell has a pattern"))
@@ -21,7 +28,11 @@ pub fn to_unicode(cells: [Cell]) -> Text {
 // Braille ASCII, in the order of the cells' values.
 const ascii = ` A1B'K2L@CIF/MSP"E3H9O6R^DJG>NTQ,*5<-U8V.%[$+X!&;:4\0Z7(_?W]#Y)=`
 
+pub spec fn ascii_bytes(cells: [Cell]) -> [u8] { cells.map(cell => ascii[cell]) }
+
 pub fn to_ascii(cells: [Cell]) -> Text {
+  claim result.bytes == ascii_bytes(cells)
+
   var text = ""
   for cell in cells { text.push_char(Char(ascii[cell])) }
   text

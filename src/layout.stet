@@ -3,6 +3,7 @@ import json { Json }
 import ./braille { blank, Cell }
 import ./page { Page }
 import ./page_range { PageNumber }
+import ./specs/files
 import ./specs/wrapping { all_rows_of, rows_of, without_trailing }
 
 pub type LineWidth = Int where 20 <= it <= 60
@@ -52,12 +53,13 @@ fn trim_end(cells: [Cell]) -> [Cell] {
 }
 
 // These are the only cells that the layout adds. English and Bharati braille agree on them.
-const page_rule: Cell = 0b100100                                  // dots 3 6
-const number_sign: Cell = 0b111100                                // dots 3 4 5 6
-const digits: [Cell; 10] = [26, 1, 3, 9, 25, 17, 11, 27, 19, 10]  // the letters j, and a to i
+pub const page_rule: Cell = 0b100100                                  // dots 3 6
+pub const number_sign: Cell = 0b111100                                // dots 3 4 5 6
+pub const digits: [Cell; 10] = [26, 1, 3, 9, 25, 17, 11, 27, 19, 10]  // the letters j, and a to i
 
 fn number_cells(number: Int) -> List<Cell> {
   require number >= 0
+  claim result == files.numeral(number)
 
   var cells: List<Cell> = [number_sign]
   decimal = "{number}"
@@ -67,6 +69,8 @@ fn number_cells(number: Int) -> List<Cell> {
 
 // Returns a full line, with `filler` between its two ends.
 fn spread(left: [Cell], filler: Cell, right: [Cell], width: LineWidth) -> List<Cell> {
+  claim result == files.filled_out(left, filler, right, width)
+
   left + List.filled(width - left.size - right.size, filler) + right
 }
 
@@ -108,37 +112,39 @@ pub type Encoding = brf | unicode
 
 // A file for an embosser, as it's written. A proof copy has no volume number.
 pub type Sheets {
-  format: Format,
-  encoding: Encoding,
-  volume_number: Int?,
+  pub readonly format: Format,
+  pub readonly encoding: Encoding,
+  pub readonly volume_number: Int?,
   text: Text = "",
-  sheet_number: Int = 1,
-  lines_on_sheet: Int = 0,
+  line_count: Size = 0,  // Footers aren't counted.
+  pub readonly lines: ProofOnly<List<List<Cell>>> = proof_only([]),
 }
+  claim @line_count == @lines.size
+  claim @text.bytes == files.written(@lines, @format, @encoding, @volume_number)
 
 pub fn Sheets.new(format: Format, encoding: Encoding, volume_number: Int?) -> Sheets {
   Sheets { format, encoding, volume_number }
 }
 
 pub fn Sheets.add_page(edit self, number: PageNumber, page: Page) {
+  claim @lines
+    == old @lines
+      + [files.heading(number, @format)]
+      + all_rows_of(page.braille_lines(), @format.cells_per_line)
+
   @add_line(page_heading(number, @format.cells_per_line))
   for row in wrap_page(page, @format.cells_per_line) { @add_line(row) }
 }
 
-fn Sheets.add_line(edit self, cells: [Cell]) {
-  @write_line(cells)
-  if @lines_on_sheet == @format.text_lines_per_sheet() { @end_sheet() }
-}
-
 // Does nothing if the sheet is still empty.
 pub fn Sheets.end_sheet(edit self) {
-  if @lines_on_sheet == 0 { return }
-  while @lines_on_sheet < @format.text_lines_per_sheet() { @write_line([]) }
-  volume = @volume_number.map(number => number_cells(number)) else List<Cell>()
-  @write_line(spread(volume, blank, number_cells(@sheet_number), @format.cells_per_line))
-  @text.add("\u{c}")
-  @sheet_number += 1
-  @lines_on_sheet = 0
+  claim @lines == files.padded(old @lines, @format)
+
+  for at in @line_count..@line_count.round_up(@format.text_lines_per_sheet()) {
+    invariant @lines == old @lines + range_list(old @line_count, at).map(_ => List<Cell>())
+
+    @add_line([])
+  }
 }
 
 pub fn Sheets.finish(take self) -> Text {
@@ -146,12 +152,34 @@ pub fn Sheets.finish(take self) -> Text {
   @text
 }
 
-fn Sheets.write_line(edit self, cells: [Cell]) {
-  @text.add(match @encoding {
+fn Sheets.add_line(edit self, cells: [Cell]) {
+  claim @lines == old @lines + [cells]
+
+  write_line(edit @text, cells, @encoding)
+  @line_count += 1
+  @lines = proof_only(@lines + [cells])
+
+  per_sheet = @format.text_lines_per_sheet()
+  if @line_count % per_sheet == 0 {
+    write_line(edit @text, footer(@volume_number, @line_count / per_sheet, @format), @encoding)
+    @text.add("\u{c}")
+  }
+}
+
+fn footer(volume_number: Int?, sheet_number: Int, format: Format) -> List<Cell> {
+  claim result == files.footer(volume_number, sheet_number, format)
+
+  volume = volume_number.map(number => number_cells(number)) else List<Cell>()
+  spread(volume, blank, number_cells(sheet_number), format.cells_per_line)
+}
+
+fn write_line(edit text: Text, cells: [Cell], encoding: Encoding) {
+  claim text.bytes == (old text).bytes + files.encoded(cells, encoding)
+
+  text.add(match encoding {
     :brf => braille.to_ascii(cells)
     :unicode => braille.to_unicode(cells)
   })
 
-  @text.add("\r\n")
-  @lines_on_sheet += 1
+  text.add("\r\n")
 }

@@ -7,6 +7,7 @@ import ./duties { coordinator_role, Duties }
 import ./page { OpenTable, Page, Transcript }
 import ./page_range { PageRange }
 import ./rules as book_rules
+import ./specs/files { PrintPage }
 import ./symbols { Reader, SymbolTable }
 import ./validity
 
@@ -37,6 +38,28 @@ pub fn State.book(self, id: Str) -> Book { error.found(@books.get(id)) }
 
 pub fn State.page(self, book_id: Str, number: Int) -> Page {
   error.found(@pages.get((book_id, number)))
+}
+
+pub spec fn State.print_pages(
+  self,
+  book_id: Str,
+  book: Book,
+  first: Int,
+  last: Int,
+) -> [PrintPage] {
+  range_list(first, last + 1).map(number => @print_page(book_id, book, number))
+}
+
+pub spec fn State.print_page(self, book_id: Str, book: Book, number: Int) -> PrintPage {
+  PrintPage {
+    number,
+    begins_chapter: any chapter in book.chapters { chapter.pages.first == number },
+    lines: if 1 <= number <= Int.max_value() and @pages.row((book_id, number)) is some(page) {
+      page.braille_lines()
+    } else {
+      []
+    },
+  }
 }
 
 pub fn State.check_submitted(self, book_id: Str, wanted: PageRange) {

@@ -4,6 +4,7 @@ import server/http { Request, Response, SignedIn }
 import server/verbs { Verbs }
 import ../layout { Encoding, Sheets }
 import ../page_range { PageRange }
+import ../specs/files { file_of, flow }
 import ../state { database, State }
 import ./decisions { Ordinal }
 
@@ -54,9 +55,22 @@ fn emboss(
   encoding: Encoding,
   volume_number: Int?,
 ) -> Text {
+  claim succeeds == (state.books.row(id) is not none)
+  claim if succeeds and state.books.row(id) is some(stored) {
+    result.bytes == file_of(
+      state.print_pages(id, stored, pages.first, pages.last),
+      stored.format,
+      encoding,
+      volume_number,
+    )
+  }
+
   book = state.book(id)
   var sheets = Sheets(book.format, encoding, volume_number)
-  for number in pages.first..=pages.last {
+  for number in pages.first..pages.last + 1 {
+    invariant sheets.lines
+      == flow(state.print_pages(id, book, pages.first, number - 1), book.format)
+
     if book.chapters.any(chapter => chapter.pages.first == number) { sheets.end_sheet() }
     state.pages.read((id, number), page => sheets.add_page(number, page))
       else panic("only pages that have been submitted are embossed")
