@@ -102,7 +102,7 @@ fn wrap_page(page: Page, width: LineWidth) -> List<[Cell]> {
 }
 
 pub fn count_lines(page: Page, format: Format) -> Size {
-  claim result == 1 + all_rows_of(page.braille_lines(), format.cells_per_line).size
+  claim result == files.line_count(page.braille_lines(), format)
 
   1 + wrap_page(page, format.cells_per_line).size
 }

@@ -1,6 +1,7 @@
 // Divides a run of print pages among volumes.
 import ./layout { Format }
 import ./page_range { PageRange }
+import ./specs/files { sheets_for, whole_sheets }
 
 pub data Volume { pages: PageRange, sheets: Int }
 
@@ -23,11 +24,40 @@ pub spec fn run_through(volumes: [Volume], first: Int, last: Int) -> Bool {
     and every at in 1..volumes.size { volumes[at].pages.first - 1 == volumes[at - 1].pages.last }
 }
 
+pub spec fn lines_used(extents: [Extent], format: Format) -> Int {
+  claim result >= 0
+
+  extent = extents.last() else return 0
+  earlier = lines_used(extents[..extents.size - 1], format)
+  extent.lines + if extent.chapter_lines is none { earlier } else { whole_sheets(earlier, format) }
+}
+
+// No page is longer than a volume, or than its chapter.
+pub spec fn can_be_divided(extents: [Extent], format: Format) -> Bool {
+  every extent in extents {
+    extent.lines <= format.text_lines_per_volume()
+      and extent.lines <= (extent.chapter_lines else extent.lines)
+  }
+}
+
+// Whether the volume has just the sheets that its pages take, and no more than a volume may.
+// `extents` begins at print page `first`.
+pub spec fn Volume.fits(self, first: Int, extents: [Extent], format: Format) -> Bool {
+  first <= @pages.first
+    and @pages.last - first < extents.size
+    and @sheets
+      == sheets_for(lines_used(extents[@pages.first - first..=@pages.last - first], format), format)
+    and @sheets <= format.sheets_per_volume
+}
+
 // A chapter begins on a new sheet, and in a new volume unless all of it fits in this one. One
 // that's longer than a volume is split between print pages.
 pub fn divide(pages: PageRange, extents: [Extent], format: Format) -> List<Volume> {
   require extents.size == pages.size()
   claim run_through(result, pages.first, pages.last)
+  claim if can_be_divided(extents, format) {
+    every volume in result { volume.fits(pages.first, extents, format) }
+  }
 
   per_sheet = format.text_lines_per_sheet()
   var volumes = List<Volume>(), first = pages.first, used = 0
@@ -39,6 +69,13 @@ pub fn divide(pages: PageRange, extents: [Extent], format: Format) -> List<Volum
     }
 
     invariant first == pages.first or first < pages.first + at
+    invariant first >= pages.first and used == lines_used(extents[first - pages.first..at], format)
+    invariant if can_be_divided(extents, format) {
+      used <= format.text_lines_per_volume()
+        and every volume in volumes { volume.fits(pages.first, extents, format) }
+    }
+
+    proof rounding_up_fits(used, format)
 
     if extent.chapter_lines is not none { used = used.round_up(per_sheet) }
     needed = extent.chapter_lines else extent.lines
@@ -56,6 +93,7 @@ pub fn divide(pages: PageRange, extents: [Extent], format: Format) -> List<Volum
     used += extent.lines
   }
 
+  proof rounding_up_fits(used, format)
   volumes.push(Volume {
     pages: PageRange { first, last: pages.last },
     sheets: used.ceil_div(per_sheet),
@@ -72,5 +110,13 @@ pub proof fn each_page_once(volumes: [Volume], first: Int, last: Int, page: Int)
 
   if volumes.size > 1 {
     each_page_once(volumes[..volumes.size - 1], first, volumes[volumes.size - 2].pages.last, page)
+  }
+}
+
+proof fn rounding_up_fits(lines: Int, format: Format) {
+  claim sheets_for(whole_sheets(lines, format), format) == sheets_for(lines, format)
+  claim if lines <= format.text_lines_per_volume() {
+    sheets_for(lines, format) <= format.sheets_per_volume
+      and whole_sheets(lines, format) <= format.text_lines_per_volume()
   }
 }

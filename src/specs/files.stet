@@ -14,17 +14,22 @@ pub spec fn flow(pages: [PrintPage], format: Format) -> [List<Cell>] {
   start + [heading(page.number, format)] + all_rows_of(page.lines, format.cells_per_line)
 }
 
+// How many lines a print page takes, with its heading.
+pub spec fn line_count(lines: [List<Cell>], format: Format) -> Int {
+  1 + all_rows_of(lines, format.cells_per_line).size
+}
+
 // Fills the last sheet with blank lines.
 pub spec fn padded(lines: [List<Cell>], format: Format) -> [List<Cell>] {
   lines + range_list(lines.size, whole_sheets(lines.size, format)).map(_ => List<Cell>())
 }
 
-pub spec fn sheets_for(line_count: Int, format: Format) -> Int {
-  line_count.ceil_div(format.lines_per_sheet - 1)
+pub spec fn sheets_for(lines: Int, format: Format) -> Int {
+  lines.ceil_div(format.lines_per_sheet - 1)
 }
 
-pub spec fn whole_sheets(line_count: Int, format: Format) -> Int {
-  sheets_for(line_count, format) * (format.lines_per_sheet - 1)
+pub spec fn whole_sheets(lines: Int, format: Format) -> Int {
+  sheets_for(lines, format) * (format.lines_per_sheet - 1)
 }
 
 pub spec fn heading(number: Int, format: Format) -> [Cell] {
