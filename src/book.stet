@@ -95,6 +95,36 @@ proof fn chapters_leave_no_gap(book: Book, count: Int, page: Int) {
   if count > 1 { chapters_leave_no_gap(book, count - 1, page) }
 }
 
+pub proof fn chapters_are_in_order(book: Book, count: Int) {
+  require 0 <= count <= book.chapters.size
+  claim every later in 0..count {
+    every at in 0..later {
+      book.chapters[at].pages.last < book.chapters[later].pages.first
+    }
+  }
+
+  if count > 0 { chapters_are_in_order(book, count - 1) }
+}
+
+pub spec fn Book.begins_chapter(self, page: Int) -> Bool {
+  any chapter in @chapters { chapter.pages.first == page }
+}
+
+proof fn only_released_chapters_begin_in_volumes(book: Book) {
+  claim every volume in book.volumes {
+    every at in book.released_count..book.chapters.size {
+      not volume.pages.has(book.chapters[at].pages.first)
+    }
+  }
+
+  chapters_are_in_order(book, book.chapters.size)
+  prove every at in book.released_count..book.chapters.size {
+    every volume in book.volumes { not volume.pages.has(book.chapters[at].pages.first) }
+  } by {
+    every_page_is_accounted_for(book, book.chapters[at].pages.first)
+  }
+}
+
 pub fn Book.new(
   title: Title,
   subject: Subject,
@@ -133,6 +163,16 @@ fn check_contents(contents: [Heading]) {
 // Corrects the contents. Once work on a chapter has begun, it has to keep its pages, since its
 // transcribers and its sign-off are about those.
 pub fn Book.replan(edit self, contents: [Heading]) {
+  // A volume's sheets break where they did.
+  claim every volume in @volumes {
+    every page in volume.pages.first..=volume.pages.last {
+      @begins_chapter(page) == (old self).begins_chapter(page)
+    }
+  } by {
+    only_released_chapters_begin_in_volumes(old self)
+    only_released_chapters_begin_in_volumes(self)
+  }
+
   check_contents(contents)
   for at, chapter in @chapters {
     is_kept = if at < @released_count {

@@ -8,6 +8,7 @@ import ./page { OpenTable, Page, Transcript }
 import ./page_range { PageRange }
 import ./rules as book_rules
 import ./specs/files { PrintPage }
+import ./specs/sizes
 import ./symbols { Reader, SymbolTable }
 import ./validity
 
@@ -53,7 +54,7 @@ pub spec fn State.print_pages(
 pub spec fn State.print_page(self, book_id: Str, book: Book, number: Int) -> PrintPage {
   PrintPage {
     number,
-    begins_chapter: any chapter in book.chapters { chapter.pages.first == number },
+    begins_chapter: book.begins_chapter(number),
     lines: if 1 <= number <= Int.max_value() and @pages.row((book_id, number)) is some(page) {
       page.braille_lines()
     } else {
@@ -164,6 +165,9 @@ pub State is saved_state.Stored {
     if not tx.skips_proof {
       proved require if validity.counts_edits(before) { validity.counts_edits(after) }
       proved require if validity.counts_edits(before) { raises_revisions }
+      proved require if sizes.pages_fit(before) { sizes.pages_fit(after) }
+      proved require if sizes.pages_fit(before) { sizes.new_volumes_fit(before, after) }
+      proved require sizes.keeps_files(before, after)
       proved require if validity.refers_all_unknown(before) { validity.refers_all_unknown(after) }
       proved require if validity.has_released_only_accepted(before) {
         validity.has_released_only_accepted(after)

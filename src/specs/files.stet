@@ -89,3 +89,39 @@ pub proof fn sheets_have_every_cell(pages: [PrintPage], format: Format) {
 proof fn padding_has_no_dots(lines: [List<Cell>], format: Format) {
   claim padded(lines, format).flat_map(line => dotted(line)) == lines.flat_map(line => dotted(line))
 }
+
+// The embosser takes a new sheet at each form feed.
+pub proof fn files_have_their_sheets(
+  pages: [PrintPage],
+  format: Format,
+  encoding: Encoding,
+  volume: Int?,
+) {
+  claim file_of(pages, format, encoding, volume).count_of(form_feed)
+    == sheets_for(flow(pages, format).size, format)
+
+  full_sheets_are_fed(padded(flow(pages, format), format), format, encoding, volume)
+}
+
+proof fn full_sheets_are_fed(
+  lines: [List<Cell>],
+  format: Format,
+  encoding: Encoding,
+  volume: Int?,
+) {
+  claim written(lines, format, encoding, volume).count_of(form_feed)
+    == lines.size / (format.lines_per_sheet - 1)
+
+  if lines.last() is some(line) {
+    full_sheets_are_fed(lines[..lines.size - 1], format, encoding, volume)
+    no_cell_is_a_form_feed(line, encoding)
+    no_cell_is_a_form_feed(
+      footer(volume, lines.size / (format.lines_per_sheet - 1), format),
+      encoding,
+    )
+  }
+}
+
+proof fn no_cell_is_a_form_feed(line: [Cell], encoding: Encoding) {
+  claim encoded(line, encoding).count_of(form_feed) == 0
+}
