@@ -117,7 +117,6 @@ type ChapterLines = List<LineCount> where 1 <= it.size <= 4
 data Planned { lines: ChapterLines, is_released_at_once: Bool }
 type Plan = List<Planned> where 1 <= it.size <= 4
 
-// This reads the files themselves, which no claim covers.
 test "the embossed volumes have every line of every page once, in order" (plan: Plan) {
   var ranges = List<(Int, Int)>(), next = 1
   for chapter in plan {
@@ -155,10 +154,7 @@ test "a page that no volume could hold is refused" {
 
 // A volume has three sheets, each with nine lines of text.
 fn open_with_small_volumes(chapters: [(Int, Int)]) -> School {
-  school = School.open(chapters)
-  body =
-    `{"format":{"lines_per_sheet":10,"sheets_per_volume":3},` + new_book(chapters).trim_prefix(`{`)
-  School { ..school, book: "/books/{school.coordinator.post("/books", body).text_at("id")}" }
+  School.open_in_format(chapters, layout.Format { lines_per_sheet: 10, sheets_per_volume: 3 })
 }
 
 fn page_rule(number: Int) -> Text {

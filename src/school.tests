@@ -2,6 +2,7 @@
 import json
 import server/scenarios { Reply, TestClient, anonymous, as_user }
 import ./duties { Duties }
+import ./layout { Format }
 import ./main
 import ./samples { english_table }
 
@@ -74,6 +75,12 @@ pub fn School.open(chapters: [(Int, Int)], name: Str = "our") -> School {
     book: "/books/{coordinator.post("/books", new_book(chapters)).text_at("id")}",
     coordinator,
   }
+}
+
+pub fn School.open_in_format(chapters: [(Int, Int)], format: Format) -> School {
+  school = School.open(chapters)
+  body = `{"format":` + json.encode(format) + "," + new_book(chapters).trim_prefix(`{`)
+  School { ..school, book: "/books/{school.coordinator.post("/books", body).text_at("id")}" }
 }
 
 pub fn passage(print: Str, cells: Str, kind: Str = "text") -> Text {

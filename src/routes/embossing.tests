@@ -1,5 +1,11 @@
+import json
+import random { Rng }
 import server/scenarios
-import ../school { passage, School, with_server }
+import ../braille { blank, Braille, Cell, Sequence, to_ascii }
+import ../layout { Format }
+import ../samples { brailled }
+import ../school { new_book, passage, School, with_server }
+import ../symbols { Symbol }
 
 with scenarios
 
@@ -17,4 +23,155 @@ test "a proofreader gets a whole chapter to emboss, with its revision" {
     expect proof_copy.header("chapter-revision") == "2"
     expect school.proofreader.get("{path}?encoding=unicode").contains("⠠⠁\u{2800}⠉⠁⠞⠲")
   })
+}
+
+// The rest of this file reads the files back as a pupil would, knowing nothing of the layout's
+// code.
+type DrawnPage = List<Braille>
+type DrawnChapter = List<DrawnPage>
+
+test "volumes and proof copies have each page's words, whatever its cells and the format" (
+  seed: u64,
+) {
+  set_time_limit(120s)
+  var rng = random.new(seed)
+  format = Format {
+    cells_per_line: 20 + rng.below(41),
+    lines_per_sheet: 10 + rng.below(3),
+    sheets_per_volume: 6 + rng.below(2),
+  }
+
+  chapters = List.filled_by(1 + rng.below(3), _ => draw_chapter(edit rng))
+  with_server(() => {
+    school = release_all(chapters, format)
+    book = school.teacher.get(school.book)
+    var rows = Deque<Row>()
+    for at in 0..book.int_at("volumes.size") {
+      sheets = fetch_sheets(school, "volumes/{at + 1}")
+      expect sheets.size == book.int_at("volumes.{at}.sheets")
+      expect sheets.size <= format.sheets_per_volume
+      add_rows(edit rows, sheets, format, numeral(at + 1))
+    }
+
+    var first = 1
+    for at, chapter in chapters {
+      expect_chapter(edit rows, chapter, first, format)
+
+      var proof_rows = Deque<Row>()
+      add_rows(edit proof_rows, fetch_sheets(school, "chapters/{at + 1}/proof"), format, "")
+      expect_chapter(edit proof_rows, chapter, first, format)
+      expect proof_rows.is_empty()
+      first += chapter.size
+    }
+
+    expect rows.is_empty()
+  })
+}
+
+fn draw_chapter(edit rng: Rng) -> DrawnChapter {
+  List.filled_by(1 + rng.below(14), _ => List.filled_by(rng.below(4), _ => {
+    Braille { lines: List.filled_by(1 + rng.below(2), _ => draw_line(edit rng)) }
+  }))
+}
+
+// Some lines have indents and runs of blanks, and some have words that are wider than a sheet.
+fn draw_line(edit rng: Rng) -> List<Cell> {
+  spacing = [2, 6, 60][rng.below(3)]
+  List.filled_by(rng.below(81), _ => if rng.below(spacing) == 0 {
+    blank
+  } else {
+    Cell(rng.below(64))
+  })
+}
+
+// Each cell stands for a letter of its own, so that any braille can match its print.
+fn as_print(cells: [Cell]) -> Text {
+  cells.map(cell => if cell == blank { Text(" ") } else { "{Char(0xc0 + cell)}" }).join("")
+}
+
+fn release_all(chapters: [DrawnChapter], format: Format) -> School {
+  var ranges = List<(Int, Int)>(), next = 1
+  for chapter in chapters {
+    ranges.push((next, next + chapter.size - 1))
+    next += chapter.size
+  }
+
+  school = School.open_in_format(ranges, format)
+  symbols = List.filled_by(63, at => {
+    cells: List<Cell> = [Cell(at + 1)]
+    Symbol { braille: Sequence { cells }, print: as_print(cells) }
+  })
+
+  _ = school.coordinator.put("/tables/english", json.object().put("symbols", symbols).finish())
+
+  for at, chapter in chapters {
+    for offset, page in chapter {
+      passages =
+        page.map(cells => passage(cells.lines.map(line => as_print(line)).join(" "), cells.text()))
+      expect school.submit(ranges[at].0 + offset, passages).status() == 200
+    }
+
+    _ = school.proofread(at + 1)
+  }
+
+  expect school.release(chapters.size).status() == 201
+  school
+}
+
+// Returns each sheet's lines in Braille ASCII, and expects the same cells in Unicode.
+fn fetch_sheets(school: School, path: Str) -> List<List<Text>> {
+  sheets = split_file(school.teacher.get("{school.book}/{path}").body)
+  patterns = split_file(school.teacher.get("{school.book}/{path}?encoding=unicode").body)
+  expect sheets == patterns.map(sheet => sheet.map(line => to_ascii(brailled(line).lines[0])))
+  sheets
+}
+
+fn split_file(file: Str) -> List<List<Text>> {
+  sheet_end = "\r\n\u{c}"
+  expect file.ends_with(sheet_end)
+  file.trim_suffix(sheet_end)
+    .split_text(sheet_end)
+    .map(sheet => sheet.split_text("\r\n").map(line => Text(line)))
+}
+
+fn numeral(number: Int) -> Text {
+  "#" + "{number}".bytes.map(digit => "{Char("JABCDEFGHI"[digit - '0'])}").join("")
+}
+
+data Row { text: Text, is_at_top: Bool }
+
+// Checks each sheet's shape and footer, and adds its other lines, but for the blank ones.
+fn add_rows(edit rows: Deque<Row>, sheets: [List<Text>], format: Format, volume: Str) {
+  for at, sheet in sheets {
+    expect sheet.size == format.lines_per_sheet
+    expect sheet.last() == volume + numeral(at + 1).pad_start(format.cells_per_line - volume.size)
+    for line, text in sheet[..sheet.size - 1] {
+      expect text.size <= format.cells_per_line
+      if not text.is_blank() { rows.push_back(Row { text, is_at_top: line == 0 }) }
+    }
+  }
+}
+
+// Takes the chapter's rows from the front.
+fn expect_chapter(edit rows: Deque<Row>, chapter: DrawnChapter, first: Int, format: Format) {
+  width = format.cells_per_line
+  for offset, page in chapter {
+    heading = rows.pop_front() else panic("a page is missing")
+    expect heading.text == numeral(first + offset).pad_start(width, '-')
+    expect offset > 0 or heading.is_at_top
+
+    for line in page.flat_map(cells => cells.lines) {
+      // A word is cut only if it's wider than a line, and two lines never share a row.
+      expected = line
+        .split_where(cell => cell == blank)
+        .flat_map(word => word.chunks(width).map(cells => to_ascii(cells)))
+      var felt = List<Text>()
+      while felt.size < expected.size {
+        row = rows.pop_front() else panic("a line is missing")
+        for word in row.text.words() { felt.push(word) }
+      }
+
+      expect felt == expected
+    }
+  }
 }
