@@ -94,11 +94,12 @@ fn say_decision(decision: Decision?, decider: Str) -> Text {
     :send_back => "A {decider} sent it back."
   }
 
-  if note.is_blank() { said } else { "{said} Their note says: {as_sentence(note)}" }
+  if say_prose(note).is_empty() { said } else { "{said} Their note says: {as_sentence(note)}" }
 }
 
 fn as_sentence(text: Str) -> Text {
   spoken = say_prose(text)
+  if spoken.is_empty() { return "Blank." }
   if spoken.char_list().last() is some('.' | '?' | '!' | '।') { spoken } else { "{spoken}." }
 }
 

@@ -1,7 +1,21 @@
+import json
 import server/scenarios
-import ./school { passage, School, with_server }
+import ./braille { Braille }
+import ./decision { Verdict }
+import ./listening { Drawn, expect_speakable_report, text_of }
+import ./page { OpenTable, Transcript }
+import ./samples { brailled, hindi_table, sequence }
+import ./school { new_book, passage, School, with_server }
+import ./symbols { Meaning, Reader, Symbol }
 
 expect say_pages(into_ranges([1, 3, 4, 5, 9])) == "print pages 1, and 3 to 5, and 9"
+
+test "a title or a note with nothing to hear leaves no gap" {
+  silent: Text = "\u{a0}\u{200d}"
+  expect as_sentence(silent) == "Blank."
+  decision = Decision { verdict: :accept, note: silent, by: "sunita", at: Moment.epoch() }
+  expect say_decision(decision, "teacher") == "A teacher accepted it."
+}
 
 test "a page's report has its findings and decisions" with scenarios {
   with_server(() => {
@@ -52,4 +66,78 @@ test "a book's report accounts for every print page" with scenarios {
 
       """
   })
+}
+
+test "a page's report is speakable, whatever its table's symbols stand for" (
+  printed: Drawn,
+  meaning: Meaning,
+  note: Drawn,
+) {
+  reader = Reader([Symbol { braille: sequence("⠁"), print: meaning }])
+  diagram = Transcript {
+    kind: :diagram,
+    print: text_of(printed),
+    braille: brailled("⠁ ⠿ ⠁⠁"),
+    table: "drawn",
+  }
+
+  var tables = Map<Text, OpenTable>()
+  tables["drawn"] = OpenTable { version: 1, reader }
+
+  var page = Page {}.compared([diagram], tables)
+  page.review(1, 0, Decision {
+    verdict: :accept,
+    note: text_of(note),
+    by: "sunita",
+    at: Moment.epoch(),
+  })
+
+  expect_speakable_report(on_page(1, page))
+}
+
+// The server refuses a page that has over 10,000 braille characters, or is longer than a volume.
+type PageOfBraille = Braille where it.text().char_count() <= 9_990 and it.lines.size <= 1_400
+
+test "whole reports are speakable at every stage, whatever people type" (
+  title: Drawn,
+  note: Drawn,
+  printed: Drawn,
+  cells: PageOfBraille,
+  verdict: Verdict,
+) with scenarios {
+  set_time_limit(120s)
+  with_server(() => {
+    var school = School.open([(1, 1)])
+    _ = school.coordinator.put("/tables/english", hindi_table)
+    quoted = json.quote(text_of(title))
+    plan = new_book([(1, 1), (2, 2)]).replace(`"Animals"`, quoted).replace(`"Our World"`, quoted)
+    planned = school.coordinator.post("/books", plan)
+    if text_of(title).is_blank() {
+      expect planned.status() == 400
+    } else {
+      school.book = "/books/{planned.text_at("id")}"
+    }
+
+    // The last cell isn't in the table, so there's always a finding to rule on.
+    _ = school.submit(1, [passage(text_of(printed), "{cells} ⠪⠶", "diagram")])
+    listen_to_reports(school)
+
+    expect school.rule(page: 1, revision: 1, verdict: verdict.name, note: text_of(note)).status()
+      == 204
+    expect school.review(page: 1, revision: 1, verdict: verdict.name, note: text_of(note)).status()
+      == 204
+    expect school.proofread(1, verdict.name, text_of(note)).status() == 204
+    listen_to_reports(school)
+
+    _ = school.submit(1, [])
+    _ = school.proofread(1)
+    expect school.release(1).status() == 201
+    listen_to_reports(school)
+  })
+}
+
+fn listen_to_reports(school: School) {
+  for part in ["", "/chapters/1", "/pages/1"] {
+    expect_speakable_report(school.proofreader.get("{school.book}{part}/report").body)
+  }
 }

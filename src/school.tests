@@ -110,9 +110,15 @@ pub fn School.rule(
   )
 }
 
-pub fn School.review(self, page: Int, revision: Int, verdict: Str = "accept") -> Reply {
-  body = json.object().put("revision", revision).put("verdict", verdict).put("passage", 1)
-  @teacher.post("{@book}/pages/{page}/reviews", body.finish())
+pub fn School.review(
+  self,
+  page: Int,
+  revision: Int,
+  verdict: Str = "accept",
+  note: Str = "",
+) -> Reply {
+  body = json.object().put("revision", revision).put("verdict", verdict).put("note", note)
+  @teacher.post("{@book}/pages/{page}/reviews", body.put("passage", 1).finish())
 }
 
 pub fn School.chapter(self, chapter: Int) -> Reply {

@@ -61,7 +61,8 @@ table sign_name(sign: Char) -> Str? {
 fn is_mark(letter: Char) -> Bool { unicode.category(letter) is :nonspacing_mark | :spacing_mark }
 
 fn is_pronounced(letter: Char) -> Bool {
-  unicode.is_letter(letter) or unicode.is_digit(letter) or is_mark(letter)
+  (unicode.is_letter(letter) or unicode.is_digit(letter) or is_mark(letter))
+    and not unicode.is_default_ignorable(letter)
 }
 
 fn say_sign(sign: Char) -> Text {
@@ -69,31 +70,40 @@ fn say_sign(sign: Char) -> Text {
   if sign_name(sign) is some(name) { name } else { "symbol number {Int(sign)}" }
 }
 
-// Replaces each character that isn't kept by its name, and each run of white space by one space.
-fn spell_out(text: Str, is_kept: fn(Char) -> Bool) -> Text {
+// Replaces each character that wouldn't be heard by its name, and each run of white space by one
+// space. A pause is heard only after part of its word, and a vowel sign only after a letter.
+fn spell_out(text: Str, is_pause: fn(Char) -> Bool) -> Text {
   var spoken = ""
-  for letter in text.chars {
-    if letter.is_space() {
-      spoken.push(' ')
-    } else if is_kept(letter) {
-      spoken.push_char(letter)
-    } else if cell_of(letter) is not none or not unicode.is_default_ignorable(letter) {
-      spoken.add(" {say_sign(letter)} ")
+  for word in unicode.words(text) {
+    var has_begun = false, follows_letter = false
+    for letter in word.chars {
+      if unicode.is_default_ignorable(letter) { continue }
+      is_heard = is_pronounced(letter) and (follows_letter or not is_mark(letter))
+      if is_heard or (has_begun and is_pause(letter)) {
+        spoken.push_char(letter)
+      } else {
+        spoken.add(" {say_sign(letter)} ")
+      }
+
+      has_begun = has_begun or not is_pause(letter)
+      follows_letter = is_heard
     }
+
+    spoken.push(' ')
   }
 
   spoken.words().list().join(" ")
 }
 
 // For a book's own text, in which every sign matters.
-fn say_print(text: Str) -> Text { spell_out(text, is_pronounced) }
+fn say_print(text: Str) -> Text { spell_out(text, _ => false) }
 
-// For a title or a note, whose punctuation is only there to pace the voice.
+// For a title or a note, whose punctuation is mostly there to pace the voice.
 pub fn say_prose(text: Str) -> Text {
-  spell_out(text, letter => {
-    is_pronounced(letter)
-      or letter is '.' | ',' | ';' | ':' | '?' | '!' | '।' | '\'' | '\u{2019}' | '-'
-  })
+  spell_out(
+    text,
+    letter => letter is '.' | ',' | ';' | ':' | '?' | '!' | '।' | '\'' | '\u{2019}' | '-',
+  )
 }
 
 // A vowel sign may be silent when it stands alone, so it gets its Unicode number too.

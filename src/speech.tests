@@ -1,4 +1,5 @@
 import ./braille { Braille }
+import ./listening { is_speakable }
 import ./print as print_text
 import ./samples { brailled, english, hindi }
 import ./symbols { Reader }
@@ -38,6 +39,19 @@ test "spellings that sound alike are told apart" {
 
 expect say_prose("Use ⠼,\n\tnot #.") == "Use braille dots 3 4 5 6 , not symbol number 35 ."
 
+test "a vowel sign or a pause that stands alone is named" {
+  expect heard(hindi(), "", brailled("⠠"))
+    == ["Braille word 1 is not in the print. It reads: symbol number 2307. The cells are dot 6."]
+  expect say_prose("Add \u{940} to नदी.") == "Add symbol number 2368 to नदी."
+  expect say_prose("Change , to ;") == "Change comma to semicolon"
+  expect say_prose(".\u{940}") == "full stop symbol number 2368"
+}
+
+test "invisible characters are left out, and a blank cell isn't" {
+  expect say_prose("\u{2714}\u{fe0f} क्\u{200d}षि \u{2800}")
+    == "symbol number 10004 क्षि braille blank cell"
+}
+
 test "a finding has only letters, digits, spaces and pauses" (letters: List<Char>, cells: Braille) {
   text = letters.map(letter => "{letter}").join("")
   for sentence in heard(hindi(), text, cells) {
@@ -48,5 +62,15 @@ test "a finding has only letters, digits, spaces and pauses" (letters: List<Char
         or label == "Nd"
         or letter is ' ' | '.' | ',' | ':'
     })
+  }
+}
+
+test "every character that Unicode has assigned can be spoken" {
+  set_time_limit(120s)
+  for code in u32(0)..0x110000 {
+    letter = Char.of(code) else continue
+    if unicode.category(letter).label is "Cn" | "Co" { continue }
+    text = "{letter} a{letter}"
+    expect is_speakable("{say_prose(text)}, {say_print(text)}, {say_character(letter)}")
   }
 }
