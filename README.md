@@ -74,15 +74,31 @@ List a capital or number sign together with the cell that follows it. tables/ ha
 
 ## What's proved, and what isn't
 
-The numbers are those of the rules in NOTES.md. The proofs trust the store to give back the rows that it was given.
+The numbers are those of the rules in NOTES.md.
 
-| Rule | Proved | Checked on every saved change | Only tested |
-|-|-|-|-|
-| 1. Every page once | A book's chapters leave no gap. Each page of a released chapter is in exactly one volume's range of pages, and no other page is in any | Each page of a chapter has been submitted when it's released | That a volume's file has those pages, with all their cells, and fits the format |
-| 2. Unknown cells go to a person | When a page is compared, each word that isn't made of its table's symbols gets a finding that says so. If there are no mismatches, the words' readings equal the print's words | A changed table has a new version | Splitting text into words, loading the right table, and what a known word reads as |
-| 3. A second person proofreads | Each released chapter was accepted by someone who isn't among its recorded transcribers | Whoever edits a page is recorded for good, and undoes the sign-off. Only a proofreader signs, in their own name | |
-| 4. Everything is accepted first | A chapter counts as cleared exactly when it's signed off, its pages were compared through the current tables' versions, and every finding and description was accepted | Only a cleared chapter is released. Decisions come from people with that duty | |
-| 5. Pupils get what was checked | A passage that changes loses its decisions. A chapter's verdict has to name its current revision | Released pages and volumes never change | That a ruling or review has to name the page's current revision |
-| 6. Findings are speakable | | | Their wording, and that they have only letters, digits and pauses. They haven't been tried with a screen reader |
+**1. Every page once**
+- Proved: A book's chapters leave no gap. Each page of a released chapter is in exactly one volume's range, and no other page is in any. The file for a range has each page's heading and then all of its dotted cells, in order, wrapped to fit the line. Each stored volume's file has just the sheets that the book lists, and no more than `sheets_per_volume`.
+- Only tested: That the routes send the file for the volume or chapter that was asked for, that wrapping keeps words whole, and the cells and width of headings and footers.
 
-Who may call each route, races, crashes and a book of the largest size are tested too.
+**2. Unknown cells go to a person**
+- Proved: Braille is split into words at blanks and line ends, and no dotted cell is left out. A word is known exactly when its table reads it to the end, by the rule under Symbol tables, and then it reads as those symbols' print. On every stored page, each word that's unknown to today's table has a finding that says so, unless that table has changed since the page was compared.
+- Only tested: Reading cells from a request, splitting print into words, evening out the ways to type a letter, refusing a table whose symbols clash, and which cells a finding names.
+
+**3. A second person proofreads**
+- Proved: Each released chapter was accepted by someone who isn't among its transcribers. Whoever edits a page is a transcriber, is recorded for good, and undoes the sign-off. Only a proofreader signs, in their own name, and only a coordinator gives out duties.
+- Only tested: Signing in.
+
+**4. Everything is accepted first**
+- Proved: When a page is compared, it gets every mismatch that the comparison finds, and no different, extra or missing word is left out of those. A chapter counts as cleared exactly when it's signed off, its pages were compared through the current tables, and every finding and description was accepted. Only a cleared chapter is released, and its pages stay accepted. A ruling comes from a proofreader who hasn't transcribed any of the chapter so far, and a review from a teacher of the subject, each in their own name.
+- Only tested: Matching a teacher's subjects with the book's, and that matching braille gets no finding. That a route saves the page just as it was compared is proved for unknown cells, and only tested for the other findings.
+
+**5. Pupils get what was checked**
+- Proved: A passage that changes loses its decisions. One that doesn't keeps its review, and each ruling stays with its own mismatch. New text gives the page and its chapter a new revision, and new findings give the page one. A decision is recorded only if it's given the current revision. A released page never changes, and nor does anything else that its volume is laid out from.
+- Only tested: That the routes pass on the revision, passage and finding that a request names. All 64 cells are checked against Braille ASCII, as glibc has it. No file has been tried on an embosser.
+
+**6. Findings are speakable**
+- Only tested: The wording of findings and reports, and that they have only letters, digits and pauses, with drawn titles, notes, print and braille, and with every character that Unicode has assigned. They haven't been tried with a screen reader.
+
+What's proved of stored data holds for every route, including any that's added later. The proofs trust the store to give back the rows that it was given, and say nothing of a request that panics. The rules that `State.rules` names are also checked on every saved change. The facts in src/validity.stet and src/specs/sizes.stet aren't: they're proved from an empty store on, so nothing checks them of rows that an older build saved.
+
+That fair requests succeed is only tested, against a plain model of the whole workflow. Who may call each route, races, crashes and a book of the largest size are tested too.
