@@ -117,10 +117,6 @@ fn list_mismatches(
   var found = List<Mismatch>(), next: Size = 0
   for word, reading in readings {
     invariant next <= printed.size and accounts_for(found, printed[..next], readings[..word])
-    invariant if found.last() is some(last) { last.braille_end() <= word }
-    invariant if found.is_empty() {
-      next == word and every at in 0..word { readings[at] == :text(printed[at]) }
-    }
 
     var expected: Text? = none
     if partners[word] is some(partner) and next <= partner {

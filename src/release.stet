@@ -20,6 +20,8 @@ pub fn release(state: State, book_id: Str, chapter_count: Int) -> Book {
   spec first = book.chapters.get(book.released_count)?.pages.first else 1
   for at in book.released_count..chapter_count {
     invariant if book.chapters.get(at) is some(next) { next.pages.first == first + extents.size }
+
+    // So the volumes are divided by the very lines that their files will have.
     invariant measures(
       extents,
       state.print_pages(book_id, book, first, first + extents.size - 1),

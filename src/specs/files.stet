@@ -81,7 +81,6 @@ pub proof fn sheets_have_every_cell(pages: [PrintPage], format: Format) {
   padding_has_no_dots(flow(pages, format), format)
   if pages.last() is some(page) {
     sheets_have_every_cell(pages[..pages.size - 1], format)
-    padding_has_no_dots(flow(pages[..pages.size - 1], format), format)
     wrapping_loses_nothing(page.lines, format.cells_per_line)
   }
 }

@@ -54,10 +54,6 @@ proof fn trimming_loses_nothing(cells: [Cell]) {
   claim dotted(without_leading(cells)) == dotted(cells)
   claim dotted(without_trailing(cells)) == dotted(cells)
 
-  start = cells.size - without_leading(cells).size
-  filter_none(cells[..start], cell => cell != blank)
-  filter_join(cells[..start], cells[start..], cell => cell != blank)
   end = without_trailing(cells).size
   filter_none(cells[end..], cell => cell != blank)
-  filter_join(cells[..end], cells[end..], cell => cell != blank)
 }
