@@ -29,7 +29,13 @@ pub data Page { revision: Int = 0, passages: List<Passage> = [] }
 // A symbol table that's ready for use.
 pub data OpenTable { version: Int, reader: Reader }
 
-pub fn Page.transcripts(self) -> List<Transcript> { @passages.map(passage => passage.transcript) }
+pub fn Page.transcripts(self) -> List<Transcript> {
+  // The rules and the routes both tell an edit by this.
+  claim result.size == @passages.size
+  claim every at, passage in @passages { result[at] == passage.transcript }
+
+  @passages.map(passage => passage.transcript)
+}
 
 pub spec fn Page.braille_lines(self) -> [List<Cell>] {
   @passages.map(passage => passage.transcript).flat_map(transcript => transcript.braille.lines)
