@@ -30,6 +30,20 @@ test "Hindi matches however its nukta was typed" {
   expect compare(hindi(), print.words(text), brailled("⠏⠑⠻ ⠓⠗⠜ ⠓⠌⠲").words()) == []
 }
 
+test "a Malayalam chillu that's typed with a joiner isn't taken for another letter" {
+  malayalam = Reader([
+    Symbol { braille: sequence("⠁⠧"), print: "അവ" },
+    Symbol { braille: sequence("⠝⠈"), print: "ൻ" },
+    Symbol { braille: sequence("⠈⠝"), print: "ന്" },
+  ])
+
+  he = print.words("അവന്\u{200d}")
+  to_him = sequence("⠁⠧⠈⠝")
+  expect compare(malayalam, he, [to_him])
+    == [Mismatch { word: 0, problem: :different_word(to_him, "അവന്", "അവൻ") }]
+  expect compare(malayalam, he, [sequence("⠁⠧⠝⠈")]) == []
+}
+
 table Word | cells: Str {
   cat      | "⠉⠁⠞"
   dog      | "⠙⠕⠛"
