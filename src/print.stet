@@ -1,11 +1,31 @@
 // Print text, in the form in which it's compared with braille.
 import unicode
 
-// Indian scripts have several ways to type the same letter, and invisible joiners that only choose
-// its shape. Braille shows neither, so both are evened out.
+// Letters with a second spelling that Unicode's normal forms don't know. Without its joiner, such a
+// spelling would be another letter.
+const respellings: [(Str, Str); 10] = [
+  ("ന്\u{200d}റ", "ന്റ"),  // Malayalam nta, which comes first since it begins like a chillu
+  ("ൻ\u{d4d}റ", "ന്റ"),
+  ("ണ്\u{200d}", "ൺ"),  // the Malayalam chillus
+  ("ന്\u{200d}", "ൻ"),
+  ("ര്\u{200d}", "ർ"),
+  ("ല്\u{200d}", "ൽ"),
+  ("ള്\u{200d}", "ൾ"),
+  ("ക്\u{200d}", "ൿ"),
+  ("ত্\u{200d}", "ৎ"),  // Bengali khanda ta
+  ("र्\u{200d}", "ऱ्"),  // Marathi eyelash ra
+]
+
+// Indian scripts have several ways to type the same letter, and invisible joiners that mostly just
+// choose its shape. Braille shows neither, so both are evened out.
 pub fn normalize(text: Str) -> Text {
+  var respelled = Text(text)
+  for (typed, usual) in respellings {
+    if respelled.contains(typed) { respelled = respelled.replace(typed, usual) }
+  }
+
   var visible = ""
-  for letter in text.chars {
+  for letter in respelled.chars {
     if not unicode.is_default_ignorable(letter) { visible.push_char(letter) }
   }
 
