@@ -39,6 +39,11 @@ test "spellings that sound alike are told apart" {
 
 expect say_prose("Use ⠼,\n\tnot #.") == "Use braille dots 3 4 5 6 , not symbol number 35 ."
 
+test "a cell's dots don't run into the word after them" {
+  expect say_prose("Use ⠃ 3 times") == "Use braille dots 1 2, 3 times"
+  expect say_prose("Use ⠃ for b") == "Use braille dots 1 2, for b"
+}
+
 test "a vowel sign or a pause that stands alone is named" {
   expect heard(hindi(), "", brailled("⠠"))
     == ["Braille word 1 is not in the print. It reads: symbol number 2307. The cells are dot 6."]
