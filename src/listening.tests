@@ -13,15 +13,35 @@ fn is_accent(letter: Char) -> Bool {
 
 fn is_stop(letter: Char) -> Bool { letter is '.' | '?' | '!' | '।' }
 
-fn is_pause(letter: Char) -> Bool {
-  is_stop(letter) or letter is ' ' | ',' | ';' | ':' | '-' | '\'' | '\u{2019}'
+fn is_break(letter: Char) -> Bool { is_stop(letter) or letter is ',' | ';' | ':' }
+
+fn is_pause(letter: Char) -> Bool { is_break(letter) or letter is ' ' | '-' | '\'' | '\u{2019}' }
+
+// Whether a pause or the end of the text follows each cell's dots, and each symbol's number.
+// Otherwise a digit, or a word such as "to" or "for", would be heard as one more.
+fn ends_its_numbers(text: Str) -> Bool {
+  words = text.words().list()
+  for at, word in words {
+    if word is not "dot" | "dots" | "number" { continue }
+    var end = at + 1
+    while words.get(end)?.to_u64() is not none { end += 1 }
+    if end == at + 1 { continue }
+    if word != "dots" and end > at + 2 { return false }
+
+    next = words.get(end) else continue
+    before_pause = unicode.split_suffix_where(next, letter => is_break(letter)).0
+    is_last_dot = word == "dots" and before_pause.size == 1 and before_pause[0].is_digit()
+    if not before_pause.is_empty() and not is_last_dot { return false }
+  }
+
+  true
 }
 
-// Whether it has only letters, digits and pauses. A vowel sign needs a letter to be heard with, or
-// else its number.
+// Whether it has only letters, digits and pauses, and no number runs on. A vowel sign needs a
+// letter to be heard with, or else its number.
 pub fn is_speakable(text: Str) -> Bool {
   letters = text.char_list()
-  every at, letter in letters {
+  ends_its_numbers(text) and every at, letter in letters {
     if is_accent(letter) {
       (at > 0 and not is_pause(letters[at - 1]))
         or text.contains("{letter}, symbol number {Int(letter)}")
