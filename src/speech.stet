@@ -70,29 +70,52 @@ fn say_sign(sign: Char) -> Text {
   if sign_name(sign) is some(name) { name } else { "symbol number {Int(sign)}" }
 }
 
-// Replaces each character that wouldn't be heard by its name, and each run of white space by one
-// space. A pause is heard only after part of its word, and a vowel sign only after a letter.
-fn spell_out(text: Str, is_pause: fn(Char) -> Bool) -> Text {
-  var spoken = ""
+// `:written` is said as it stands, and has no white space.
+type Phrase = written(Text) | sign(Char)
+
+// Picks out each character that wouldn't be heard. A pause is heard only after part of its word,
+// and a vowel sign only after a letter.
+fn into_phrases(text: Str, is_pause: fn(Char) -> Bool) -> List<Phrase> {
+  var phrases = List<Phrase>()
   for word in unicode.words(text) {
     var has_begun = false, follows_letter = false
     for letter in word.chars {
       if unicode.is_default_ignorable(letter) { continue }
       is_heard = is_pronounced(letter) and (follows_letter or not is_mark(letter))
-      if is_heard or (has_begun and is_pause(letter)) {
-        spoken.push_char(letter)
+      if not is_heard and not (has_begun and is_pause(letter)) {
+        phrases.push(:sign(letter))
+      } else if has_begun and edit phrases.last() is some(:written(run)) {
+        run.push_char(letter)
       } else {
-        spoken.add(" {say_sign(letter)} ")
+        phrases.push(:written("{letter}"))
       }
 
       has_begun = has_begun or not is_pause(letter)
       follows_letter = is_heard
     }
-
-    spoken.push(' ')
   }
 
-  spoken.words().list().join(" ")
+  phrases
+}
+
+fn is_break(letter: Char) -> Bool { letter is '.' | ',' | ';' | ':' | '?' | '!' | '।' }
+
+fn spell_out(text: Str, is_pause: fn(Char) -> Bool) -> Text {
+  var spoken = "", follows_number = false
+  for phrase in into_phrases(text, is_pause) {
+    words = match phrase {
+      :written(run) => run
+      :sign(sign) => say_sign(sign)
+    }
+
+    // Without a comma, "dots 1 2" and then "for" would be heard as dots 1 2 4.
+    if follows_number and not words.char_list().all(is_break) { spoken.push(',') }
+    if not spoken.is_empty() { spoken.push(' ') }
+    spoken.add(words)
+    follows_number = phrase is :sign(_) and words[words.size - 1].is_digit()
+  }
+
+  spoken
 }
 
 // For a book's own text, in which every sign matters.
@@ -100,10 +123,7 @@ fn say_print(text: Str) -> Text { spell_out(text, _ => false) }
 
 // For a title or a note, whose punctuation is mostly there to pace the voice.
 pub fn say_prose(text: Str) -> Text {
-  spell_out(
-    text,
-    letter => letter is '.' | ',' | ';' | ':' | '?' | '!' | '।' | '\'' | '\u{2019}' | '-',
-  )
+  spell_out(text, letter => is_break(letter) or letter is '\'' | '\u{2019}' | '-')
 }
 
 // A vowel sign may be silent when it stands alone, so it gets its Unicode number too.

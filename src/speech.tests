@@ -25,7 +25,7 @@ expect heard(english(), "a fork", brailled("⠁ ⠿⠅")) == [
 ]
 
 expect heard(english(), "a √2", brailled("⠁"))
-  == ["After braille word 1, the braille leaves out: symbol number 8730 2."]
+  == ["After braille word 1, the braille leaves out: symbol number 8730, 2."]
 
 expect heard(english(), "", brailled("⠃"))
   == ["Braille word 1 is not in the print. It reads: b. The cells are dots 1 2."]
@@ -47,14 +47,14 @@ test "a cell's dots don't run into the word after them" {
 test "a vowel sign or a pause that stands alone is named" {
   expect heard(hindi(), "", brailled("⠠"))
     == ["Braille word 1 is not in the print. It reads: symbol number 2307. The cells are dot 6."]
-  expect say_prose("Add \u{940} to नदी.") == "Add symbol number 2368 to नदी."
+  expect say_prose("Add \u{940} to नदी.") == "Add symbol number 2368, to नदी."
   expect say_prose("Change , to ;") == "Change comma to semicolon"
   expect say_prose(".\u{940}") == "full stop symbol number 2368"
 }
 
 test "invisible characters are left out, and a blank cell isn't" {
   expect say_prose("\u{2714}\u{fe0f} क्\u{200d}षि \u{2800}")
-    == "symbol number 10004 क्षि braille blank cell"
+    == "symbol number 10004, क्षि braille blank cell"
 }
 
 test "a finding has only letters, digits, spaces and pauses" (letters: List<Char>, cells: Braille) {
