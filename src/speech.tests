@@ -37,6 +37,14 @@ test "spellings that sound alike are told apart" {
     .contains("the devanagari digit १, and the braille has the digit 1.")
 }
 
+test "letters that look alike are told apart" {
+  (text, cells, difference) = each(
+    ("\u{410}", "⠠⠁", "the cyrillic capital \u{410}, and the braille has capital A."),
+    ("𝑥", "⠭", "the letter 𝑥, symbol number 119909, and the braille has the letter x."),
+  )
+  expect heard(english(), text, brailled(cells))[0].contains(difference)
+}
+
 expect say_prose("Use ⠼,\n\tnot #.") == "Use braille dots 3 4 5 6 , not symbol number 35 ."
 
 test "a cell's dots don't run into the word after them" {
