@@ -78,12 +78,35 @@ test "a finding has only letters, digits, spaces and pauses" (letters: List<Char
   }
 }
 
-test "every character that Unicode has assigned can be spoken" {
-  set_time_limit(120s)
+fn assigned_characters() -> List<Char> {
+  var assigned = List<Char>()
   for code in u32(0)..0x110000 {
     letter = Char.of(code) else continue
-    if unicode.category(letter).label is "Cn" | "Co" { continue }
+    if unicode.category(letter).label is not "Cn" | "Co" { assigned.push(letter) }
+  }
+
+  assigned
+}
+
+test "every character that Unicode has assigned can be spoken" {
+  set_time_limit(120s)
+  for letter in assigned_characters() {
     text = "{letter} a{letter}"
     expect is_speakable("{say_prose(text)}, {say_print(text)}, {say_character(letter)}")
+  }
+}
+
+// A voice may say a letter's italic, wide and plain forms alike, and doesn't say its script.
+test "no two characters are named alike" {
+  set_time_limit(120s)
+  var named = Map<Text, Char>()
+  for letter in assigned_characters() {
+    name = say_character(letter)
+    expect named.get_or_insert(unicode.nfkc(name), letter) == letter
+
+    script = unicode.script(letter)
+    if script is not :latin | :common and name.contains("{letter}") {
+      expect name.contains(script.name.replace("_", " ")) or name.contains("number {Int(letter)}")
+    }
   }
 }
