@@ -65,9 +65,11 @@ fn is_pronounced(letter: Char) -> Bool {
     and not unicode.is_default_ignorable(letter)
 }
 
+fn say_code(character: Char) -> Text { "symbol number {Int(character)}" }
+
 fn say_sign(sign: Char) -> Text {
   if cell_of(sign) is some(cell) { return "braille {say_cell(cell)}" }
-  if sign_name(sign) is some(name) { name } else { "symbol number {Int(sign)}" }
+  if sign_name(sign) is some(name) { name } else { say_code(sign) }
 }
 
 // `:written` is said as it stands, and has no white space.
@@ -126,19 +128,26 @@ pub fn say_prose(text: Str) -> Text {
   spell_out(text, letter => is_break(letter) or letter is '\'' | '\u{2019}' | '-')
 }
 
-// A vowel sign may be silent when it stands alone, so it gets its Unicode number too.
+// A vowel sign may be silent when it stands alone, and an italic or a wide letter may be said as
+// the plain one is, so those get their Unicode numbers too.
 fn say_character(character: Char?) -> Text {
   letter = character else return "nothing"
   if not is_pronounced(letter) { return say_sign(letter) }
-  if is_mark(letter) { return "the sign {letter}, symbol number {Int(letter)}" }
-  if unicode.is_upper(letter) { return "capital {letter}" }
+  if is_mark(letter) { return "the sign {letter}, {say_code(letter)}" }
+  is_plain = unicode.nfkc("{letter}") == "{letter}"
+  if is_plain { say_letter(letter) } else { "{say_letter(letter)}, {say_code(letter)}" }
+}
+
+fn say_letter(letter: Char) -> Text {
   script = unicode.script(letter)
-  kind = if unicode.is_digit(letter) { "digit" } else { "letter" }
-  if script is :latin | :common {
-    "the {kind} {letter}"
-  } else {
-    "the {script.name.replace("_", " ")} {kind} {letter}"
+  is_usual = script is :latin | :common
+  script_name = script.name.replace("_", " ")
+  if unicode.is_upper(letter) {
+    return if is_usual { "capital {letter}" } else { "the {script_name} capital {letter}" }
   }
+
+  kind = if unicode.is_digit(letter) { "digit" } else { "letter" }
+  if is_usual { "the {kind} {letter}" } else { "the {script_name} {kind} {letter}" }
 }
 
 // Two spellings often sound alike, so this says where they part.
