@@ -52,3 +52,12 @@ test "people change their own passwords, and a coordinator resets a forgotten on
     expect log_in("tara").get("/people").status() == 200
   })
 }
+
+test "a coordinator who tries to reset their own password is told why they can't" {
+  with_server(() => {
+    meera = log_in("meera")
+    reply = meera.put("/people/{id_of(meera, "meera")}/password", `{"password":"another password"}`)
+    expect reply.status() == 403
+    expect reply.text_at("message") == "That cannot be done to a coordinator's account."
+  })
+}
