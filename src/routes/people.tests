@@ -61,3 +61,27 @@ test "a coordinator who tries to reset their own password is told why they can't
     expect reply.text_at("message") == "That cannot be done to a coordinator's account."
   })
 }
+
+test "whoever asks to change whichever account, a refusal has a sentence" {
+  with_server(() => {
+    meera = log_in("meera")
+    callers = [anonymous(), hire(meera, "tara", Duties {}), meera]
+    ids: List<Text> = [id_of(meera, "meera"), id_of(meera, "tara"), "nobody"]
+    changes = [
+      ("duties", `{}`),
+      ("access", `{"is_active":false}`),
+      ("access", `{"is_active":true}`),
+      ("password", `{"password":"short"}`),
+      ("password", `{"password":"another password"}`),
+    ]
+
+    for caller in callers {
+      for id in ids {
+        for (part, body) in changes {
+          reply = caller.put("/people/{id}/{part}", body)
+          expect reply.status() < 300 or reply.text_at("message").words().count() >= 3
+        }
+      }
+    }
+  })
+}
