@@ -26,6 +26,7 @@
 - Sending a page again unchanged does nothing. On a changed page, a passage keeps its decisions if it's unchanged and in the same place. A chapter that was sent back keeps that verdict until a proofreader gives another.
 - When a table changes, unreleased pages that use it are held until they're rechecked. That gives each a new revision, and keeps the sign-off, the reviews, and the rulings on findings that remain.
 - Once a chapter has a page, its range of pages is fixed. Nothing can be put before a released chapter. Books, tables and accounts are never deleted.
+- Nobody can disable a coordinator's account, or reset its password. A coordinator changes their own as anyone does.
 - Each release begins a new volume. A chapter begins on a new sheet, and in a new volume unless all of it fits. One that's longer than a volume is split between print pages, and a single page that's longer is refused.
 - Each print page begins with a rule of dots 3 6 and its number, and each passage on a new line. Long lines wrap at a blank, and a word wider than a line is cut with no hyphen. A sheet's last line has the volume's number on the left, and its own on the right. There's no title page.
 - Reports are in English, and quote the book's words in their own script. A sign that has no name here is spoken as its Unicode number, and so is a vowel sign with no letter. A pause follows that number, and a cell's last dot. In a title or a note, punctuation is named only where it stands alone or begins a word. A title with nothing visible is spoken as "Blank".

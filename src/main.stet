@@ -2,6 +2,7 @@
 // teacher approval. NOTES.md lists what must always hold, and README.md says what checks it.
 
 import cores
+import error
 import settings
 import system
 import server/auth
@@ -38,6 +39,13 @@ fn sign_in(request: http.SignInRequest) -> auth.SignIn<Text> {
   members.identify_caller(request, database.members())
 }
 
+// server/members has no sentence for "outranked".
+fn refuse(request: http.Request, failure: error.Error) -> http.Response {
+  if failure.client_code() != "outranked" { return http.coded_errors(request, failure) }
+  worded = error.forbidden("That cannot be done to a coordinator's account.", code: "outranked")
+  http.coded_errors(request, worded)
+}
+
 pub fn main() {
   system.private_file_modes()  // so that this machine's other users can't read what it saves
   host = settings.host("HOST") else "127.0.0.1"
@@ -58,15 +66,7 @@ pub fn main() {
       coordinator_role,
     )
     cores.each(config.core_count(port), _ => {
-      http.serve(
-        host,
-        port,
-        http_config,
-        sign_in,
-        http.coded_errors,
-        add_routes,
-        store: database.upkeep(),
-      )
+      http.serve(host, port, http_config, sign_in, refuse, add_routes, store: database.upkeep())
     })
   }
 }
