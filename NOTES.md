@@ -6,6 +6,9 @@
 - **Who is "its transcriber" when several people work on a chapter?** Everyone who has ever changed one of its pages. None of them may proofread it or rule on its findings. A ruling that someone gave before their first edit stands while its passage is unchanged, since that passage isn't their work.
 - **May a teacher approve a description that they transcribed?** The spec asks for a second person only in touch proofreading, so they may.
 - **Is one account one person?** The service has to assume so. The coordinator makes accounts and resets passwords, and so could act as anyone.
+- **Must what was sent back be corrected?** Today a chapter can go out uncorrected if a new table removes the finding, or the transcriber relabels the diagram as text.
+
+REVIEWS.md has more cases for the owner to decide.
 
 ## Rules that must always hold
 1. Every print page is accounted for exactly once across the volumes. None is skipped, and none comes twice.

@@ -10,6 +10,8 @@ I read the code and its claims, and ran the built server. These went right:
 There was no screen reader or embosser to try.
 
 ### Bugs, worst first
+All four have been fixed. Pages that were compared before the first fix keep their old findings. If any are in Malayalam, Marathi or Bengali, change their table (reordering its symbols will do), and recheck the book.
+
 1. **A wrong word passes with no finding, and the right one gets one.** Submit the Malayalam print അവൻ ("he"), with its last letter typed as many keyboards do, U+0D28 U+0D4D U+200D. Braille that reads അവൻ should match, since NOTES.md says that the ways of typing one letter are ignored. Braille that reads അവന് ("to him") should get a finding. The program did the opposite with both, and its finding misquoted the print. Marathi दऱ्या ("valleys") likewise passed as दर्या ("sea"), and the two ways of typing Bengali ৎ didn't match.
 2. **A spoken cell or sign runs into the number after it.** The note "Use ⠃ 3 times" should be heard as dots 1 2. The report said "Use braille dots 1 2 3 times", which names another cell. The print "√2" was "symbol number 8730 2", which is 8732 when it's said aloud.
 3. **A finding names two letters alike.** With a Cyrillic А or a Greek Α in the print, as scanning can leave, and ⠠⠁ in the braille, the finding should say how they differ, as it does for small letters. It said "the print has capital А, and the braille has capital A". An equation editor's 𝑥 was "the letter 𝑥" against "the letter x".
