@@ -77,28 +77,32 @@ List a capital or number sign together with the cell that follows it. tables/ ha
 The numbers are those of the rules in NOTES.md.
 
 **1. Every page once**
-- Proved: A book's chapters leave no gap. Each page of a released chapter is in exactly one volume's range, and no other page is in any. The file for a range has each page's heading and then all of its dotted cells, in order, wrapped to fit the line. Each stored volume's file has just the sheets that the book lists, and no more than `sheets_per_volume`.
-- Only tested: That the routes send the file for the volume or chapter that was asked for, that wrapping keeps words whole, and the cells and width of headings and footers.
+- Proved: Each chapter begins on the page after the one before it ends. Each page of a released chapter is in exactly one volume, and no other page is in any. A volume's file has each page's heading and then all of its dotted cells, in order, wrapped to fit the line. It has as many sheets as the book lists, and no more than `sheets_per_volume`.
+- Only tested: That wrapping keeps a word whole if it fits on a line, and the cells and width of headings and footers.
+- Not checked: That the contents list every page of the print book, and that each page was sent under its own number.
 
 **2. Unknown cells go to a person**
-- Proved: Braille is split into words at blanks and line ends, and no dotted cell is left out. A word is known exactly when its table reads it to the end, by the rule under Symbol tables, and then it reads as those symbols' print. On every stored page, each word that's unknown to today's table has a finding that says so, unless that table has changed since the page was compared.
-- Only tested: Reading cells from a request, splitting print into words, evening out the ways to type a letter, refusing a table whose symbols clash, and which cells a finding names.
+- Proved: Every dotted cell is in a braille word. A word is known exactly when its table reads all of it, as described under Symbol tables. Each unknown word on a stored page has a finding that says so. After a table changes, that's true again once the page is rechecked, and it can't be released until then.
+- Only tested: Refusing a table whose symbols clash, and which cells a finding names.
 
 **3. A second person proofreads**
-- Proved: Each released chapter was accepted by someone who isn't among its transcribers. Whoever edits a page is a transcriber, is recorded for good, and undoes the sign-off. Only a proofreader signs, in their own name, and only a coordinator gives out duties.
-- Only tested: Signing in.
+- Proved: Each released chapter was signed off from an account that never edited it. Only a transcriber edits a page. An edit records them for good, and undoes the sign-off. Only a proofreader signs, in their own name, and only a coordinator gives out duties.
+- Not checked: That two accounts are two people.
 
 **4. Everything is accepted first**
-- Proved: When a page is compared, it gets every mismatch that the comparison finds, and no different, extra or missing word is left out of those. A chapter counts as cleared exactly when it's signed off, its pages were compared through the current tables, and every finding and description was accepted. Only a cleared chapter is released, and its pages stay accepted. A ruling comes from a proofreader who hasn't transcribed any of the chapter so far, and a review from a teacher of the subject, each in their own name.
-- Only tested: Matching a teacher's subjects with the book's, and that matching braille gets no finding. That a route saves the page just as it was compared is proved for unknown cells, and only tested for the other findings.
+- Proved: A chapter is released only if it's signed off, its pages were compared through the current tables, and every finding and description that it then has was accepted. A ruling comes from a proofreader who hasn't transcribed any of the chapter so far, and a review from a teacher of the subject, each in their own name. The comparison reports every different, extra or missing word.
+- Only tested: How print is split into words, and which ways of typing a letter count as the same. A mistake there could hide a wrong word. Also that a page is saved with all of its findings (rule 2 covers unknown cells), that matching braille gets none, and how a teacher's subjects are matched with the book's.
+- Not checked: That what was sent back was corrected. A new table can remove a finding, and a transcriber can relabel a diagram as text.
 
 **5. Pupils get what was checked**
-- Proved: A passage that changes loses its decisions. One that doesn't keeps its review, and each ruling stays with its own mismatch. New text gives the page and its chapter a new revision, and new findings give the page one. A decision is recorded only if it's given the current revision. A released page never changes, and nor does anything else that its volume is laid out from.
-- Only tested: That the routes pass on the revision, passage and finding that a request names. All 64 cells are checked against Braille ASCII, as glibc has it. No file has been tried on an embosser.
+- Proved: A passage that changes loses its decisions, and a ruling never moves to another finding. New text gives the page and its chapter a new revision, and new findings give the page one. A released page never changes, and nor does anything else that its volume is laid out from.
+- Only tested: That the routes refuse a decision about an old revision. The functions that they call are proved to, but a new route could go round those. All 64 cells are checked against Braille ASCII, as glibc has it. No file has been tried on an embosser.
 
 **6. Findings are speakable**
-- Only tested: The wording of findings and reports, and that they have only letters, digits and pauses, with drawn titles, notes, print and braille, and with every character that Unicode has assigned. They haven't been tried with a screen reader.
+- Only tested: That findings and reports have only letters, digits and pauses, that a pause follows a cell's dots, and that no two characters are named alike. The tests use random titles, notes, print and braille, and every character in Unicode. Nothing has been tried with a screen reader.
 
-What's proved of stored data holds for every route, including any that's added later. The proofs trust the store to give back the rows that it was given, and say nothing of a request that panics. The rules that `State.rules` names are also checked on every saved change. The facts in src/validity.stet and src/specs/sizes.stet aren't: they're proved from an empty store on, so nothing checks them of rows that an older build saved.
-
-That fair requests succeed is only tested, against a plain model of the whole workflow. Who may call each route, races, crashes and a book of the largest size are tested too.
+**For every rule**
+- Signing in, reading a request and sending its reply are only tested. So it isn't proved that the text, `kind` or `verdict` that's saved is the one that was sent, that it goes to the page or finding that was named, or that a reply has the file that was asked for.
+- That fair requests succeed is only tested, against a plain model of the whole workflow. Who may call each route, races, crashes and a book of the largest size are tested too.
+- What's proved of stored data holds for every route, including any that's added later. The proofs trust the store to give back what it was given, and say nothing of a request that panics.
+- Data that an older build saved isn't checked again. A page keeps that build's findings until it's edited, or rechecked after its table changes.
