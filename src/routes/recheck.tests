@@ -43,6 +43,56 @@ test "a new symbol ends its findings, and the other rulings stay with theirs" {
   })
 }
 
+// The chapter is signed off, and its one finding has this ruling, when ⠮ is added to the table.
+fn rechecked_after(verdict: Str?) -> School {
+  school = School.open([(1, 1)])
+  _ = school.submit(1, [passage("the cat", "⠮ ⠉⠁⠞")])
+  _ = school.proofread(1)
+  if verdict is some(given) {
+    _ = school.rule(page: 1, revision: 1, verdict: given, note: "Class 1 has not met this")
+  }
+
+  add_contraction(school)
+  expect ask_for_recheck(school).json_at("pages") == "[1]"
+  school
+}
+
+test "a finding that was sent back outlasts new tables, until a braille reader accepts it" {
+  with_server(() => {
+    school = rechecked_after("send_back")
+    page = school.page(1)
+    expect page.int_at("revision") == 2 and page.int_at("passages.0.findings.size") == 1
+    expect page.text_at("passages.0.findings.0.text").starts_with("Braille word 1 has cells that")
+    expect page.text_at("passages.0.findings.0.ruling.verdict") == "send_back"
+    expect page.text_at("passages.0.findings.0.ruling.note") == "Class 1 has not met this"
+    expect school.release(1).text_at("error") == "not_cleared"
+
+    _ = school.coordinator.put("/tables/english", english_table)
+    _ = ask_for_recheck(school)
+    expect school.page(1).int_at("revision") == 3
+    expect school.page(1).json_at("passages") == page.json_at("passages")
+    expect school.rule(page: 1, revision: 3).status() == 204
+    expect school.release(1).status() == 201
+  })
+}
+
+test "correcting the braille ends a finding that was sent back" {
+  with_server(() => {
+    school = rechecked_after("send_back")
+    corrected = school.submit(1, [passage("the cat", "⠞⠓⠑ ⠉⠁⠞")])
+    expect corrected.int_at("passages.0.findings.size") == 0
+    _ = school.proofread(1)
+    expect school.release(1).status() == 201
+  })
+}
+
+test "a finding that wasn't sent back goes when the comparison no longer finds it" {
+  verdict: Str? = each(none, some("accept"))
+  with_server(() => {
+    expect rechecked_after(verdict).page(1).int_at("passages.0.findings.size") == 0
+  })
+}
+
 test "a ruling doesn't pass to a different finding about the same word" {
   with_server(() => {
     school = School.open([(1, 1)])
