@@ -134,6 +134,34 @@ pub fn has_independent_rulings(before: State, after: State) -> Bool {
   })
 }
 
+// While a passage is unchanged, only another ruling ends one that sent it back.
+pub fn keeps_send_backs(before: State, after: State) -> Bool {
+  after.pages.all_changes(before.pages, (_, was, now) => {
+    earlier = was else return true
+    page = now else return false
+    every at, passage in page.passages {
+      if earlier.passages.get(at) is some(same) and same.transcript == passage.transcript {
+        has_rulings_on_send_backs(passage, same)
+      } else {
+        true
+      }
+    }
+  })
+}
+
+fn has_rulings_on_send_backs(passage: Passage, earlier: Passage) -> Bool {
+  claim result == every sent_back in earlier.findings {
+    sent_back.ruling?.verdict != :send_back or any finding in passage.findings {
+      finding.mismatch == sent_back.mismatch and finding.ruling is not none
+    }
+  }
+
+  ruled = Set.of(passage.findings.filter(it => it.ruling is not none).map(it => it.mismatch))
+  earlier.findings.all(
+    finding => finding.ruling?.verdict != :send_back or ruled.has(finding.mismatch)
+  )
+}
+
 // A decision that's carried over to different text, or to another finding, counts as a new one.
 fn new_rulings(passage: Passage, earlier: read Passage?) -> List<Decision> {
   claim every ruling in result {

@@ -158,6 +158,12 @@ pub State is saved_state.Stored {
     )
     proved require kept_independence
 
+    kept_send_backs = tx.keeps_rule(
+      "a finding that was sent back stays until it's accepted or corrected",
+      book_rules.keeps_send_backs(before, after),
+    )
+    proved require kept_send_backs
+
     raises_revisions = book_rules.raises_revisions(before, after)
     tx.guard_rule("what has changed has a new revision", raises_revisions)
 

@@ -173,6 +173,23 @@ test "a decision can't be moved to another finding, or to other text" {
   expect broken == "rulings come from braille readers, and reviews from the subject's teachers"
 }
 
+test "a finding that was sent back can't be dropped, or lose its ruling" {
+  is_dropped = each(false, true)
+  var before = signed_off()
+  before.edit_page(it => it.rule(1, 0, 0, Decision {
+    ..accepted_by("pranav"),
+    verdict: :send_back,
+  }))
+
+  broken = broken_rule(before, "meera", state => state.edit_page(it => {
+    it.revision += 1
+    edit findings = it.passages[0].findings
+    if is_dropped { findings.clear() } else { findings[0].ruling = none }
+  }))
+
+  expect broken == "a finding that was sent back stays until it's accepted or corrected"
+}
+
 test "text or findings can't change under the revision that someone is reading" {
   rule = "what has changed has a new revision"
   expect rule == broken_rule(signed_off(), "meera", state => {

@@ -7,13 +7,20 @@ import ./decision { Verdict }
 import ./duties { Duties }
 import ./school { hire, new_page, passage, School, with_server }
 
-// Each has two findings, whichever table is in use.
-const descriptions: [Str; 2] = ["⠮ ⠿", "⠿ ⠮"]
+// A description is these two words, and begins with the one that has its number. A word has a
+// finding unless the table knows it.
+const cells: [Str; 2] = ["⠮", "⠿"]
+const letters: [Str; 2] = ["a", "b"]
 
-data ModelPassage {
-  description: Int,
-  rulings: [Bool; 2] = [false, false],
-  is_reviewed: Bool = false,
+data ModelFinding { word: Int, ruling: Verdict? = none }
+data ModelPassage { description: Int, findings: List<ModelFinding> = [], is_reviewed: Bool = false }
+
+fn ModelPassage.compare(edit self, known: [Bool; 2]) {
+  found = [0, 1].filter(word => not known[(@description + word) % 2])
+  sent_back = @findings.filter(it => it.ruling == :send_back and not found.has(it.word))
+  @findings = found.map(word => @findings.first_where(it => it.word == word)
+      else ModelFinding { word })
+    + sent_back
 }
 
 // A chapter of one page.
@@ -29,11 +36,19 @@ data ModelChapter {
 fn ModelChapter.is_cleared(self) -> Bool {
   @is_signed_off
     and not @is_stale
-    and @passages.all(it => it.is_reviewed and not it.rulings.has(false))
+    and @passages.all(
+      it => it.is_reviewed and it.findings.all(finding => finding.ruling == :accept)
+    )
+}
+
+fn ModelChapter.compare(edit self, known: [Bool; 2]) {
+  for edit it in @passages { it.compare(known) }
+  @revision += 1
+  @is_stale = false
 }
 
 // These return whether the server has to accept the request.
-fn ModelChapter.submit(edit self, person: Int, sent: [Int]) -> Bool {
+fn ModelChapter.submit(edit self, person: Int, sent: [Int], known: [Bool; 2]) -> Bool {
   if @passages.map(it => it.description) == sent { return true }
   if @is_released { return false }
   @passages = List.filled_by(sent.size, at => {
@@ -44,9 +59,9 @@ fn ModelChapter.submit(edit self, person: Int, sent: [Int]) -> Bool {
     }
   })
 
-  @revision += 1
+  @compare(known)
   @transcribers.push(person)
-  (@is_signed_off, @is_stale) = (false, false)
+  @is_signed_off = false
   true
 }
 
@@ -73,8 +88,8 @@ table Action   | weight: Int {
   review       | 10
   proofread    | 6
   release      | 5
-  change_table | 1
-  recheck      | 3
+  change_table | 3
+  recheck      | 6
 }
 
 data Step {
@@ -95,6 +110,7 @@ fn take_step(
   school: School,
   client: TestClient,
   edit chapters: [ModelChapter],
+  edit known: [Bool; 2],
   step: Step,
   count: Int,
 ) {
@@ -109,16 +125,24 @@ fn take_step(
   edit chapter = chapters[step.chapter]
   match step.action {
     :submit => {
-      sent = step.choices.map(choice => passage("a b", descriptions[choice], "diagram"))
+      sent = step.choices.map(first => {
+        passage(
+          "{letters[first]} {letters[1 - first]}",
+          "{cells[first]} {cells[1 - first]}",
+          "diagram",
+        )
+      })
+
       _ = expect_outcome(
         client.put(page, new_page(sent)),
-        chapter.submit(step.person, step.choices),
+        chapter.submit(step.person, step.choices, known),
       )
     }
     :rule => {
       reply = client.post("{page}/rulings", decision.put("finding", finding + 1).finish())
-      if expect_outcome(reply, chapter.may_be_read_by(step.person) and not step.is_late) {
-        chapter.passages[at].rulings[finding] = is_accepted
+      is_allowed = chapter.may_be_read_by(step.person) and not step.is_late
+      if expect_outcome(reply, is_allowed and finding < chapter.passages[at].findings.size) {
+        chapter.passages[at].findings[finding].ruling = step.verdict
       }
     }
     :review => {
@@ -135,9 +159,14 @@ fn take_step(
     }
     :release => _ = expect_outcome(school.release(number), release(edit chapters[..number]))
     :change_table => {
-      symbol = json.object().put("braille", "⠁").put("print", "{count}").finish()
+      known = [at == 1, finding == 1]
+      var symbols: List<Text> = [symbol("⠁", "{count}")]  // so that every table is a new one
+      for word in 0..2 {
+        if known[word] { symbols.push(symbol(cells[word], letters[word])) }
+      }
+
       _ = expect_outcome(
-        school.coordinator.put("/tables/english", `{"symbols":[` + symbol + "]}"),
+        school.coordinator.put("/tables/english", `{"symbols":[` + symbols.join(",") + "]}"),
         true,
       )
       for edit each_chapter in chapters { each_chapter.is_stale = each_chapter.may_be_reviewed() }
@@ -145,8 +174,25 @@ fn take_step(
     :recheck => {
       _ = expect_outcome(school.coordinator.post("{school.book}/recheck", ""), true)
       for edit each_chapter in chapters {
-        if replace(edit each_chapter.is_stale, false) { each_chapter.revision += 1 }
+        if each_chapter.is_stale { each_chapter.compare(known) }
       }
+    }
+  }
+}
+
+fn symbol(braille: Str, print: Str) -> Text {
+  json.object().put("braille", braille).put("print", print).finish()
+}
+
+fn expect_page(page: Reply, chapter: ModelChapter) {
+  expect page.int_at("revision") == chapter.revision
+  for at, listed in json.parse(page.body).at("passages").items() {
+    expected = chapter.passages[at].findings
+    expect page.int_at("passages.{at}.findings.size") == expected.size
+    for index, finding in listed.at("findings").items() {
+      expect finding.at("text").text().starts_with("Braille word {expected[index].word + 1} ")
+      expect finding.at("ruling").at("verdict").opt_text()
+        == expected[index].ruling.map(it => Text(it.name))
     }
   }
 }
@@ -160,7 +206,7 @@ test "the server accepts and refuses just what a plain model does" (seed: u64) w
     every_duty = Duties { transcribes: true, proofreads: true, teaches: ["Science"] }
     people = List.filled_by(4, at => hire(school.coordinator, "person{at}", every_duty))
 
-    var chapters = List.filled(2, ModelChapter {})
+    var chapters = List.filled(2, ModelChapter {}), known = [false, false]
     for count in 0..200 {
       step = Step {
         action: actions[rng.below(actions.size)],
@@ -171,9 +217,10 @@ test "the server accepts and refuses just what a plain model does" (seed: u64) w
         is_late: rng.below(10) == 0,
       }
 
-      take_step(school, people[step.person], edit chapters, step, count)
-      expect school.chapter(step.chapter + 1).json_at("is_cleared")
-        == "{chapters[step.chapter].is_cleared()}"
+      take_step(school, people[step.person], edit chapters, edit known, step, count)
+      chapter = chapters[step.chapter]
+      expect school.chapter(step.chapter + 1).json_at("is_cleared") == "{chapter.is_cleared()}"
+      if chapter.revision > 0 { expect_page(school.page(step.chapter + 1), chapter) }
     }
   })
 }
