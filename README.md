@@ -92,7 +92,7 @@ The numbers are those of the rules in NOTES.md.
 **4. Everything is accepted first**
 - Proved: A chapter is released only if it's signed off, its pages were compared through the current tables, and every finding and description that it then has was accepted. A ruling comes from a proofreader who hasn't transcribed any of the chapter so far, and a review from a teacher of the subject, each in their own name. The comparison reports every different, extra or missing word.
 - Only tested: How print is split into words, and which ways of typing a letter count as the same. A mistake there could hide a wrong word. Also that a page is saved with all of its findings (rule 2 covers unknown cells), that matching braille gets none, and how a teacher's subjects are matched with the book's.
-- Not checked: That what was sent back was corrected. A new table can remove a finding, and a transcriber can relabel a diagram as text.
+- Not checked: That what was sent back was corrected. A transcriber can relabel a diagram as text.
 
 **5. Pupils get what was checked**
 - Proved: A passage that changes loses its decisions, and a ruling never moves to another finding. New text gives the page and its chapter a new revision, and new findings give the page one. A released page never changes, and nor does anything else that its volume is laid out from.
@@ -100,6 +100,10 @@ The numbers are those of the rules in NOTES.md.
 
 **6. Findings are speakable**
 - Only tested: That findings and reports have only letters, digits and pauses, that a pause follows a cell's dots, and that no two characters are named alike. The tests use random titles, notes, print and braille, and every character in Unicode. Nothing has been tried with a screen reader.
+
+**7. A send-back outlasts a change of table**
+- Proved: While a passage is unchanged and in its place, a finding that was sent back stays until a proofreader rules on it again. By rule 4, it holds the chapter until one accepts it.
+- Only tested: The order in which such findings are listed.
 
 **For every rule**
 - Signing in, reading a request and sending its reply are only tested. So it isn't proved that the text, `kind` or `verdict` that's saved is the one that was sent, that it goes to the page or finding that was named, or that a reply has the file that was asked for.

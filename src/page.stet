@@ -14,8 +14,8 @@ pub data Transcript { kind: PassageKind, print: Text, braille: Braille, table: T
 
 pub data Finding { mismatch: Mismatch, ruling: Decision? }
 
-// `findings` came from version `table_version` of the transcript's table. `review` is a teacher's
-// decision about a diagram.
+// `findings` came from version `table_version` of the transcript's table, and end with any that
+// were sent back and that it no longer finds. `review` is a teacher's decision about a diagram.
 pub data Passage {
   transcript: Transcript,
   table_version: Int,
@@ -64,12 +64,16 @@ pub fn Page.compared(self, transcripts: [Transcript], tables: Map<Text, OpenTabl
 
 pub spec fn Passage.mismatches(self) -> [Mismatch] { @findings.map(finding => finding.mismatch) }
 
-// Its findings are all that the comparison found, and nothing else.
+// Its findings begin with all that the comparison found. Any others were sent back.
 spec fn Passage.is_compared_by(self, open: OpenTable) -> Bool {
   (printed, brailled) = (print.words(@transcript.print), @transcript.braille.words())
+  found = compare(open.reader, printed, brailled)
   @table_version == open.version
-    and @mismatches() == compare(open.reader, printed, brailled)
-    and is_complete(@mismatches(), open.reader.symbols, printed, brailled)
+    and @mismatches().first_items(found.size) == found
+    and is_complete(found, open.reader.symbols, printed, brailled)
+    and (every kept in @findings[found.size..] {
+      kept.ruling?.verdict == :send_back and not found.has(kept.mismatch)
+    })
     and refers_unknown_cells(@mismatches(), @transcript.braille, open.reader.symbols)
 }
 
@@ -84,11 +88,17 @@ pub spec fn refers_unknown_cells(
   }
 }
 
-// An unchanged passage keeps its review, and each ruling stays with the very mismatch that it was
-// about. Any other passage has no decisions.
+// An unchanged passage keeps its review and the findings that were sent back, and each ruling stays
+// with the very mismatch that it was about. Any other passage has no decisions.
 spec fn Passage.inherits_from(self, earlier: Passage?) -> Bool {
   if earlier is some(same) and same.transcript == @transcript {
-    @review == same.review and every finding in @findings {
+    keeps_send_backs = every ruled in same.findings {
+      ruled.ruling?.verdict != :send_back or any finding in @findings {
+        finding.mismatch == ruled.mismatch and finding.ruling is not none
+      }
+    }
+
+    @review == same.review and keeps_send_backs and every finding in @findings {
       if finding.ruling is none {
         every ruled in same.findings { ruled.mismatch != finding.mismatch or ruled.ruling is none }
       } else {
@@ -106,8 +116,10 @@ fn compare_passage(transcript: Transcript, open: OpenTable, earlier: read Passag
   claim result.inherits_from(earlier)
 
   var rulings = Map<Mismatch, Decision>(), review: Decision? = none
+  var sent_back = List<Finding>()
   if earlier is some(same) and same.transcript == transcript {
     review = same.review
+    sent_back = same.findings.filter(finding => finding.ruling?.verdict == :send_back)
     for at, finding in same.findings {
       invariant every mismatch, ruling in rulings {
         same.findings.has(Finding { mismatch, ruling })
@@ -122,7 +134,9 @@ fn compare_passage(transcript: Transcript, open: OpenTable, earlier: read Passag
   }
 
   mismatches = compare(open.reader, print.words(transcript.print), transcript.braille.words())
+  found = Set.of(mismatches)
   findings = mismatches.map(mismatch => Finding { mismatch, ruling: rulings.get(mismatch) })
+    + sent_back.filter(finding => not found.has(finding.mismatch))
   Passage { transcript, table_version: open.version, findings, review }
 }
 
