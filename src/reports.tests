@@ -50,6 +50,28 @@ test "a chapter's report says what it's waiting for" with scenarios {
   })
 }
 
+test "reports say that a page has lost a diagram, and what its teacher decided" with scenarios {
+  with_server(() => {
+    school = School.open([(1, 1)])
+    _ = school.submit(1, [passage("a", "⠁", "diagram")])
+    _ = school.submit(1, [])
+    (page, chapter) = ("{school.book}/pages/1/report", "{school.book}/chapters/1/report")
+    expect school.teacher.get(page).body == """
+      Print page 1, revision 2. It is blank.
+      A diagram has been removed from this page. It is waiting for a teacher.
+
+      """
+    expect school.teacher.get(chapter).contains("waiting for a teacher on print page 1.")
+
+    _ = school.review_removal(page: 1, revision: 2, verdict: "send_back", note: "They need it")
+    expect school.teacher.get(page)
+      .contains("this page. A teacher sent it back. Their note says: They need it.")
+    expect school.teacher.get(chapter)
+      .contains("A teacher has asked for corrections on print page 1.")
+    expect not school.teacher.get(chapter).contains("waiting for a teacher")
+  })
+}
+
 test "a book's report accounts for every print page" with scenarios {
   with_server(() => {
     school = School.open([(1, 2), (3, 3), (4, 9)])

@@ -121,6 +121,17 @@ pub fn School.review(
   @teacher.post("{@book}/pages/{page}/reviews", body.put("passage", 1).finish())
 }
 
+pub fn School.review_removal(
+  self,
+  page: Int,
+  revision: Int,
+  verdict: Str = "accept",
+  note: Str = "",
+) -> Reply {
+  body = json.object().put("revision", revision).put("verdict", verdict).put("note", note)
+  @teacher.post("{@book}/pages/{page}/reviews", body.finish())
+}
+
 pub fn School.chapter(self, chapter: Int) -> Reply {
   @coordinator.get("{@book}/chapters/{chapter}")
 }

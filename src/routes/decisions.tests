@@ -67,3 +67,57 @@ test "a decision about an earlier revision is refused" {
     expect school.review(page: 1, revision: 1).text_at("error") == "changed"
   })
 }
+
+test "a diagram that's relabelled as text waits for a teacher of the subject" {
+  with_server(() => {
+    school = School.open([(1, 1)])
+    _ = school.submit(1, [passage("a leaf", "⠁ ⠇⠑⠁⠋", "diagram")])
+    _ = school.review(page: 1, revision: 1, verdict: "send_back")
+    relabelled = school.submit(1, [passage("a leaf", "⠁ ⠇⠑⠁⠋")])
+    _ = school.proofread(1)
+    expect school.release(1).status() == 409
+    expect school.release(1).text_at("error") == "not_cleared"
+    expect relabelled.json_at("diagram_removed") == "true"
+    expect not relabelled.contains("removal_review")
+
+    historian = hire(school.coordinator, "historian", Duties { teaches: ["History"] })
+    expect School { ..school, teacher: historian }.review_removal(page: 1, revision: 2).status()
+      == 403
+    expect school.review_removal(page: 1, revision: 1).text_at("error") == "changed"
+    expect school.review_removal(page: 1, revision: 2, verdict: "send_back").status() == 204
+    expect school.page(1).text_at("removal_review.verdict") == "send_back"
+    expect school.release(1).text_at("error") == "not_cleared"
+    expect school.review_removal(page: 1, revision: 2).status() == 204
+    expect school.release(1).status() == 201
+    expect school.review_removal(page: 1, revision: 2, verdict: "send_back").text_at("error")
+      == "released"
+  })
+}
+
+test "only a teacher's acceptance ends the wait for a removal, and only another starts it again" {
+  with_server(() => {
+    school = School.open([(1, 1)])
+    (leaf, cat) = (passage("a leaf", "⠁ ⠇⠑⠁⠋", "diagram"), passage("a cat", "⠁ ⠉⠁⠞", "diagram"))
+    waiting = `[{"page":1,"holdup":"review_due"}]`
+    expect school.submit(1, [leaf, cat]).json_at("diagram_removed") == "false"
+    refused = school.review_removal(page: 1, revision: 1)
+    expect refused.status() == 409 and refused.text_at("error") == "no_removal"
+    expect school.submit(1, [leaf]).json_at("diagram_removed") == "true"
+
+    _ = school.submit(1, [leaf, cat])
+    reviews = "{school.book}/pages/1/reviews"
+    for (named, status) in [("1", 204), ("2", 204), ("null", 400)] {
+      review = `{"revision":3,"verdict":"accept","passage":` + named + "}"
+      expect school.teacher.post(reviews, review).status() == status
+    }
+
+    expect school.chapter(1).json_at("obstacles") == waiting
+    expect school.review_removal(page: 1, revision: 3).status() == 204
+    expect school.chapter(1).json_at("obstacles") == "[]"
+
+    _ = school.submit(1, [leaf, cat, passage("a", "⠁")])
+    expect school.chapter(1).json_at("obstacles") == "[]"
+    _ = school.submit(1, [])
+    expect school.chapter(1).json_at("obstacles") == waiting
+  })
+}
