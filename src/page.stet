@@ -23,8 +23,14 @@ pub data Passage {
   review: Decision?,
 }
 
-// A page that's blank in print has no passages.
-pub data Page { revision: Int = 0, passages: List<Passage> = [] }
+// A page that's blank in print has no passages. `diagram_removed` is whether an edit has ever left
+// it with fewer diagrams, and `removal_review` is a teacher's decision about the latest that did.
+pub data Page {
+  revision: Int = 0,
+  passages: List<Passage> = [],
+  diagram_removed: Bool = false,
+  removal_review: Decision? = none,
+}
 
 // A symbol table that's ready for use.
 pub data OpenTable { version: Int, reader: Reader }
@@ -35,6 +41,10 @@ pub fn Page.transcripts(self) -> List<Transcript> {
   claim every at, passage in @passages { result[at] == passage.transcript }
 
   @passages.map(passage => passage.transcript)
+}
+
+pub fn Page.diagram_count(self) -> Size {
+  @passages.count(passage => passage.transcript.kind is :diagram)
 }
 
 pub spec fn Page.braille_lines(self) -> [List<Cell>] {
@@ -197,7 +207,7 @@ spec fn Page.with_review(self, at: Int, review: Decision) -> Page {
 }
 
 pub spec fn Page.is_accepted(self) -> Bool {
-  every passage in @passages {
+  (not @diagram_removed or @removal_review?.verdict == :accept) and every passage in @passages {
     (passage.transcript.kind is :text or passage.review?.verdict == :accept)
       and every finding in passage.findings { finding.ruling?.verdict == :accept }
   }

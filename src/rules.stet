@@ -114,7 +114,11 @@ pub fn has_true_decisions(before: State, after: State, user_id: Text) -> Bool {
     page = now else return true
     is_teacher = before.books.get(id) is some(book) and duties.is_teacher_of(book.subject)
     earlier = was else Page {}
-    every at, passage in page.passages {
+    has_true_removal_review = page.removal_review is none
+      or page.removal_review == earlier.removal_review
+      or (is_teacher and page.removal_review?.by == user_id)
+
+    has_true_removal_review and every at, passage in page.passages {
       (not has_new_review(passage, earlier.passages.get(at))
           or (is_teacher and passage.review?.by == user_id))
         and new_rulings(passage, earlier.passages.get(at))
@@ -160,6 +164,20 @@ fn has_rulings_on_send_backs(passage: Passage, earlier: Passage) -> Bool {
   earlier.findings.all(
     finding => finding.ruling?.verdict != :send_back or ruled.has(finding.mismatch)
   )
+}
+
+// Losing a diagram starts the wait for a teacher, and nothing else starts or undoes it.
+pub fn records_removals(before: State, after: State) -> Bool {
+  after.pages.all_changes(before.pages, (_, was, now) => {
+    earlier = was else Page {}
+    page = now else Page {}
+    if page.diagram_count() < earlier.diagram_count() {
+      page.diagram_removed and page.removal_review is none
+    } else {
+      page.diagram_removed == earlier.diagram_removed
+        and (page.removal_review is not none or earlier.removal_review is none)
+    }
+  })
 }
 
 // A decision that's carried over to different text, or to another finding, counts as a new one.

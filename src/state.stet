@@ -164,6 +164,12 @@ pub State is saved_state.Stored {
     )
     proved require kept_send_backs
 
+    kept_removals = tx.keeps_rule(
+      "a page that loses a diagram waits for a teacher",
+      book_rules.records_removals(before, after),
+    )
+    proved require kept_removals
+
     raises_revisions = book_rules.raises_revisions(before, after)
     tx.guard_rule("what has changed has a new revision", raises_revisions)
 

@@ -63,6 +63,9 @@ fn signed_off() -> State {
   state
 }
 
+// That page, once its diagram has been taken out.
+fn blanked(revision: Int) -> Page { Page { revision, diagram_removed: true } }
+
 test "a released page or volume can't change" {
   var before = signed_off()
   before.edit_book(it => it.release(1, extents_of([2])))
@@ -129,7 +132,7 @@ test "a released volume can't be given another format" {
 test "only a transcriber edits a page" {
   user = each("tara", "sunita")
   broken = broken_rule(signed_off(), user, state => {
-    state.pages.put(("book", 1), Page { revision: 2 })
+    state.pages.put(("book", 1), blanked(revision: 2))
     state.edit_book(it => it.record_edit(1, user))
   })
 
@@ -190,6 +193,36 @@ test "a finding that was sent back can't be dropped, or lose its ruling" {
   expect broken == "a finding that was sent back stays until it's accepted or corrected"
 }
 
+test "a diagram can't be removed unnoticed, or under an earlier acceptance" {
+  page = each(
+    Page { revision: 2 },
+    Page { ..blanked(revision: 2), removal_review: accepted_by("sunita") },
+  )
+  var before = signed_off()
+  before.edit_page(
+    it => (it.diagram_removed, it.removal_review) = (page.diagram_removed, page.removal_review)
+  )
+  expect "a page that loses a diagram waits for a teacher" == broken_rule(before, "tara", state => {
+    state.pages.put(("book", 1), page)
+    state.edit_book(it => it.record_edit(1, "tara"))
+  })
+}
+
+test "only a teacher of the subject ends the wait for a removal, in their own name" {
+  (user, signer) = (each("pranav", "sunita"), each("pranav", "sunita"))
+  var before = signed_off()
+  before.pages.put(("book", 1), blanked(revision: 2))
+  expect broken_rule(before, user, state => state.edit_page(it => it.diagram_removed = false))
+    == "a page that loses a diagram waits for a teacher"
+
+  reviewed = broken_rule(
+    before,
+    user,
+    state => state.edit_page(it => it.removal_review = accepted_by(signer)),
+  )
+  expect (reviewed is none) == (user == "sunita" and signer == user)
+}
+
 test "text or findings can't change under the revision that someone is reading" {
   rule = "what has changed has a new revision"
   expect rule == broken_rule(signed_off(), "meera", state => {
@@ -197,7 +230,7 @@ test "text or findings can't change under the revision that someone is reading" 
   })
 
   expect rule == broken_rule(signed_off(), "tara", state => {
-    state.pages.put(("book", 1), Page { revision: 1 })
+    state.pages.put(("book", 1), blanked(revision: 1))
     state.edit_book(it => it.record_edit(1, "tara"))
   })
 
@@ -205,5 +238,5 @@ test "text or findings can't change under the revision that someone is reading" 
   var unsigned = signed_off()
   unsigned.edit_book(it => it.record_edit(1, "tara"))
   expect rule
-    == broken_rule(unsigned, "tara", state => state.pages.put(("book", 1), Page { revision: 2 }))
+    == broken_rule(unsigned, "tara", state => state.pages.put(("book", 1), blanked(revision: 2)))
 }

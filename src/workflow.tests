@@ -7,16 +7,23 @@ import ./decision { Verdict }
 import ./duties { Duties }
 import ./school { hire, new_page, passage, School, with_server }
 
-// A description is these two words, and begins with the one that has its number. A word has a
-// finding unless the table knows it.
+// A passage is these two words, in either order. A word has a finding unless the table knows it.
 const cells: [Str; 2] = ["⠮", "⠿"]
 const letters: [Str; 2] = ["a", "b"]
 
+data Sent { first_word: Int, is_diagram: Bool }
+
+fn Sent.to_json(self) -> Text {
+  (first, second) = (@first_word, 1 - @first_word)
+  kind = if @is_diagram { "diagram" } else { "text" }
+  passage("{letters[first]} {letters[second]}", "{cells[first]} {cells[second]}", kind)
+}
+
 data ModelFinding { word: Int, ruling: Verdict? = none }
-data ModelPassage { description: Int, findings: List<ModelFinding> = [], is_reviewed: Bool = false }
+data ModelPassage { sent: Sent, findings: List<ModelFinding> = [], is_reviewed: Bool = false }
 
 fn ModelPassage.compare(edit self, known: [Bool; 2]) {
-  found = [0, 1].filter(word => not known[(@description + word) % 2])
+  found = [0, 1].filter(word => not known[(@sent.first_word + word) % 2])
   sent_back = @findings.filter(it => it.ruling == :send_back and not found.has(it.word))
   @findings = found.map(word => @findings.first_where(it => it.word == word)
       else ModelFinding { word })
@@ -28,6 +35,8 @@ data ModelChapter {
   passages: List<ModelPassage> = [],
   revision: Int = 0,
   transcribers: List<Int> = [],
+  has_lost_diagram: Bool = false,
+  waits_for_teacher: Bool = false,
   is_signed_off: Bool = false,
   is_stale: Bool = false,
   is_released: Bool = false,
@@ -36,9 +45,9 @@ data ModelChapter {
 fn ModelChapter.is_cleared(self) -> Bool {
   @is_signed_off
     and not @is_stale
-    and @passages.all(
-      it => it.is_reviewed and it.findings.all(finding => finding.ruling == :accept)
-    )
+    and not @waits_for_teacher
+    and @passages.all(it => it.is_reviewed or not it.sent.is_diagram)
+    and @passages.all(it => it.findings.all(finding => finding.ruling == :accept))
 }
 
 fn ModelChapter.compare(edit self, known: [Bool; 2]) {
@@ -48,14 +57,18 @@ fn ModelChapter.compare(edit self, known: [Bool; 2]) {
 }
 
 // These return whether the server has to accept the request.
-fn ModelChapter.submit(edit self, person: Int, sent: [Int], known: [Bool; 2]) -> Bool {
-  if @passages.map(it => it.description) == sent { return true }
+fn ModelChapter.submit(edit self, person: Int, sent: [Sent], known: [Bool; 2]) -> Bool {
+  if @revision > 0 and @passages.map(it => it.sent) == sent { return true }
   if @is_released { return false }
+  if sent.count(it => it.is_diagram) < @passages.count(it => it.sent.is_diagram) {
+    (@has_lost_diagram, @waits_for_teacher) = (true, true)
+  }
+
   @passages = List.filled_by(sent.size, at => {
-    if @passages.get(at) is some(same) and same.description == sent[at] {
+    if @passages.get(at) is some(same) and same.sent == sent[at] {
       same
     } else {
-      ModelPassage { description: sent[at] }
+      ModelPassage { sent: sent[at] }
     }
   })
 
@@ -65,7 +78,7 @@ fn ModelChapter.submit(edit self, person: Int, sent: [Int], known: [Bool; 2]) ->
   true
 }
 
-fn ModelChapter.may_be_reviewed(self) -> Bool { not @is_released and not @passages.is_empty() }
+fn ModelChapter.may_be_reviewed(self) -> Bool { not @is_released and @revision > 0 }
 
 fn ModelChapter.may_be_read_by(self, person: Int) -> Bool {
   @may_be_reviewed() and not @transcribers.has(person)
@@ -82,14 +95,15 @@ fn release(edit chapters: [ModelChapter]) -> Bool {
 }
 
 // The weights make it likely that a run gets as far as releasing.
-table Action   | weight: Int {
-  submit       | 3
-  rule         | 24
-  review       | 10
-  proofread    | 6
-  release      | 5
-  change_table | 3
-  recheck      | 6
+table Action     | weight: Int {
+  submit         | 4
+  rule           | 24
+  review         | 10
+  review_removal | 5
+  proofread      | 6
+  release        | 5
+  change_table   | 3
+  recheck        | 6
 }
 
 data Step {
@@ -97,6 +111,7 @@ data Step {
   person: Int,
   chapter: Int,
   choices: [Int; 2],
+  sent: List<Sent>,
   verdict: Verdict,
   is_late: Bool,
 }
@@ -119,37 +134,35 @@ fn take_step(
   [at, finding] = step.choices
   is_accepted = step.verdict is :accept
   revision = chapters[step.chapter].revision - if step.is_late { 1 } else { 0 }
-  decision =
-    json.object().put("revision", revision).put("passage", at + 1).put("verdict", step.verdict.name)
+  decision = json.object().put("revision", revision).put("verdict", step.verdict.name)
 
   edit chapter = chapters[step.chapter]
   match step.action {
     :submit => {
-      sent = step.choices.map(first => {
-        passage(
-          "{letters[first]} {letters[1 - first]}",
-          "{cells[first]} {cells[1 - first]}",
-          "diagram",
-        )
-      })
-
-      _ = expect_outcome(
-        client.put(page, new_page(sent)),
-        chapter.submit(step.person, step.choices, known),
-      )
+      reply = client.put(page, new_page(step.sent.map(it => it.to_json())))
+      _ = expect_outcome(reply, chapter.submit(step.person, step.sent, known))
     }
     :rule => {
-      reply = client.post("{page}/rulings", decision.put("finding", finding + 1).finish())
-      is_allowed = chapter.may_be_read_by(step.person) and not step.is_late
-      if expect_outcome(reply, is_allowed and finding < chapter.passages[at].findings.size) {
+      ruling = decision.put("passage", at + 1).put("finding", finding + 1)
+      is_allowed = chapter.may_be_read_by(step.person)
+        and not step.is_late
+        and chapter.passages.get(at) is some(named)
+        and finding < named.findings.size
+      if expect_outcome(client.post("{page}/rulings", ruling.finish()), is_allowed) {
         chapter.passages[at].findings[finding].ruling = step.verdict
       }
     }
     :review => {
-      reply = client.post("{page}/reviews", decision.finish())
-      if expect_outcome(reply, chapter.may_be_reviewed() and not step.is_late) {
+      reply = client.post("{page}/reviews", decision.put("passage", at + 1).finish())
+      is_diagram = chapter.passages.get(at)?.sent.is_diagram == true
+      if expect_outcome(reply, chapter.may_be_reviewed() and not step.is_late and is_diagram) {
         chapter.passages[at].is_reviewed = is_accepted
       }
+    }
+    :review_removal => {
+      reply = client.post("{page}/reviews", decision.finish())
+      is_allowed = chapter.may_be_reviewed() and not step.is_late and chapter.has_lost_diagram
+      if expect_outcome(reply, is_allowed) { chapter.waits_for_teacher = not is_accepted }
     }
     :proofread => {
       reply = School { ..school, proofreader: client }.proofread(number, step.verdict.name)
@@ -169,7 +182,10 @@ fn take_step(
         school.coordinator.put("/tables/english", `{"symbols":[` + symbols.join(",") + "]}"),
         true,
       )
-      for edit each_chapter in chapters { each_chapter.is_stale = each_chapter.may_be_reviewed() }
+      for edit each_chapter in chapters {
+        each_chapter.is_stale =
+          not each_chapter.is_released and not each_chapter.passages.is_empty()
+      }
     }
     :recheck => {
       _ = expect_outcome(school.coordinator.post("{school.book}/recheck", ""), true)
@@ -186,6 +202,7 @@ fn symbol(braille: Str, print: Str) -> Text {
 
 fn expect_page(page: Reply, chapter: ModelChapter) {
   expect page.int_at("revision") == chapter.revision
+  expect page.json_at("diagram_removed") == "{chapter.has_lost_diagram}"
   for at, listed in json.parse(page.body).at("passages").items() {
     expected = chapter.passages[at].findings
     expect page.int_at("passages.{at}.findings.size") == expected.size
@@ -213,6 +230,9 @@ test "the server accepts and refuses just what a plain model does" (seed: u64) w
         person: rng.below(people.size),
         chapter: rng.below(2),
         choices: [rng.below(2), rng.below(2)],
+        sent: List.filled_by([0, 1, 2, 2, 2][rng.below(5)], _ => {
+          Sent { first_word: rng.below(2), is_diagram: rng.below(3) > 0 }
+        }),
         verdict: if rng.below(10) == 0 { :send_back } else { :accept },
         is_late: rng.below(10) == 0,
       }
