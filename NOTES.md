@@ -6,7 +6,6 @@
 - **Who is "its transcriber" when several people work on a chapter?** Everyone who has ever changed one of its pages. None of them may proofread it or rule on its findings. A ruling that someone gave before their first edit stands while its passage is unchanged, since that passage isn't their work.
 - **May a teacher approve a description that they transcribed?** The spec asks for a second person only in touch proofreading, so they may.
 - **Is one account one person?** The service has to assume so. The coordinator makes accounts and resets passwords, and so could act as anyone.
-- **Must what was sent back be corrected?** Today a chapter can go out uncorrected if the transcriber relabels the diagram as text.
 
 REVIEWS.md has more cases for the owner to decide.
 
@@ -18,6 +17,7 @@ REVIEWS.md has more cases for the owner to decide.
 5. What pupils get is what was checked. A decision counts only for the text that the person read, and a released page never changes.
 6. Every finding can be read aloud: it's plain sentences, with no braille patterns or symbols for a screen reader to skip.
 7. A change of table never lifts a proofreader's send-back.
+8. A page that has lost a diagram is never released until a teacher of the subject has accepted that.
 
 ## Other rules
 - The service knows a diagram, or a blank page, only because the transcriber says so. A diagram's `print` is its description, and is compared with its braille like any text.
@@ -30,6 +30,7 @@ REVIEWS.md has more cases for the owner to decide.
 - Sending a page again unchanged does nothing. On a changed page, a passage keeps its decisions if it's unchanged and in the same place. A chapter that was sent back keeps that verdict until a proofreader gives another.
 - When a table changes, unreleased pages that use it are held until they're rechecked. That gives each a new revision, and keeps the sign-off, the reviews, and the rulings on findings that remain.
 - While a passage is unchanged and in its place, a finding that was sent back stays, with its text, ruling and note. If the comparison no longer finds it, it's listed once, after the passage's other findings. Once accepted, it goes at the next comparison that doesn't find it.
+- Any edit that leaves a page with fewer diagrams makes it wait for a teacher. Only their acceptance ends the wait, and only another such edit starts it again, which drops their decision. The chapter lists the page as it does one whose description is waiting or was sent back, as `review_due` or `description_sent_back`.
 - Once a chapter has a page, its range of pages is fixed. Nothing can be put before a released chapter. Books, tables and accounts are never deleted.
 - Nobody can disable a coordinator's account, or reset its password. A coordinator changes their own as anyone does.
 - Each release begins a new volume. A chapter begins on a new sheet, and in a new volume unless all of it fits. One that's longer than a volume is split between print pages, and a single page that's longer is refused.

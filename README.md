@@ -52,7 +52,7 @@ Everyone who's signed in may use every GET. `…` stands for `/books/:id`. A ref
 | `PUT …/chapters` | coordinator | `chapters`, to correct the contents |
 | `PUT …/pages/:number` | transcriber | `passages`, each with a `kind` of `text` or `diagram`, `print`, Unicode `braille`, and optionally its own `table`. A blank page has none |
 | `POST …/pages/:number/rulings` | proofreader | the page's `revision`, `passage`, `finding`, `verdict` |
-| `POST …/pages/:number/reviews` | subject teacher | the page's `revision`, `passage`, `verdict` |
+| `POST …/pages/:number/reviews` | subject teacher | the page's `revision`, `passage`, `verdict`. Leave out `passage` to decide on the removal of a diagram |
 | `POST …/chapters/:number/proofreading` | proofreader | the chapter's `revision`, `verdict` |
 | `POST …/recheck` | coordinator | Compares the unreleased pages again, after a table has changed |
 | `POST …/releases` | coordinator | `through_chapter` |
@@ -61,6 +61,8 @@ Everyone who's signed in may use every GET. `…` stands for `/books/:id`. A ref
 | `GET …/chapters/:number/proof`, `…/volumes/:number` | | A BRF file, or braille patterns with `?encoding=unicode`. A proof's revision is in its `chapter-revision` header |
 
 A `verdict` is `accept` or `send_back`, and may come with a `note`.
+
+Once an edit has left a page with fewer diagrams, its JSON has `diagram_removed` as true, and any teacher's decision in `removal_review`. For any other page, a review with no `passage` gets 409 `no_removal`.
 
 ## Symbol tables
 
@@ -92,7 +94,7 @@ The numbers are those of the rules in NOTES.md.
 **4. Everything is accepted first**
 - Proved: A chapter is released only if it's signed off, its pages were compared through the current tables, and every finding and description that it then has was accepted. A ruling comes from a proofreader who hasn't transcribed any of the chapter so far, and a review from a teacher of the subject, each in their own name. The comparison reports every different, extra or missing word.
 - Only tested: How print is split into words, and which ways of typing a letter count as the same. A mistake there could hide a wrong word. Also that a page is saved with all of its findings (rule 2 covers unknown cells), that matching braille gets none, and how a teacher's subjects are matched with the book's.
-- Not checked: That what was sent back was corrected. A transcriber can relabel a diagram as text.
+- Not checked: That an edit corrects what was sent back. Any edit to a passage drops its decisions, and the chapter then has to be signed off again.
 
 **5. Pupils get what was checked**
 - Proved: A passage that changes loses its decisions, and a ruling never moves to another finding. New text gives the page and its chapter a new revision, and new findings give the page one. A released page never changes, and nor does anything else that its volume is laid out from.
@@ -104,6 +106,11 @@ The numbers are those of the rules in NOTES.md.
 **7. A send-back outlasts a change of table**
 - Proved: While a passage is unchanged and in its place, a finding that was sent back stays until a proofreader rules on it again. By rule 4, it holds the chapter until one accepts it.
 - Only tested: The order in which such findings are listed.
+
+**8. A lost diagram goes to a teacher**
+- Proved: An edit that lowers a page's count of diagrams marks the page, and drops any earlier decision about a removal. The mark stays, and the page is released only once a teacher of the subject has accepted the removal, in their own name.
+- Only tested: Counting a page's diagrams, and what the reports say.
+- Not checked: Only the count is watched. An edit that removes or relabels one diagram and adds another doesn't start the wait, though the new description needs its own review. Nor is a diagram noticed if it was never submitted as one, or was removed under a build that didn't watch the count.
 
 **For every rule**
 - Signing in, reading a request and sending its reply are only tested. So it isn't proved that the text, `kind` or `verdict` that's saved is the one that was sent, that it goes to the page or finding that was named, or that a reply has the file that was asked for.

@@ -27,11 +27,21 @@ fn holds_up(state: State, passage: Passage, holdup: Holdup) -> Bool {
   }
 }
 
+fn removal_holds_up(page: Page, holdup: Holdup) -> Bool {
+  page.diagram_removed and match holdup {
+    :review_due => page.removal_review is none
+    :description_sent_back => page.removal_review?.verdict == :send_back
+    else => false
+  }
+}
+
 pub fn holdups(state: State, book_id: Str, number: Int) -> List<Holdup> {
   claim result.is_empty() == is_settled(state, book_id, number)
 
   page = state.pages.get((book_id, number)) else return [:not_submitted]
-  Holdup.all.filter(holdup => page.passages.any(passage => holds_up(state, passage, holdup)))
+  Holdup.all.filter(holdup => {
+    removal_holds_up(page, holdup) or page.passages.any(passage => holds_up(state, passage, holdup))
+  })
 }
 
 pub fn obstacles(state: State, book_id: Str, chapter: Chapter) -> List<Obstacle> {

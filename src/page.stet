@@ -52,7 +52,8 @@ pub spec fn Page.braille_lines(self) -> [List<Cell>] {
 }
 
 // Returns the page that these transcripts make, once they've been compared with their print. A
-// passage keeps its decisions only if it's in the same place, and says just what it did.
+// passage keeps its decisions only if it's in the same place, and says just what it did. A page
+// that's left with fewer diagrams waits for a teacher.
 pub fn Page.compared(self, transcripts: [Transcript], tables: Map<Text, OpenTable>) -> Page {
   claim result.revision > @revision
   claim result.passages.size == transcripts.size
@@ -69,7 +70,12 @@ pub fn Page.compared(self, transcripts: [Transcript], tables: Map<Text, OpenTabl
     passages.push(compare_passage(transcript, open, @passages.get(at)))
   }
 
-  Page { revision: @revision + 1, passages }
+  page = Page { ..self, revision: @revision + 1, passages }
+  if page.diagram_count() < @diagram_count() {
+    Page { ..page, diagram_removed: true, removal_review: none }
+  } else {
+    page
+  }
 }
 
 pub spec fn Passage.mismatches(self) -> [Mismatch] { @findings.map(finding => finding.mismatch) }
@@ -192,6 +198,18 @@ pub fn Page.review(edit self, revision: Int, passage_index: Int, review: Decisio
   }
 
   passage.review = review
+}
+
+pub fn Page.review_removal(edit self, revision: Int, review: Decision) {
+  claim succeeds == (revision == old @revision and old @diagram_removed)
+  claim self == if succeeds { Page { ..old self, removal_review: review } } else { old self }
+
+  @check_revision(revision)
+  if not @diagram_removed {
+    fail error.conflict("No diagram has been removed from this page.", code: "no_removal")
+  }
+
+  @removal_review = review
 }
 
 spec fn Page.with_ruling(self, at: Int, index: Int, ruling: Decision) -> Page {

@@ -16,6 +16,11 @@ pub fn on_page(number: Int, page: Page) -> Text {
   }
 
   var report = "Print page {number}, revision {page.revision}. {summary}.\n"
+  if page.diagram_removed {
+    report.add("A diagram has been removed from this page. ")
+    report.add("{say_decision(page.removal_review, "teacher")}\n")
+  }
+
   for at, passage in page.passages {
     if passage.transcript.kind is :diagram {
       report.add(

@@ -152,6 +152,7 @@ test "whole reports are speakable at every stage, whatever people type" (
     listen_to_reports(school)
 
     _ = school.submit(1, [])
+    expect school.review_removal(page: 1, revision: 2, note: text_of(note)).status() == 204
     _ = school.proofread(1)
     expect school.release(1).status() == 201
     listen_to_reports(school)

@@ -52,7 +52,10 @@ fn rule(
   })
 }
 
-data Review is Json { revision: Int, passage: Ordinal, verdict: Verdict, note: Note = "" }
+// One that leaves out `passage` is about the removal of a diagram. A null may be a client's slip,
+// so it isn't taken for that.
+data Review { revision: Int, passage: Ordinal?, verdict: Verdict, note: Note = "" }
+Review is Json { null_is_none = false }
 
 fn review(
   caller: SignedIn<Text>,
@@ -67,7 +70,12 @@ fn review(
     _ = book.find_open_chapter(number)  // This fails once the page has been released.
 
     var page = state.page(id, number)
-    page.review(new.revision, new.passage - 1, decided(tx, new.verdict, new.note))
+    decision = decided(tx, new.verdict, new.note)
+    match new.passage {
+      some(passage) => page.review(new.revision, passage - 1, decision)
+      none => page.review_removal(new.revision, decision)
+    }
+
     state.pages.put((id, number), page)
     http.empty(204)
   })

@@ -42,7 +42,13 @@ data PassageView {
   review: Decision?,
 }
 
-data PageView is Json { number: Int, revision: Int, passages: List<PassageView> }
+data PageView is Json {
+  number: Int,
+  revision: Int,
+  passages: List<PassageView>,
+  diagram_removed: Bool,
+  removal_review: Decision?,
+}
 
 fn view_passage(number: Int, passage: Passage) -> PassageView {
   var findings = List<FindingView>()
@@ -61,7 +67,13 @@ fn view_passage(number: Int, passage: Passage) -> PassageView {
 
 fn view(number: Int, page: Page) -> PageView {
   passages = List.filled_by(page.passages.size, at => view_passage(at + 1, page.passages[at]))
-  PageView { number, revision: page.revision, passages }
+  PageView {
+    number,
+    revision: page.revision,
+    passages,
+    diagram_removed: page.diagram_removed,
+    removal_review: page.removal_review,
+  }
 }
 
 fn show(_: SignedIn<Text>, request: Request, id: Str, number: PageNumber) -> PageView {
