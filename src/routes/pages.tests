@@ -1,6 +1,8 @@
 import server/scenarios
+import ../duties { Duties }
+import ../layout { Format }
 import ../samples { hindi_table }
-import ../school { new_page, passage, School, with_server }
+import ../school { hire, new_page, passage, School, with_server }
 
 with scenarios
 
@@ -43,5 +45,25 @@ test "a page has to be in the book, in braille, of a page's size, and from a tra
     expect school.submit(2, [passage("a", "a")]).text_at("field") == "passages[0].braille"
     expect school.submit(2, [passage("a", "⠁".repeat(10_001))]).status() == 400
     expect school.proofreader.put("{school.book}/pages/2", new_page([])).status() == 403
+  })
+}
+
+test "a number that's wider than a line is refused, and one that fills it is taken" {
+  with_server(() => {
+    school = School.open_in_format([(1, 1)], Format { cells_per_line: 20 })
+    digits = "⠼⠁⠃⠉⠙⠑⠋⠛⠓⠊⠚⠁⠃⠉⠙⠑⠋⠛⠓⠊"
+    fitting = passage("1234567890123456789", digits)
+    expect school.submit(1, [fitting]).int_at("passages.0.findings.size") == 0
+    expect school.proofreader.get("{school.book}/chapters/1/proof").body.lines()[1..3]
+      == ["#ABCDEFGHIJABCDEFGHI", ""]
+
+    (page, chapter) = (school.page(1).body, school.chapter(1).body)
+    second = hire(school.coordinator, "second", Duties { transcribes: true })
+    too_wide = passage("a 12345678901234567890", "⠁ {digits}⠚")
+    reply = School { ..school, transcriber: second }.submit(1, [fitting, too_wide])
+    expect reply.status() == 400 and reply.text_at("error") == "word_too_long"
+    expect reply.text_at("message")
+      == "In passage 2, braille word 2 is wider than a line of 20 cells. Divide it."
+    expect school.page(1).body == page and school.chapter(1).body == chapter
   })
 }
