@@ -1,3 +1,4 @@
+import ./braille { Braille }
 import ./samples { brailled, page_of }
 
 fn wrapped(line: Str) -> List<Text> {
@@ -21,6 +22,18 @@ test "wrapping loses no cell, and no line is too wide" (words: List<List<Cell>>,
   }
 
   expect kept.filter(cell => cell != blank) == line.filter(cell => cell != blank)
+}
+
+// Pages that an older build saved may have such words.
+test "a word is cut only if it's wider than a line, and then after each full line" (
+  runs: List<(u8, Cell)>,
+  width: LineWidth,
+) {
+  line = runs.flat_map(((size, cell)) => List.filled(Int(size), cell) + [blank])
+  words = Braille { lines: [line] }.words()
+  rows = Braille { lines: wrap(line, width).map(row => copy row) }
+  expect rows.words().map(word => word.cells)
+    == words.flat_map(word => word.cells.chunks(width).map(cells => copy cells))
 }
 
 test "print pages run on, under their own numbers, and each sheet ends with its number" {

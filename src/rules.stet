@@ -180,6 +180,18 @@ pub fn records_removals(before: State, after: State) -> Bool {
   })
 }
 
+// The layout would cut a wider word, and its end could then read as something else. A page that an
+// older build saved may have one, until it's edited.
+pub fn new_words_fit(before: State, after: State) -> Bool {
+  after.pages.all_changes(before.pages, ((id, _), was, now) => {
+    page = now else return true
+    if was is some(earlier) and earlier.transcripts() == page.transcripts() { return true }
+    after.books.get(id) is some(book) and page.passages.all(passage => {
+      passage.transcript.braille.words().all(word => word.cells.size <= book.format.cells_per_line)
+    })
+  })
+}
+
 // A decision that's carried over to different text, or to another finding, counts as a new one.
 fn new_rulings(passage: Passage, earlier: read Passage?) -> List<Decision> {
   claim every ruling in result {

@@ -170,6 +170,12 @@ pub State is saved_state.Stored {
     )
     proved require kept_removals
 
+    kept_widths = tx.keeps_rule(
+      "an edit leaves no word that's wider than a line",
+      book_rules.new_words_fit(before, after),
+    )
+    proved require kept_widths
+
     raises_revisions = book_rules.raises_revisions(before, after)
     tx.guard_rule("what has changed has a new revision", raises_revisions)
 

@@ -223,6 +223,23 @@ test "only a teacher of the subject ends the wait for a removal, in their own na
   expect (reviewed is none) == (user == "sunita" and signer == user)
 }
 
+test "a word that's wider than a line can't be saved, unless the page already had just that text" {
+  (size, is_stored) = (each(40, 41), each(false, true))
+  page = page_of("⠁".repeat(size))
+  var before = signed_off()
+  before.pages.put(("book", 1), if is_stored { page } else { page_of("⠃") })
+  broken = broken_rule(before, "tara", state => {
+    state.pages.put(("book", 1), Page { ..page, revision: 2 })
+    state.edit_book(it => it.record_edit(1, "tara"))
+  })
+
+  if size == 40 or is_stored {
+    expect broken is none
+  } else {
+    expect broken == "an edit leaves no word that's wider than a line"
+  }
+}
+
 test "text or findings can't change under the revision that someone is reading" {
   rule = "what has changed has a new revision"
   expect rule == broken_rule(signed_off(), "meera", state => {

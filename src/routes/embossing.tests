@@ -106,9 +106,7 @@ fn release_all(chapters: [DrawnChapter], format: Format) -> School {
 
   for at, chapter in chapters {
     for offset, page in chapter {
-      passages =
-        page.map(cells => passage(cells.lines.map(line => as_print(line)).join(" "), cells.text()))
-      expect school.submit(ranges[at].0 + offset, passages).status() == 200
+      submit_and_divide(school, ranges[at].0 + offset, page, format.cells_per_line)
     }
 
     _ = school.proofread(at + 1)
@@ -116,6 +114,39 @@ fn release_all(chapters: [DrawnChapter], format: Format) -> School {
 
   expect school.release(chapters.size).status() == 201
   school
+}
+
+// Submits the page as a transcriber would, who divides each word that's refused for its width.
+fn submit_and_divide(school: School, number: Int, page: DrawnPage, width: Int) {
+  for at, cells in page {
+    index = cells.words().find_where(word => word.cells.size > width) else continue
+    refused = school.submit(number, as_passages(page))
+    expect refused.status() == 400 and refused.text_at("error") == "word_too_long"
+    expect refused.contains("passage {at + 1}, braille word {index + 1} ")
+    break
+  }
+
+  divided = page.map(cells => Braille { lines: cells.lines.map(line => divide_words(line, width)) })
+  expect school.submit(number, as_passages(divided)).status() == 200
+}
+
+fn divide_words(line: [Cell], width: Int) -> List<Cell> {
+  var divided = List<Cell>(), word_size = 0
+  for cell in line {
+    word_size = if cell == blank { 0 } else { word_size + 1 }
+    if word_size > width {
+      divided.push(blank)
+      word_size = 1
+    }
+
+    divided.push(cell)
+  }
+
+  divided
+}
+
+fn as_passages(page: DrawnPage) -> List<Text> {
+  page.map(cells => passage(cells.lines.map(line => as_print(line)).join(" "), cells.text()))
 }
 
 // Returns each sheet's lines in Braille ASCII, and expects the same cells in Unicode.
@@ -161,7 +192,7 @@ fn expect_chapter(edit rows: Deque<Row>, chapter: DrawnChapter, first: Int, form
     expect offset > 0 or heading.is_at_top
 
     for line in page.flat_map(cells => cells.lines) {
-      // A word is cut only if it's wider than a line, and two lines never share a row.
+      // Words end just where the transcriber ended them, and two lines never share a row.
       expected = line
         .split_where(cell => cell == blank)
         .flat_map(word => word.chunks(width).map(cells => to_ascii(cells)))
