@@ -34,7 +34,8 @@ REVIEWS.md has more cases for the owner to decide.
 - Once a chapter has a page, its range of pages is fixed. Nothing can be put before a released chapter. Books, tables and accounts are never deleted.
 - Nobody can disable a coordinator's account, or reset its password. A coordinator changes their own as anyone does.
 - Each release begins a new volume. A chapter begins on a new sheet, and in a new volume unless all of it fits. One that's longer than a volume is split between print pages, and a single page that's longer is refused.
-- Each print page begins with a rule of dots 3 6 and its number, and each passage on a new line. Long lines wrap at a blank, and a word wider than a line is cut with no hyphen. A sheet's last line has the volume's number on the left, and its own on the right. There's no title page.
+- Each print page begins with a rule of dots 3 6 and its number, and each passage on a new line. Long lines wrap at a blank. A sheet's last line has the volume's number on the left, and its own on the right. There's no title page.
+- A new or edited page is refused if a braille word is wider than the book's line, and the refusal names the first. A page that an older build saved may have one, which is cut with no hyphen. Such a page can be sent again unchanged, but any edit has to divide the word.
 - Reports are in English, and quote the book's words in their own script. A sign that has no name here is spoken as its Unicode number, and so is a vowel sign with no letter. A pause follows that number, and a cell's last dot. In a title or a note, punctuation is named only where it stands alone or begins a word. A title with nothing visible is spoken as "Blank".
 - Where two words differ, the finding names the first letters that do. It gives a letter's script unless that's Latin, and the Unicode number of a special form, such as an italic or a ligature.
 - Print pages are numbered from 1 to 2,000, with no Roman numerals, and a chapter has up to 500. A page has up to 200 passages, 20,000 print characters and 10,000 braille characters. A table has up to 10,000 symbols.

@@ -50,7 +50,7 @@ Everyone who's signed in may use every GET. `…` stands for `/books/:id`. A ref
 | `PUT /tables/:name` | coordinator | `symbols`, as below |
 | `POST /books` | coordinator | `title`, `subject`, `table`, `chapters`, and optionally a `format` of `cells_per_line` (40), `lines_per_sheet` (25) and `sheets_per_volume` (80) |
 | `PUT …/chapters` | coordinator | `chapters`, to correct the contents |
-| `PUT …/pages/:number` | transcriber | `passages`, each with a `kind` of `text` or `diagram`, `print`, Unicode `braille`, and optionally its own `table`. A blank page has none |
+| `PUT …/pages/:number` | transcriber | `passages`, each with a `kind` of `text` or `diagram`, `print`, Unicode `braille`, and optionally its own `table`. A blank page has none. A braille word that's wider than the book's line gets 400 `word_too_long` |
 | `POST …/pages/:number/rulings` | proofreader | the page's `revision`, `passage`, `finding`, `verdict` |
 | `POST …/pages/:number/reviews` | subject teacher | the page's `revision`, `passage`, `verdict`. Leave out `passage` to decide on the removal of a diagram |
 | `POST …/chapters/:number/proofreading` | proofreader | the chapter's `revision`, `verdict` |
@@ -79,7 +79,7 @@ List a capital or number sign together with the cell that follows it. tables/ ha
 The numbers are those of the rules in NOTES.md.
 
 **1. Every page once**
-- Proved: Each chapter begins on the page after the one before it ends. Each page of a released chapter is in exactly one volume, and no other page is in any. A volume's file has each page's heading and then all of its dotted cells, in order, wrapped to fit the line. It has as many sheets as the book lists, and no more than `sheets_per_volume`.
+- Proved: Each chapter begins on the page after the one before it ends. Each page of a released chapter is in exactly one volume, and no other page is in any. A volume's file has each page's heading and then all of its dotted cells, in order, wrapped to fit the line. It has as many sheets as the book lists, and no more than `sheets_per_volume`. No edit leaves a page with a braille word that's wider than the line.
 - Only tested: That wrapping keeps a word whole if it fits on a line, and the cells and width of headings and footers.
 - Not checked: That the contents list every page of the print book, and that each page was sent under its own number.
 

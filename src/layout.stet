@@ -1,4 +1,5 @@
 // Lays print pages out on sheets for an embosser. A sheet is one embossed side.
+import error
 import json { Json }
 import ./braille { blank, Cell }
 import ./page { Page }
@@ -23,7 +24,21 @@ pub fn Format.text_lines_per_sheet(self) -> Int { @lines_per_sheet - 1 }
 
 pub fn Format.text_lines_per_volume(self) -> Int { @text_lines_per_sheet() * @sheets_per_volume }
 
-// Breaks a line at its blanks. A word that's wider than a whole line is cut.
+// A word that's cut can read as something else, as the end of a number does without its sign.
+pub fn check_word_widths(page: Page, width: LineWidth) {
+  for at, passage in page.passages {
+    if passage.transcript.braille.words().find_where(word => word.cells.size > width)
+        is some(index) {
+      fail error.bad_request(
+        "In passage {at + 1}, braille word {index + 1} is wider than a line of {width} cells. Divide it.",
+        code: "word_too_long",
+      )
+    }
+  }
+}
+
+// Breaks a line at its blanks. A word that's wider than a whole line is cut, but only a page that
+// an older build saved can have one.
 fn wrap(line: [Cell], width: LineWidth) -> List<[Cell]> {
   claim result == rows_of(without_trailing(line), width)
 

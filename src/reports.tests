@@ -117,8 +117,12 @@ test "a page's report is speakable, whatever its table's symbols stand for" (
   expect_speakable_report(on_page(1, page))
 }
 
-// The server refuses a page that has over 10,000 braille characters, or is longer than a volume.
-type PageOfBraille = Braille where it.text().char_count() <= 9_990 and it.lines.size <= 1_400
+// The server refuses a page that has over 10,000 braille characters, is longer than a volume, or
+// has a word that's wider than a line.
+type PageOfBraille = Braille
+  where it.text().char_count() <= 9_990
+    and it.lines.size <= 1_400
+    and it.words().all(word => word.cells.size <= 40)
 
 test "whole reports are speakable at every stage, whatever people type" (
   title: Drawn,

@@ -122,6 +122,7 @@ fn submit(
 
     book.record_edit(number, tx.user_id)
     page = (earlier else Page {}).compared(transcripts, state.open_tables(transcripts))
+    layout.check_word_widths(page, book.format.cells_per_line)
     if layout.count_lines(page, book.format) > book.format.text_lines_per_volume() {
       fail error.bad_request("This page alone is longer than a volume.", code: "page_too_long")
     }
