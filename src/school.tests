@@ -89,6 +89,10 @@ pub fn passage(print: Str, cells: Str, kind: Str = "text") -> Text {
 
 pub fn new_page(passages: [Text]) -> Text { `{"passages":[` + passages.join(",") + "]}" }
 
+pub fn page_replacing(revision: Int, passages: [Text]) -> Text {
+  `{"revision":` + "{revision}," + new_page(passages).trim_prefix(`{`)
+}
+
 pub fn School.submit(self, page: Int, passages: [Text]) -> Reply {
   @transcriber.put("{@book}/pages/{page}", new_page(passages))
 }

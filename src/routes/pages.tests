@@ -2,7 +2,7 @@ import server/scenarios
 import ../duties { Duties }
 import ../layout { Format }
 import ../samples { hindi_table }
-import ../school { hire, new_page, passage, School, with_server }
+import ../school { hire, new_page, page_replacing, passage, School, with_server }
 
 with scenarios
 
@@ -65,5 +65,24 @@ test "a number that's wider than a line is refused, and one that fills it is tak
     expect reply.text_at("message")
       == "In passage 2, braille word 2 is wider than a line of 20 cells. Divide it."
     expect school.page(1).body == page and school.chapter(1).body == chapter
+  })
+}
+
+test "a transcriber who names the revision that they replace can't overwrite a later one" {
+  with_server(() => {
+    school = School.open([(1, 1)])
+    path = "{school.book}/pages/1"
+    (cat, dog) = (passage("cat", "⠉⠁⠞"), passage("dog", "⠙⠕⠛"))
+    for _ in 0..2 {
+      reply = school.transcriber.put(path, page_replacing(0, [cat]))
+      expect reply.status() == 200 and reply.int_at("revision") == 1
+    }
+
+    second = hire(school.coordinator, "second", Duties { transcribes: true })
+    refused = second.put(path, page_replacing(0, [dog]))
+    expect refused.status() == 409 and refused.text_at("error") == "changed"
+    expect school.page(1).text_at("passages.0.print") == "cat"
+    expect school.chapter(1).int_at("transcribers.size") == 1
+    expect second.put(path, page_replacing(1, [dog])).int_at("revision") == 2
   })
 }
