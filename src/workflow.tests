@@ -5,7 +5,7 @@ import random
 import server/scenarios { Reply, TestClient }
 import ./decision { Verdict }
 import ./duties { Duties }
-import ./school { hire, new_page, passage, School, with_server }
+import ./school { hire, new_page, page_replacing, passage, School, with_server }
 
 // A passage is these two words, in either order. A word has a finding unless the table knows it.
 const cells: [Str; 2] = ["⠮", "⠿"]
@@ -57,9 +57,15 @@ fn ModelChapter.compare(edit self, known: [Bool; 2]) {
 }
 
 // These return whether the server has to accept the request.
-fn ModelChapter.submit(edit self, person: Int, sent: [Sent], known: [Bool; 2]) -> Bool {
+fn ModelChapter.submit(
+  edit self,
+  person: Int,
+  sent: [Sent],
+  replaces: Int?,
+  known: [Bool; 2],
+) -> Bool {
   if @revision > 0 and @passages.map(it => it.sent) == sent { return true }
-  if @is_released { return false }
+  if @is_released or (replaces is some(named) and named != @revision) { return false }
   if sent.count(it => it.is_diagram) < @passages.count(it => it.sent.is_diagram) {
     (@has_lost_diagram, @waits_for_teacher) = (true, true)
   }
@@ -112,6 +118,7 @@ data Step {
   chapter: Int,
   choices: [Int; 2],
   sent: List<Sent>,
+  names_revision: Bool,
   verdict: Verdict,
   is_late: Bool,
 }
@@ -139,8 +146,13 @@ fn take_step(
   edit chapter = chapters[step.chapter]
   match step.action {
     :submit => {
-      reply = client.put(page, new_page(step.sent.map(it => it.to_json())))
-      _ = expect_outcome(reply, chapter.submit(step.person, step.sent, known))
+      passages = step.sent.map(it => it.to_json())
+      replaces: Int? = if step.names_revision { revision } else { none }
+      body = replaces.map(named => page_replacing(named, passages)) else new_page(passages)
+      _ = expect_outcome(
+        client.put(page, body),
+        chapter.submit(step.person, step.sent, replaces, known),
+      )
     }
     :rule => {
       ruling = decision.put("passage", at + 1).put("finding", finding + 1)
@@ -233,6 +245,7 @@ test "the server accepts and refuses just what a plain model does" (seed: u64) w
         sent: List.filled_by([0, 1, 2, 2, 2][rng.below(5)], _ => {
           Sent { first_word: rng.below(2), is_diagram: rng.below(3) > 0 }
         }),
+        names_revision: rng.below(2) == 0,
         verdict: if rng.below(10) == 0 { :send_back } else { :accept },
         is_late: rng.below(10) == 0,
       }

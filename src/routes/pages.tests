@@ -1,3 +1,4 @@
+import tasks
 import server/scenarios
 import ../duties { Duties }
 import ../layout { Format }
@@ -84,5 +85,28 @@ test "a transcriber who names the revision that they replace can't overwrite a l
     expect school.page(1).text_at("passages.0.print") == "cat"
     expect school.chapter(1).int_at("transcribers.size") == 1
     expect second.put(path, page_replacing(1, [dog])).int_at("revision") == 2
+  })
+}
+
+test "of transcribers who race, the one who's told 200 named the page's revision, and has the page" {
+  stored = each(0..=1)
+  with_server(() => {
+    school = School.open([(1, 1)])
+    if stored == 1 { _ = school.submit(1, []) }
+    named = [stored, stored, stored, stored - 1, stored + 2]
+    people = List.filled_by(named.size, at => hire(school.coordinator, "person{at}", Duties {
+      transcribes: true,
+    }))
+
+    statuses = simulate(only: [], () => tasks.map_index(named.size, at => {
+      body = page_replacing(named[at], [passage("{at}", "⠁")])
+      people[at].put("{school.book}/pages/1", body).status()
+    }))
+
+    expect statuses.sorted() == [200, 409, 409, 409, 409]
+    winner = statuses.find(200) else panic("one was taken")
+    expect named[winner] == stored
+    expect school.page(1).text_at("passages.0.print") == "{winner}"
+    expect school.chapter(1).int_at("transcribers.size") == stored + 1
   })
 }
