@@ -27,7 +27,8 @@ REVIEWS.md has more cases for the owner to decide.
 - Only six-dot braille is accepted. Anything else is refused as it's submitted.
 - The latest decision about a finding, a description or a chapter stands, even if it overrules someone else's. Earlier ones aren't kept.
 - Rulings, reviews and touch proofreading may come in any order, but proofreading needs all of the chapter's pages.
-- Sending a page again unchanged does nothing. On a changed page, a passage keeps its decisions if it's unchanged and in the same place. A chapter that was sent back keeps that verdict until a proofreader gives another.
+- Sending a page again unchanged does nothing, and succeeds whatever `revision` it gives. Any other submission that gives one is refused unless that's the page's revision, which a recheck raises too. One that gives none replaces whatever is there.
+- On a changed page, a passage keeps its decisions if it's unchanged and in the same place. A chapter that was sent back keeps that verdict until a proofreader gives another.
 - When a table changes, unreleased pages that use it are held until they're rechecked. That gives each a new revision, and keeps the sign-off, the reviews, and the rulings on findings that remain.
 - While a passage is unchanged and in its place, a finding that was sent back stays, with its text, ruling and note. If the comparison no longer finds it, it's listed once, after the passage's other findings. Once accepted, it goes at the next comparison that doesn't find it.
 - Any edit that leaves a page with fewer diagrams makes it wait for a teacher. Only their acceptance ends the wait, and only another such edit starts it again, which drops their decision. The chapter lists the page as it does one whose description is waiting or was sent back, as `review_due` or `description_sent_back`.

@@ -50,7 +50,7 @@ Everyone who's signed in may use every GET. `…` stands for `/books/:id`. A ref
 | `PUT /tables/:name` | coordinator | `symbols`, as below |
 | `POST /books` | coordinator | `title`, `subject`, `table`, `chapters`, and optionally a `format` of `cells_per_line` (40), `lines_per_sheet` (25) and `sheets_per_volume` (80) |
 | `PUT …/chapters` | coordinator | `chapters`, to correct the contents |
-| `PUT …/pages/:number` | transcriber | `passages`, each with a `kind` of `text` or `diagram`, `print`, Unicode `braille`, and optionally its own `table`. A blank page has none. A braille word that's wider than the book's line gets 400 `word_too_long` |
+| `PUT …/pages/:number` | transcriber | `passages`, each with a `kind` of `text` or `diagram`, `print`, Unicode `braille`, and optionally its own `table`. A blank page has none. A braille word that's wider than the book's line gets 400 `word_too_long`. Give the `revision` that it replaces, or 0 for a new page, to get 409 `changed` if the page is at another |
 | `POST …/pages/:number/rulings` | proofreader | the page's `revision`, `passage`, `finding`, `verdict` |
 | `POST …/pages/:number/reviews` | subject teacher | the page's `revision`, `passage`, `verdict`. Leave out `passage` to decide on the removal of a diagram |
 | `POST …/chapters/:number/proofreading` | proofreader | the chapter's `revision`, `verdict` |
@@ -98,7 +98,7 @@ The numbers are those of the rules in NOTES.md.
 
 **5. Pupils get what was checked**
 - Proved: A passage that changes loses its decisions, and a ruling never moves to another finding. New text gives the page and its chapter a new revision, and new findings give the page one. A released page never changes, and nor does anything else that its volume is laid out from.
-- Only tested: That the routes refuse a decision about an old revision. The functions that they call are proved to, but a new route could go round those. All 64 cells are checked against Braille ASCII, as glibc has it. No file has been tried on an embosser.
+- Only tested: That the routes refuse a decision about an old revision, or a submission that names one. The functions that record a decision are proved to, but a new route could go round those. All 64 cells are checked against Braille ASCII, as glibc has it. No file has been tried on an embosser.
 
 **6. Findings are speakable**
 - Only tested: That findings and reports have only letters, digits and pauses, that a pause follows a cell's dots, and that no two characters are named alike. The tests use random titles, notes, print and braille, and every character in Unicode. Nothing has been tried with a screen reader.

@@ -233,7 +233,7 @@ pub spec fn Page.is_accepted(self) -> Bool {
 
 fn no_such_passage() -> error.Error { error.not_found("The page has no such passage.") }
 
-fn Page.check_revision(self, revision: Int) {
+pub fn Page.check_revision(self, revision: Int) {
   if revision != @revision {
     fail error.conflict("The page is now at revision {@revision}. Read it again.", code: "changed")
   }

@@ -97,7 +97,8 @@ fn is_page_sized(passages: [NewPassage]) -> Bool {
     and passages.sum(passage => passage.braille.text().char_count()) <= 10_000
 }
 
-data NewPage is Json { passages: NewPassages }
+// `revision` is the one that this replaces, or 0 for a new page.
+data NewPage is Json { passages: NewPassages, revision: Int? }
 
 fn submit(
   caller: SignedIn<Text>,
@@ -121,7 +122,10 @@ fn submit(
     }
 
     book.record_edit(number, tx.user_id)
-    page = (earlier else Page {}).compared(transcripts, state.open_tables(transcripts))
+    replaced = earlier else Page {}
+    if new.revision is some(revision) { replaced.check_revision(revision) }
+
+    page = replaced.compared(transcripts, state.open_tables(transcripts))
     layout.check_word_widths(page, book.format.cells_per_line)
     if layout.count_lines(page, book.format) > book.format.text_lines_per_volume() {
       fail error.bad_request("This page alone is longer than a volume.", code: "page_too_long")
