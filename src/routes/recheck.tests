@@ -106,6 +106,31 @@ test "a ruling doesn't pass to a different finding about the same word" {
   })
 }
 
+test "a page's report says that it needs a recheck, until it's had one or been released" {
+  with_server(() => {
+    school = School.open([(1, 1)])
+    path = "{school.book}/pages/1/report"
+    add_contraction(school)
+    _ = school.submit(1, [passage("the cat", "⠮ ⠉⠁⠞")])
+    _ = school.coordinator.put("/tables/english", english_table)
+    expect school.proofreader.get(path).body == """
+      Print page 1, revision 1. It has 0 findings.
+      A symbol table has changed, so this page needs a recheck.
+
+      """
+
+    _ = ask_for_recheck(school)
+    expect school.proofreader.get(path).body
+      .starts_with("Print page 1, revision 2. It has 1 finding.\nPassage 1,")
+
+    _ = school.rule(page: 1, revision: 2)
+    _ = school.proofread(1)
+    expect school.release(1).status() == 201
+    expect school.coordinator.put("/tables/english", `{"symbols":[]}`).int_at("version") == 4
+    expect not school.proofreader.get(path).contains("recheck")
+  })
+}
+
 test "released pages are left alone" {
   with_server(() => {
     school = School.open([(1, 1), (2, 2)])
