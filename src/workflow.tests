@@ -212,7 +212,12 @@ fn symbol(braille: Str, print: Str) -> Text {
   json.object().put("braille", braille).put("print", print).finish()
 }
 
-fn expect_page(page: Reply, chapter: ModelChapter) {
+fn expect_page(school: School, number: Int, chapter: ModelChapter) {
+  report = school.teacher.get("{school.book}/pages/{number}/report").body
+  stale_line = "A symbol table has changed, so this page needs a recheck."
+  expect report.lines().find(stale_line) == if chapter.is_stale { 1 } else { none }
+
+  page = school.page(number)
   expect page.int_at("revision") == chapter.revision
   expect page.json_at("diagram_removed") == "{chapter.has_lost_diagram}"
   for at, listed in json.parse(page.body).at("passages").items() {
@@ -253,7 +258,7 @@ test "the server accepts and refuses just what a plain model does" (seed: u64) w
       take_step(school, people[step.person], edit chapters, edit known, step, count)
       chapter = chapters[step.chapter]
       expect school.chapter(step.chapter + 1).json_at("is_cleared") == "{chapter.is_cleared()}"
-      if chapter.revision > 0 { expect_page(school.page(step.chapter + 1), chapter) }
+      if chapter.revision > 0 { expect_page(school, step.chapter + 1, chapter) }
     }
   })
 }
