@@ -57,7 +57,7 @@ Everyone who's signed in may use every GET. `…` stands for `/books/:id`. A ref
 | `POST …/recheck` | coordinator | Compares the unreleased pages again, after a table has changed |
 | `POST …/releases` | coordinator | `through_chapter` |
 | `GET /people`, `/tables`, `/tables/:name`, `/books`, `…`, `…/chapters/:number`, `…/pages/:number` | | JSON. `/books` takes `limit`, and its reply's `next` as `from` |
-| `GET …/report`, `…/chapters/:number/report`, `…/pages/:number/report` | | Plain text to listen to. A page's has its findings |
+| `GET …/report`, `…/chapters/:number/report`, `…/pages/:number/report` | | Plain text to listen to. A page's has its findings, and says on its second line if it needs a recheck |
 | `GET …/chapters/:number/proof`, `…/volumes/:number` | | A BRF file, or braille patterns with `?encoding=unicode`. A proof's revision is in its `chapter-revision` header |
 
 A `verdict` is `accept` or `send_back`, and may come with a `note`.

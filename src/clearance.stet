@@ -44,6 +44,12 @@ pub fn holdups(state: State, book_id: Str, number: Int) -> List<Holdup> {
   })
 }
 
+// A released page never does, whatever happens to its tables.
+pub fn needs_recheck(state: State, book_id: Str, number: Int) -> Bool {
+  not state.book(book_id).volumes.any(volume => volume.pages.has(number))
+    and holdups(state, book_id, number).has(:table_changed)
+}
+
 pub fn obstacles(state: State, book_id: Str, chapter: Chapter) -> List<Obstacle> {
   var found = List<Obstacle>()
   for page in chapter.pages.first..=chapter.pages.last {

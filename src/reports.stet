@@ -7,7 +7,7 @@ import ./page_range { PageRange }
 import ./speech { say_mismatch, say_prose }
 import ./state { State }
 
-pub fn on_page(number: Int, page: Page) -> Text {
+pub fn on_page(number: Int, page: Page, needs_recheck: Bool) -> Text {
   count = page.passages.sum(passage => passage.findings.size)
   summary: Text = if page.passages.is_empty() {
     "It is blank"
@@ -16,6 +16,10 @@ pub fn on_page(number: Int, page: Page) -> Text {
   }
 
   var report = "Print page {number}, revision {page.revision}. {summary}.\n"
+  if needs_recheck {
+    report.add("A symbol table has changed, so this page needs a recheck.\n")
+  }
+
   if page.diagram_removed {
     report.add("A diagram has been removed from this page. ")
     report.add("{say_decision(page.removal_review, "teacher")}\n")

@@ -114,7 +114,7 @@ test "a page's report is speakable, whatever its table's symbols stand for" (
     at: Moment.epoch(),
   })
 
-  expect_speakable_report(on_page(1, page))
+  expect_speakable_report(on_page(1, page, needs_recheck: true))
 }
 
 // The server refuses a page that has over 10,000 braille characters, is longer than a volume, or

@@ -5,6 +5,7 @@ import server/http { Request, Response, SignedIn }
 import server/verbs { Verbs }
 import ../access
 import ../braille { Braille }
+import ../clearance
 import ../compare { Problem }
 import ../decision { Decision }
 import ../layout
@@ -81,7 +82,11 @@ fn show(_: SignedIn<Text>, request: Request, id: Str, number: PageNumber) -> Pag
 }
 
 fn report(_: SignedIn<Text>, request: Request, id: Str, number: PageNumber) -> Response {
-  http.text(200, database.read(request, state => reports.on_page(number, state.page(id, number))))
+  text = database.read(request, state => {
+    reports.on_page(number, state.page(id, number), clearance.needs_recheck(state, id, number))
+  })
+
+  http.text(200, text)
 }
 
 // `kind` has no default, since a diagram that was taken for text would never reach a teacher.

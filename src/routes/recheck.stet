@@ -34,10 +34,8 @@ fn recheck(caller: Staff<Text>, request: Request, id: Str) -> Rechecked {
 
 // Returns false if the page didn't need it.
 fn recheck_page(edit state: State, id: Str, number: Int) -> Bool {
-  book = state.book(id)
-  if book.volumes.any(volume => volume.pages.has(number)) { return false }
-  proof every_page_is_accounted_for(book, number)
-  if not clearance.holdups(state, id, number).has(:table_changed) { return false }
+  if not clearance.needs_recheck(state, id, number) { return false }
+  proof if state.books.row(id) is some(book) { every_page_is_accounted_for(book, number) }
 
   page = state.page(id, number)
   transcripts = page.transcripts()
