@@ -4,7 +4,7 @@ import server/access_test { Customer }
 import server/request_search
 import server/scenarios
 import ./duties { Duties }
-import ./school { headings, hire, passage, School, with_server }
+import ./school { headings, hire, page_replacing, passage, School, with_server }
 
 const other_writes = "POST PUT /* except /login /logout /password"
 
@@ -25,7 +25,11 @@ fn set_up_school(name: Str) -> Customer {
   _ = coordinator.put("{school.book}/chapters", contents)
 
   // The second chapter is left open, for the generated requests to work on.
-  for page in 2..=3 { _ = school.submit(page, [passage("the", "⠮", "diagram")]) }
+  diagram = passage("the", "⠮", "diagram")
+  _ = school.submit(2, [diagram])
+  _ = school.submit(3, [diagram, diagram])
+  _ = school.transcriber.put("{school.book}/pages/3", page_replacing(1, [diagram]))
+  _ = school.review_removal(page: 3, revision: 2)
   _ = school.rule(page: 2, revision: 1)
   _ = school.review(page: 2, revision: 1)
   _ = school.proofread(2)
