@@ -1,4 +1,4 @@
-import server/scenarios { anonymous }
+import server/scenarios { anonymous, start }
 import ../school { hire, id_of, log_in, new_person, with_server }
 
 with scenarios
@@ -83,5 +83,35 @@ test "whoever asks to change whichever account, a refusal has a sentence" {
         }
       }
     }
+  })
+}
+
+fn restart_with_coordinator(name: Str) {
+  start(["COORDINATOR_NAME={name}", "COORDINATOR_PASSWORD={name} password"])
+}
+
+fn try_log_in(name: Str) -> scenarios.Reply {
+  anonymous().post("/login", "name={name}&password={name}+password", :form)
+}
+
+test "a new coordinator shuts out the one who has left" {
+  with_server(() => {
+    meera = log_in("meera")
+    restart_with_coordinator("ravi")
+    ravi = log_in("ravi")
+    disable = `{"is_active":false}`
+    for caller in [meera, ravi] {
+      refused = caller.put("/people/{id_of(ravi, "ravi")}/access", disable)
+      expect refused.status() == 403 and refused.text_at("error") == "outranked"
+    }
+
+    expect ravi.put("/people/{id_of(ravi, "meera")}/access", disable).status() == 204
+    expect meera.get("/people").status() == 401
+    expect try_log_in("meera").status() == 403
+
+    restart_with_coordinator("meera")
+    expect meera.get("/people").status() == 401
+    expect try_log_in("meera").status() == 403
+    expect try_log_in("meera").text_at("message").words().count() >= 3
   })
 }
