@@ -115,3 +115,39 @@ test "a new coordinator shuts out the one who has left" {
     expect try_log_in("meera").text_at("message").words().count() >= 3
   })
 }
+
+// The names aren't in alphabetical order, and one may be given again at a later start.
+const coordinators: [Str; 3] = ["meera", "ravi", "asha"]
+
+test "a coordinator manages the accounts of just those who were added before them" {
+  (repeated, is_gone) = (each(0..2), each(false, true))
+  with_server(() => {
+    restart_with_coordinator("ravi")
+    if is_gone {
+      ravi = log_in("ravi")
+      expect ravi.put("/people/{id_of(ravi, "meera")}/access", `{"is_active":false}`).status()
+        == 204
+    }
+
+    for name in [coordinators[repeated], "asha", coordinators[repeated]] {
+      restart_with_coordinator(name)
+    }
+
+    for caller_at, caller_name in reverse coordinators {
+      caller = log_in(caller_name)
+      for at, name in coordinators {
+        changes: List<(Text, Text)> = [
+          ("access", `{"is_active":false}`),
+          ("access", `{"is_active":true}`),
+          ("password", json.object().put("password", "{name} password").finish()),
+        ]
+
+        for (part, body) in changes {
+          reply = caller.put("/people/{id_of(caller, name)}/{part}", body)
+          expect reply.status() == if at < caller_at { 204 } else { 403 }
+          expect at < caller_at or reply.text_at("error") == "outranked"
+        }
+      }
+    }
+  })
+}
