@@ -33,7 +33,7 @@ REVIEWS.md has more cases for the owner to decide.
 - While a passage is unchanged and in its place, a finding that was sent back stays, with its text, ruling and note. If the comparison no longer finds it, it's listed once, after the passage's other findings. Once accepted, it goes at the next comparison that doesn't find it.
 - Any edit that leaves a page with fewer diagrams makes it wait for a teacher. Only their acceptance ends the wait, and only another such edit starts it again, which drops their decision. The chapter lists the page as it does one whose description is waiting or was sent back, as `review_due` or `description_sent_back`.
 - Once a chapter has a page, its range of pages is fixed. Nothing can be put before a released chapter. Books, tables and accounts are never deleted.
-- Nobody can disable a coordinator's account, or reset its password. A coordinator changes their own as anyone does.
+- A coordinator can disable, enable and reset the password of one who was added earlier, but never a later one or themselves. Those whom an older build added are equals, and can't do that to each other. A coordinator changes their own password as anyone does.
 - Each release begins a new volume. A chapter begins on a new sheet, and in a new volume unless all of it fits. One that's longer than a volume is split between print pages, and a single page that's longer is refused.
 - Each print page begins with a rule of dots 3 6 and its number, and each passage on a new line. Long lines wrap at a blank. A sheet's last line has the volume's number on the left, and its own on the right. There's no title page.
 - A new or edited page is refused if a braille word is wider than the book's line, and the refusal names the first. A page that an older build saved may have one, which is cut with no hyphen. Such a page can be sent again unchanged, but any edit has to divide the word.

@@ -37,6 +37,14 @@ as $meera $book/volumes/1
 as $meera $book/report
 ```
 
+## Handing over to a new coordinator
+
+1. Restart the server with the new coordinator's `COORDINATOR_NAME` and `COORDINATOR_PASSWORD`. The name has to be one that no account has, or nobody is added.
+2. The new coordinator logs in, finds the earlier one's `id` in `GET /people`, and sends `{"is_active":false}` to `PUT /people/:id/access`. That ends their sessions, and a restart with their name doesn't bring them back.
+3. The earlier coordinator may know passwords that they gave out. Reset those, and disable any account that nobody recognizes.
+
+A coordinator can disable, enable and reset the password of an earlier coordinator. For a later one, or for themselves, they get 403 `outranked`. Coordinators whom an older build added are equals, so add a new one to shut any of them out.
+
 ## Routes
 
 Everyone who's signed in may use every GET. `…` stands for `/books/:id`. A refusal has a code in `error`, and a sentence in `message`.
@@ -114,6 +122,6 @@ The numbers are those of the rules in NOTES.md.
 
 **For every rule**
 - Signing in, reading a request and sending its reply are only tested. So it isn't proved that the text, `kind` or `verdict` that's saved is the one that was sent, that it goes to the page or finding that was named, or that a reply has the file that was asked for.
-- That fair requests succeed is only tested, against a plain model of the whole workflow. Who may call each route, races, crashes and a book of the largest size are tested too.
+- That fair requests succeed is only tested, against a plain model of the whole workflow. Who may call each route, which coordinator may manage which, races, crashes and a book of the largest size are tested too.
 - What's proved of stored data holds for every route, including any that's added later. The proofs trust the store to give back what it was given, and say nothing of a request that panics.
 - Data that an older build saved isn't checked again. A page keeps that build's findings until it's edited, or rechecked after its table changes.

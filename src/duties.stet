@@ -2,7 +2,7 @@
 import json { Json }
 import unicode
 
-// The account role of those who manage people, symbol tables and books, and release volumes.
+// The lowest account role of those who manage people, symbol tables and books, and release volumes.
 pub const coordinator_role = 1
 
 pub type Subject = Text

@@ -42,8 +42,17 @@ fn sign_in(request: http.SignInRequest) -> auth.SignIn<Text> {
 // server/members has no sentence for "outranked".
 fn refuse(request: http.Request, failure: error.Error) -> http.Response {
   if failure.client_code() != "outranked" { return http.coded_errors(request, failure) }
-  worded = error.forbidden("That cannot be done to a coordinator's account.", code: "outranked")
+  worded = error.forbidden(
+    "Only a later coordinator may do that to a coordinator's account.",
+    code: "outranked",
+  )
   http.coded_errors(request, worded)
+}
+
+// Staff can manage only the accounts of a lower role, so each coordinator's is above all before it.
+fn next_coordinator_role() -> Int {
+  highest = database.members().list().items.map(member => member.role).max()
+  if highest is some(role) { role + 1 } else { coordinator_role }
 }
 
 pub fn main() {
@@ -63,7 +72,7 @@ pub fn main() {
       "COORDINATOR_NAME",
       "COORDINATOR_PASSWORD",
       database,
-      coordinator_role,
+      next_coordinator_role(),
     )
     cores.each(config.core_count(port), _ => {
       http.serve(host, port, http_config, sign_in, refuse, add_routes, store: database.upkeep())

@@ -58,7 +58,8 @@ test "a coordinator who tries to reset their own password is told why they can't
     meera = log_in("meera")
     reply = meera.put("/people/{id_of(meera, "meera")}/password", `{"password":"another password"}`)
     expect reply.status() == 403
-    expect reply.text_at("message") == "That cannot be done to a coordinator's account."
+    expect reply.text_at("message")
+      == "Only a later coordinator may do that to a coordinator's account."
   })
 }
 
