@@ -1,13 +1,7 @@
 # Notes
 
 ## Open questions
-- **May a released chapter be corrected?** The spec doesn't say. Pupils already hold it, and a second copy would put its pages in two volumes, so it's frozen. There are no errata or second editions.
-- **May a later chapter go out before an earlier one?** We assume not. A cleared chapter waits for those before it, so that the volumes follow the print book.
-- **Who is "its transcriber" when several people work on a chapter?** Everyone who has ever changed one of its pages. None of them may proofread it or rule on its findings. A ruling that someone gave before their first edit stands while its passage is unchanged, since that passage isn't their work.
-- **May a teacher approve a description that they transcribed?** The spec asks for a second person only in touch proofreading, so they may.
-- **Is one account one person?** The service has to assume so. The coordinator makes accounts and resets passwords, and so could act as anyone.
-
-REVIEWS.md has more cases for the owner to decide.
+- **Is naming another table for a passage "a change of table" in rule 7?** We take that rule to be about a table's symbols. A transcriber who gives a passage another `table` has edited it, which is how a wrong choice of table is corrected. That drops its findings and rulings, even a send-back, and undoes the chapter's sign-off.
 
 ## Rules that must always hold
 1. Every print page is accounted for exactly once across the volumes. None is skipped, and none comes twice.
@@ -20,12 +14,16 @@ REVIEWS.md has more cases for the owner to decide.
 8. A page that has lost a diagram is never released until a teacher of the subject has accepted that.
 
 ## Other rules
+- Chapters go out in order, so a cleared one waits for those before it. A released chapter is frozen, with no errata or second editions.
+- Everyone who has ever changed one of a chapter's pages is its transcriber, and may not proofread it or rule on its findings. A ruling that they gave before their first edit stands while its passage is unchanged.
+- One account is one person. A teacher may approve a description that they transcribed.
+- The coordinator answers for the contents, and the touch proofreader for noticing a repeated page, a wrongly blank one or a typed page rule.
 - The service knows a diagram, or a blank page, only because the transcriber says so. A diagram's `print` is its description, and is compared with its braille like any text.
 - The comparison ignores the amount of white space, invisible characters such as joiners, and the different ways of typing one letter that Unicode recognizes. Capitals and punctuation count. A word that's divided between two lines is two words.
 - A joiner counts where it makes another letter: a Malayalam chillu, Bengali khanda ta, or Marathi eyelash ra. A table needs a symbol for each of those that its books use.
 - A symbol can't span words, and has to stand for some print. Where its table doesn't allow it, its cells count as missing. A table that gives the same cells two meanings in one place is refused.
 - Only six-dot braille is accepted. Anything else is refused as it's submitted.
-- The latest decision about a finding, a description or a chapter stands, even if it overrules someone else's. Earlier ones aren't kept.
+- The latest decision about a finding, a description, a removal or a chapter stands, even if it overrules someone else's. Earlier ones aren't kept.
 - Rulings, reviews and touch proofreading may come in any order, but proofreading needs all of the chapter's pages.
 - Sending a page again unchanged does nothing, and succeeds whatever `revision` it gives. Any other submission that gives one is refused unless that's the page's revision, which a recheck raises too. One that gives none replaces whatever is there.
 - On a changed page, a passage keeps its decisions if it's unchanged and in the same place. A chapter that was sent back keeps that verdict until a proofreader gives another.

@@ -113,7 +113,7 @@ The numbers are those of the rules in NOTES.md.
 
 **7. A send-back outlasts a change of table**
 - Proved: While a passage is unchanged and in its place, a finding that was sent back stays until a proofreader rules on it again. By rule 4, it holds the chapter until one accepts it.
-- Only tested: The order in which such findings are listed.
+- Only tested: That it's listed just once, and in what order.
 
 **8. A lost diagram goes to a teacher**
 - Proved: An edit that lowers a page's count of diagrams marks the page, and drops any earlier decision about a removal. The mark stays, and the page is released only once a teacher of the subject has accepted the removal, in their own name.
@@ -124,4 +124,4 @@ The numbers are those of the rules in NOTES.md.
 - Signing in, reading a request and sending its reply are only tested. So it isn't proved that the text, `kind` or `verdict` that's saved is the one that was sent, that it goes to the page or finding that was named, or that a reply has the file that was asked for.
 - That fair requests succeed is only tested, against a plain model of the whole workflow. Who may call each route, which coordinator may manage which, races, crashes and a book of the largest size are tested too.
 - What's proved of stored data holds for every route, including any that's added later. The proofs trust the store to give back what it was given, and say nothing of a request that panics.
-- Data that an older build saved isn't checked again. A page keeps that build's findings until it's edited, or rechecked after its table changes.
+- Data that an older build saved isn't checked again. A page keeps that build's findings until it's edited, or rechecked after its table changes. A word on it that's wider than a line is still cut, with no finding. An older build can't open what this one saves, so take a backup before upgrading.

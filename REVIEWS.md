@@ -17,8 +17,8 @@ All four have been fixed. Pages that were compared before the first fix keep the
 3. **A finding names two letters alike.** With a Cyrillic А or a Greek Α in the print, as scanning can leave, and ⠠⠁ in the braille, the finding should say how they differ, as it does for small letters. It said "the print has capital А, and the braille has capital A". An equation editor's 𝑥 was "the letter 𝑥" against "the letter x".
 4. **A refusal has no sentence.** When a coordinator resets their own password or disables their own account, `message` should be a sentence, as README.md says. It was "outranked".
 
-### For the owner to decide
-I saw each of these happen. The spec doesn't settle them, so they're left as they are.
+### What the spec didn't settle
+I saw each of these happen. The owner has since decided them: 1, 2, 5, 7, 8 and 9 have been mended, and the rest stay as they are. NOTES.md has the rules.
 1. **Braille that a reader sent back can go out uncorrected.** In a chapter that was signed off, a reader sent ⠮ back with "Class 1 has not met this". The coordinator added ⠮ to the table and rechecked, the finding and its ruling vanished, and the chapter was released. Should such a passage wait for a reader again?
 2. **So can a description that a teacher sent back.** The transcriber sent the same words again as `text`, and they were released with no teacher. Should a teacher have to agree when a diagram is relabelled or removed?
 3. **"Every print page" means those that the coordinator listed.** A book that was listed as pages 5 to 6, with the same text sent for both, was released, and its report said "Every print page is in a volume". Should a repeated page, or a blank one, go to a person?
