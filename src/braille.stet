@@ -125,8 +125,5 @@ proof fn splitting_drops_only_blanks(line: [Cell]) {
   if line.find_where(cell => cell == blank) is some(end) {
     splitting_drops_only_blanks(line[end + 1..])
     filter_all(line[..end], cell => cell != blank)
-    prove dotted(line) == line[..end] + dotted(line[end + 1..])
-  } else {
-    filter_all(line, cell => cell != blank)
   }
 }

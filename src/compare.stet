@@ -124,6 +124,7 @@ fn list_mismatches(
         found.push(Mismatch { word, problem: :missing_words(printed[next..partner]) })
       }
 
+      // Every print word before the partner has now been matched or reported.
       prove accounts_for(found, printed[..partner], readings[..word])
       expected = printed[partner]
       next = partner + 1

@@ -53,7 +53,4 @@ proof fn rows_lose_nothing(line: [Cell], width: LineWidth) {
 proof fn trimming_loses_nothing(cells: [Cell]) {
   claim dotted(without_leading(cells)) == dotted(cells)
   claim dotted(without_trailing(cells)) == dotted(cells)
-
-  end = without_trailing(cells).size
-  filter_none(cells[end..], cell => cell != blank)
 }
