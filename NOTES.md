@@ -1,7 +1,7 @@
 # Notes
 
 ## Open questions
-- **Is naming another table for a passage "a change of table" in rule 7?** We take that rule to be about a table's symbols. A transcriber who gives a passage another `table` has edited it, which is how a wrong choice of table is corrected. That drops its findings and rulings, even a send-back, and undoes the chapter's sign-off.
+None.
 
 ## Rules that must always hold
 1. Every print page is accounted for exactly once across the volumes. None is skipped, and none comes twice.
@@ -12,10 +12,12 @@
 6. Every finding can be read aloud: it's plain sentences, with no braille patterns or symbols for a screen reader to skip.
 7. A change of table never lifts a proofreader's send-back.
 8. A page that has lost a diagram is never released until a teacher of the subject has accepted that.
+9. No chapter is released until each of its corrections has been closed, since its page was last edited, by a proofreader who hadn't transcribed that chapter.
+10. A correction is never lost, and what was marked never changes.
 
 ## Other rules
 - Chapters go out in order, so a cleared one waits for those before it. A released chapter is frozen, with no errata or second editions.
-- Everyone who has ever changed one of a chapter's pages is its transcriber, and may not proofread it or rule on its findings. A ruling that they gave before their first edit stands while its passage is unchanged.
+- Everyone who has ever changed one of a chapter's pages is its transcriber, and may not proofread it, rule on its findings, or mark or check its corrections. A ruling that they gave before their first edit stands while its passage is unchanged, and a correction that they closed stays so while its page is.
 - One account is one person. A teacher may approve a description that they transcribed.
 - The coordinator answers for the contents, and the touch proofreader for noticing a repeated page, a wrongly blank one or a typed page rule.
 - The service knows a diagram, or a blank page, only because the transcriber says so. A diagram's `print` is its description, and is compared with its braille like any text.
@@ -23,13 +25,17 @@
 - A joiner counts where it makes another letter: a Malayalam chillu, Bengali khanda ta, or Marathi eyelash ra. A table needs a symbol for each of those that its books use.
 - A symbol can't span words, and has to stand for some print. Where its table doesn't allow it, its cells count as missing. A table that gives the same cells two meanings in one place is refused.
 - Only six-dot braille is accepted. Anything else is refused as it's submitted.
-- The latest decision about a finding, a description, a removal or a chapter stands, even if it overrules someone else's. Earlier ones aren't kept.
+- The latest decision about a finding, a description, a removal, a correction or a chapter stands, even if it overrules someone else's. Earlier ones aren't kept.
 - Rulings, reviews and touch proofreading may come in any order, but proofreading needs all of the chapter's pages.
 - Sending a page again unchanged does nothing, and succeeds whatever `revision` it gives. Any other submission that gives one is refused unless that's the page's revision, which a recheck raises too. One that gives none replaces whatever is there.
-- On a changed page, a passage keeps its decisions if it's unchanged and in the same place. A chapter that was sent back keeps that verdict until a proofreader gives another.
+- On a changed page, a passage keeps its decisions if it's unchanged and in the same place. Naming another table for it is an edit, and drops even a send-back. A chapter that was sent back keeps that verdict until a proofreader gives another.
 - When a table changes, unreleased pages that use it are held until they're rechecked. That gives each a new revision, and keeps the sign-off, the reviews, and the rulings on findings that remain.
 - While a passage is unchanged and in its place, a finding that was sent back stays, with its text, ruling and note. If the comparison no longer finds it, it's listed once, after the passage's other findings. Once accepted, it goes at the next comparison that doesn't find it.
 - Any edit that leaves a page with fewer diagrams makes it wait for a teacher. Only their acceptance ends the wait, and only another such edit starts it again, which drops their decision. The chapter lists the page as it does one whose description is waiting or was sent back, as `review_due` or `description_sent_back`.
+- A correction is marked on a line of the proof, by anyone who could sign the chapter off just then, and belongs to that line's print page. A page's rule or an empty line can be marked, but not a footer or the padding after the last page. A page has up to 200. Its note has up to 2,000 characters, and can't be only white space or invisible characters.
+- A correction starts `open`. Any edit of its page makes it `to_check`, and leaves its latest decision on show. A recheck or an unchanged resend doesn't. From any state, a check that accepts it makes it `closed`, and one that sends it back makes it `open`. Nothing else closes one. Marking and checking change no revision, sign-off, ruling, review or embossed file.
+- A page's report ends with its corrections. A chapter's worklist has each finding that isn't accepted and each correction that isn't closed, by sheet and line, and then in the report's order. It doesn't list what's waiting for a teacher.
+- In the worklist, a finding is where its braille word begins. Missing words go with the braille word before them, or else on their passage's first line. A correction is as many lines below its page's rule as when it was marked, or on the page's last line if the page is now too short.
 - Once a chapter has a page, its range of pages is fixed. Nothing can be put before a released chapter. Books, tables and accounts are never deleted.
 - A coordinator can disable, enable and reset the password of one who was added earlier, but never a later one or themselves. Those whom an older build added are equals, and can't do that to each other. A coordinator changes their own password as anyone does.
 - Each release begins a new volume. A chapter begins on a new sheet, and in a new volume unless all of it fits. One that's longer than a volume is split between print pages, and a single page that's longer is refused.
