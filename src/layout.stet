@@ -39,7 +39,7 @@ pub fn check_word_widths(page: Page, width: LineWidth) {
 
 // Breaks a line at its blanks. A word that's wider than a whole line is cut, but only a page that
 // an older build saved can have one.
-fn wrap(line: [Cell], width: LineWidth) -> List<[Cell]> {
+pub fn wrap(line: [Cell], width: LineWidth) -> List<[Cell]> {
   claim result == rows_of(without_trailing(line), width)
 
   var rows = List<[Cell]>(), rest = trim_end(line)
@@ -91,7 +91,7 @@ fn spread(left: [Cell], filler: Cell, right: [Cell], width: LineWidth) -> List<C
 
 // Every print page, even a blank one, begins with a rule that ends in its number, so that a pupil
 // can find the page that the class is on.
-fn page_heading(number: PageNumber, width: LineWidth) -> List<Cell> {
+pub fn page_heading(number: PageNumber, width: LineWidth) -> List<Cell> {
   spread([], page_rule, number_cells(number), width)
 }
 
