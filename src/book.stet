@@ -250,17 +250,20 @@ pub fn Book.record_edit(edit self, page: Int, transcriber: Text) {
 pub fn Book.record_proofreading(edit self, at: Int, revision: Int, decision: Decision) {
   claim if succeeds { (old @chapters)[at].revision == revision }
 
+  @check_may_proofread(at, revision, decision.by)
+  @chapters[at].proofreading = decision
+}
+
+pub fn Book.check_may_proofread(self, at: Int, revision: Int, proofreader: Text) {
   chapter = @chapter(at)
   @check_unreleased(at)
-  chapter.check_independent(decision.by)
+  chapter.check_independent(proofreader)
   if revision != chapter.revision {
     fail error.conflict(
       "The chapter is now at revision {chapter.revision}. Read it again.",
       code: "changed",
     )
   }
-
-  @chapters[at].proofreading = decision
 }
 
 pub fn Chapter.check_independent(self, proofreader: Text) {

@@ -14,6 +14,7 @@ import ./duties { coordinator_role }
 import ./routes/accounts
 import ./routes/books
 import ./routes/chapters
+import ./routes/corrections
 import ./routes/decisions
 import ./routes/embossing
 import ./routes/pages
@@ -30,6 +31,7 @@ fn add_routes(edit router: http.Router<Text>) {
   pages.add_routes(edit router)
   decisions.add_routes(edit router)
   chapters.add_routes(edit router)
+  corrections.add_routes(edit router)
   embossing.add_routes(edit router)
   recheck.add_routes(edit router)
   router.health("/healthz", () => true)

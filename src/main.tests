@@ -8,6 +8,12 @@ import ./school { headings, hire, page_replacing, passage, School, with_server }
 
 const other_writes = "POST PUT /* except /login /logout /password"
 
+const proofreaders_writes: List<Text> = [
+  "/books/:id/pages/:number/rulings",
+  "/books/:id/chapters/:number/proofreading",
+  "/books/:id/chapters/:number/corrections",
+]
+
 fn set_up_school(name: Str) -> Customer {
   school = School.open([(1, 1), (2, 3)], name)
   coordinator = school.coordinator
@@ -33,6 +39,7 @@ fn set_up_school(name: Str) -> Customer {
   _ = school.rule(page: 2, revision: 1)
   _ = school.review(page: 2, revision: 1)
   _ = school.proofread(2)
+  _ = school.mark(sheet: 1, line: 2, chapter: 2)
   _ = hire(coordinator, "{name}-newcomer", Duties {}).post(
     "/password",
     json.object()
@@ -46,10 +53,7 @@ fn set_up_school(name: Str) -> Customer {
       (visitor, other_writes),
       (school.transcriber, "{other_writes} /books/:id/pages/:number"),
       (school.teacher, "{other_writes} /books/:id/pages/:number/reviews"),
-      (
-        school.proofreader,
-        "{other_writes} /books/:id/pages/:number/rulings /books/:id/chapters/:number/proofreading",
-      ),
+      (school.proofreader, "{other_writes} {proofreaders_writes.join(" ")}"),
     ],
   }
 }

@@ -2,6 +2,7 @@
 import error
 import ./braille { Braille, Cell, words_in }
 import ./compare { compare, is_complete, Mismatch, reports_unknown }
+import ./correction { Correction, Mark }
 import ./decision { Decision }
 import ./print
 import ./symbols { is_in_table, Reader, Symbol, TableName }
@@ -30,7 +31,10 @@ pub data Page {
   passages: List<Passage> = [],
   diagram_removed: Bool = false,
   removal_review: Decision? = none,
+  corrections: List<Correction> = [],
 }
+
+const max_corrections = 200
 
 // A symbol table that's ready for use.
 pub data OpenTable { version: Int, reader: Reader }
@@ -210,6 +214,23 @@ pub fn Page.review_removal(edit self, revision: Int, review: Decision) {
   }
 
   @removal_review = review
+}
+
+// Returns the new correction's index.
+pub fn Page.add_correction(edit self, mark: Mark) -> Size {
+  claim succeeds == ((old @corrections).size < 200)
+  claim if succeeds { @corrections == old @corrections + [Correction { mark }] }
+  claim self == Page { ..old self, corrections: @corrections }
+
+  if @corrections.size >= max_corrections {
+    fail error.conflict(
+      "That print page already has {max_corrections} corrections.",
+      code: "too_many_corrections",
+    )
+  }
+
+  @corrections.push(Correction { mark })
+  @corrections.size - 1
 }
 
 spec fn Page.with_ruling(self, at: Int, index: Int, ruling: Decision) -> Page {

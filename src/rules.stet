@@ -192,6 +192,16 @@ pub fn new_words_fit(before: State, after: State) -> Bool {
   })
 }
 
+pub fn keeps_marks(before: State, after: State) -> Bool {
+  after.pages.all_changes(before.pages, (_, was, now) => {
+    earlier = was else return true
+    page = now else return false
+    every at, correction in earlier.corrections {
+      page.corrections.get(at)?.mark == correction.mark
+    }
+  })
+}
+
 // A decision that's carried over to different text, or to another finding, counts as a new one.
 fn new_rulings(passage: Passage, earlier: read Passage?) -> List<Decision> {
   claim every ruling in result {

@@ -155,6 +155,22 @@ pub fn School.proofread_revision(
   @proofreader.post("{@book}/chapters/{chapter}/proofreading", body.finish())
 }
 
+pub fn School.mark(
+  self,
+  sheet: Int,
+  line: Int,
+  note: Str = "Indent this",
+  revision: Int? = none,
+  chapter: Int = 1,
+) -> Reply {
+  body = json.object()
+    .put("revision", revision else @chapter(chapter).int_at("revision"))
+    .put("sheet", sheet)
+    .put("line", line)
+    .put("note", note)
+  @proofreader.post("{@book}/chapters/{chapter}/corrections", body.finish())
+}
+
 pub fn School.release(self, through_chapter: Int) -> Reply {
   @coordinator.post(
     "{@book}/releases",

@@ -176,6 +176,12 @@ pub State is saved_state.Stored {
     )
     proved require kept_widths
 
+    kept_marks = tx.keeps_rule(
+      "a correction is never lost, and what was marked never changes",
+      book_rules.keeps_marks(before, after),
+    )
+    proved require kept_marks
+
     raises_revisions = book_rules.raises_revisions(before, after)
     tx.guard_rule("what has changed has a new revision", raises_revisions)
 

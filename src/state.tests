@@ -1,8 +1,10 @@
 // These tests break each rule in `State.rules` on purpose. The routes never do, so nothing else
 // would notice if a rule were weakened or removed.
 import ./book { Heading }
+import ./correction { Correction, Mark }
 import ./decision { Decision }
 import ./layout { Format }
+import ./page_map { Line }
 import ./samples { brailled, english_table, page_of, symbols_in }
 import ./volumes { extents_of }
 
@@ -256,4 +258,29 @@ test "text or findings can't change under the revision that someone is reading" 
   unsigned.edit_book(it => it.record_edit(1, "tara"))
   expect rule
     == broken_rule(unsigned, "tara", state => state.pages.put(("book", 1), blanked(revision: 2)))
+}
+
+fn marked_by(id: Str) -> Correction {
+  line = Line { cells: brailled("⠮").lines[0], passage: 0, word: 0 }
+  Correction { mark: Mark { offset: 1, line, note: "Indent this", by: id } }
+}
+
+fn with_correction(correction: Correction) -> State {
+  var state = signed_off()
+  state.edit_page(it => it.corrections.push(correction))
+  state
+}
+
+test "a correction can't be removed, renumbered, reworded or moved" {
+  harm = each("removed", "renumbered", "reworded", "moved")
+  broken = broken_rule(with_correction(marked_by("asha")), "pranav", state => {
+    state.edit_page(it => match harm {
+      "removed" => it.corrections.clear()
+      "renumbered" => it.corrections.insert(0, marked_by("pranav"))
+      "reworded" => it.corrections[0].mark.note = "Leave this"
+      else => it.corrections[0].mark.offset = 0
+    })
+  })
+
+  expect broken == "a correction is never lost, and what was marked never changes"
 }

@@ -15,6 +15,7 @@ import ../reports
 import ../speech
 import ../state { database }
 import ../symbols { TableName }
+import ./corrections { CorrectionView }
 
 pub fn add_routes(edit router: http.Router<Text>) {
   router.read("GET /books/:id/pages/:number", show)
@@ -49,6 +50,7 @@ data PageView is Json {
   passages: List<PassageView>,
   diagram_removed: Bool,
   removal_review: Decision?,
+  corrections: List<CorrectionView>,
 }
 
 fn view_passage(number: Int, passage: Passage) -> PassageView {
@@ -74,6 +76,9 @@ fn view(number: Int, page: Page) -> PageView {
     passages,
     diagram_removed: page.diagram_removed,
     removal_review: page.removal_review,
+    corrections: List.filled_by(page.corrections.size, at => {
+      corrections.view(number, at + 1, page.corrections[at])
+    }),
   }
 }
 

@@ -1,0 +1,12 @@
+// Something to correct, which a touch proofreader marked on a line of the proof copy.
+import ./decision { Decision, Note }
+import ./page_map { Line }
+
+// What was marked, which never changes. `offset` is how many lines it was below its page's rule,
+// and `by` is a member's id.
+pub data Mark { offset: Size, line: Line, note: Note, by: Text }
+
+pub type CorrectionState = open | to_check | closed
+
+// `decision` is the latest check, which may be about an earlier revision of the page.
+pub data Correction { mark: Mark, state: CorrectionState = :open, decision: Decision? = none }
