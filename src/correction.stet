@@ -10,3 +10,12 @@ pub type CorrectionState = open | to_check | closed
 
 // `decision` is the latest check, which may be about an earlier revision of the page.
 pub data Correction { mark: Mark, state: CorrectionState = :open, decision: Decision? = none }
+
+pub fn Correction.checked(self, decision: Decision) -> Correction {
+  state: CorrectionState = match decision.verdict {
+    :accept => :closed
+    :send_back => :open
+  }
+
+  Correction { ..self, state, decision }
+}

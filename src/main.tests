@@ -10,6 +10,7 @@ const other_writes = "POST PUT /* except /login /logout /password"
 
 const proofreaders_writes: List<Text> = [
   "/books/:id/pages/:number/rulings",
+  "/books/:id/pages/:number/checks",
   "/books/:id/chapters/:number/proofreading",
   "/books/:id/chapters/:number/corrections",
 ]
@@ -40,6 +41,7 @@ fn set_up_school(name: Str) -> Customer {
   _ = school.review(page: 2, revision: 1)
   _ = school.proofread(2)
   _ = school.mark(sheet: 1, line: 2, chapter: 2)
+  _ = school.check_correction(page: 2, revision: 1)
   _ = hire(coordinator, "{name}-newcomer", Duties {}).post(
     "/password",
     json.object()

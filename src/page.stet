@@ -57,7 +57,8 @@ pub spec fn Page.braille_lines(self) -> [List<Cell>] {
 
 // Returns the page that these transcripts make, once they've been compared with their print. A
 // passage keeps its decisions only if it's in the same place, and says just what it did. A page
-// that's left with fewer diagrams waits for a teacher.
+// that's left with fewer diagrams waits for a teacher, and any edit leaves each of its corrections
+// to be checked.
 pub fn Page.compared(self, transcripts: [Transcript], tables: Map<Text, OpenTable>) -> Page {
   claim result.revision > @revision
   claim result.passages.size == transcripts.size
@@ -74,7 +75,11 @@ pub fn Page.compared(self, transcripts: [Transcript], tables: Map<Text, OpenTabl
     passages.push(compare_passage(transcript, open, @passages.get(at)))
   }
 
-  page = Page { ..self, revision: @revision + 1, passages }
+  var page = Page { ..self, revision: @revision + 1, passages }
+  if page.transcripts() != @transcripts() {
+    page.corrections = @corrections.map(correction => Correction { ..correction, state: :to_check })
+  }
+
   if page.diagram_count() < @diagram_count() {
     Page { ..page, diagram_removed: true, removal_review: none }
   } else {
@@ -233,6 +238,15 @@ pub fn Page.add_correction(edit self, mark: Mark) -> Size {
   @corrections.size - 1
 }
 
+pub fn Page.check_correction(edit self, revision: Int, index: Int, decision: Decision) {
+  claim succeeds == (revision == old @revision and 0 <= index < (old @corrections).size)
+  claim self == if succeeds { (old self).with_check(index, decision) } else { old self }
+
+  @check_revision(revision)
+  correction = @corrections.get(index) else fail error.not_found("The page has no such correction.")
+  @corrections[index] = correction.checked(decision)
+}
+
 spec fn Page.with_ruling(self, at: Int, index: Int, ruling: Decision) -> Page {
   passage = @passages.get(at) else return self
   finding = passage.findings.get(index) else return self
@@ -243,6 +257,11 @@ spec fn Page.with_ruling(self, at: Int, index: Int, ruling: Decision) -> Page {
 spec fn Page.with_review(self, at: Int, review: Decision) -> Page {
   passage = @passages.get(at) else return self
   Page { ..self, passages: @passages.with_item_at(at, Passage { ..passage, review }) }
+}
+
+spec fn Page.with_check(self, at: Int, decision: Decision) -> Page {
+  correction = @corrections.get(at) else return self
+  Page { ..self, corrections: @corrections.with_item_at(at, correction.checked(decision)) }
 }
 
 pub spec fn Page.is_accepted(self) -> Bool {

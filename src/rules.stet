@@ -2,6 +2,7 @@
 // whichever route made it. The routes refuse first, with a better message.
 import ./book { Book, Chapter }
 import ./clearance
+import ./correction { Correction }
 import ./decision { Decision }
 import ./page { Finding, Page, Passage }
 import ./state { State }
@@ -200,6 +201,49 @@ pub fn keeps_marks(before: State, after: State) -> Bool {
       page.corrections.get(at)?.mark == correction.mark
     }
   })
+}
+
+pub fn edits_need_checks(before: State, after: State) -> Bool {
+  after.pages.all_changes(before.pages, (_, was, now) => {
+    page = now else return true
+    (was else Page {}).transcripts() == page.transcripts()
+      or page.corrections.all(correction => correction.state is :to_check)
+  })
+}
+
+pub fn has_true_corrections(before: State, after: State, user_id: Text) -> Bool {
+  is_proofreader = before.duties_of(user_id).proofreads
+  after.pages.all_changes(before.pages, ((id, number), was, now) => {
+    page = now else return true
+    earlier = was else Page {}
+    is_edited = earlier.transcripts() != page.transcripts()
+    is_independent =
+      chapter_with(after, id, number) is some(chapter) and not chapter.transcribers.has(user_id)
+
+    every at, correction in page.corrections {
+      is_carried_over(correction, earlier.corrections.get(at), is_edited)
+        or (is_proofreader
+          and is_independent
+          and is_marked_or_checked_by(user_id, correction, is_new: at >= earlier.corrections.size))
+    }
+  })
+}
+
+fn is_carried_over(correction: Correction, earlier: read Correction?, is_edited: Bool) -> Bool {
+  earlier is some(same)
+    and correction.decision == same.decision
+    and (correction.state == same.state or (is_edited and correction.state is :to_check))
+}
+
+fn is_marked_or_checked_by(user_id: Text, correction: Correction, is_new: Bool) -> Bool {
+  match correction.decision {
+    none => is_new and correction.mark.by == user_id and correction.state is :open
+    some(decision) => {
+      not is_new
+        and decision.by == user_id
+        and (decision.verdict, correction.state) is (:accept, :closed) | (:send_back, :open)
+    }
+  }
 }
 
 // A decision that's carried over to different text, or to another finding, counts as a new one.

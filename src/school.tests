@@ -171,6 +171,18 @@ pub fn School.mark(
   @proofreader.post("{@book}/chapters/{chapter}/corrections", body.finish())
 }
 
+pub fn School.check_correction(
+  self,
+  page: Int,
+  revision: Int,
+  correction: Int = 1,
+  verdict: Str = "accept",
+  note: Str = "",
+) -> Reply {
+  body = json.object().put("revision", revision).put("verdict", verdict).put("note", note)
+  @proofreader.post("{@book}/pages/{page}/checks", body.put("correction", correction).finish())
+}
+
 pub fn School.release(self, through_chapter: Int) -> Reply {
   @coordinator.post(
     "{@book}/releases",

@@ -182,6 +182,18 @@ pub State is saved_state.Stored {
     )
     proved require kept_marks
 
+    kept_checks_due = tx.keeps_rule(
+      "an edit leaves each of its page's corrections to be checked",
+      book_rules.edits_need_checks(before, after),
+    )
+    proved require kept_checks_due
+
+    kept_corrections = tx.keeps_rule(
+      "corrections are marked and checked by a proofreader who didn't transcribe the chapter",
+      book_rules.has_true_corrections(before, after, tx.user_id),
+    )
+    proved require kept_corrections
+
     raises_revisions = book_rules.raises_revisions(before, after)
     tx.guard_rule("what has changed has a new revision", raises_revisions)
 

@@ -284,3 +284,56 @@ test "a correction can't be removed, renumbered, reworded or moved" {
 
   expect broken == "a correction is never lost, and what was marked never changes"
 }
+
+test "a correction can't stay closed, or open, through an edit of its page" {
+  (correction, is_left) = (marked_by("pranav"), each(false, true))
+  before = with_correction(each(correction, correction.checked(accepted_by("pranav"))))
+  broken = broken_rule(before, "tara", state => {
+    state.edit_book(it => it.record_edit(1, "tara"))
+    state.edit_page(it => {
+      it.revision += 1
+      it.passages[0].transcript.print = "and"
+      if not is_left { it.corrections[0].state = :to_check }
+    })
+  })
+
+  if is_left {
+    expect broken == "an edit leaves each of its page's corrections to be checked"
+  } else {
+    expect broken is none
+  }
+}
+
+const by_a_proofreader: Str =
+  "corrections are marked and checked by a proofreader who didn't transcribe the chapter"
+
+test "only a proofreader who didn't transcribe the chapter marks or checks, in their own name" {
+  (user, signer) = (each("pranav", "tara", "sunita"), each("pranav", "tara", "sunita"))
+  marked = broken_rule(signed_off(), user, state => {
+    state.edit_page(it => it.corrections.push(marked_by(signer)))
+  })
+
+  checked = broken_rule(with_correction(marked_by("pranav")), user, state => {
+    state.edit_page(it => it.check_correction(1, 0, accepted_by(signer)))
+  })
+
+  if user == "pranav" and signer == user {
+    expect marked is none and checked is none
+  } else {
+    expect marked == by_a_proofreader and checked == by_a_proofreader
+  }
+}
+
+test "nothing but an acceptance closes a correction, and none begins closed" {
+  sent_back = Decision { ..accepted_by("pranav"), verdict: :send_back }
+  has_decision = each(false, true)
+  before = with_correction(marked_by("pranav"))
+  expect by_a_proofreader == broken_rule(before, "pranav", state => state.edit_page(it => {
+    it.corrections[0].state = :closed
+    if has_decision { it.corrections[0].decision = sent_back }
+  }))
+
+  expect by_a_proofreader == broken_rule(signed_off(), "pranav", state => {
+    state.edit_page(it => it.corrections.push(marked_by("pranav").checked(accepted_by("pranav"))))
+  })
+}

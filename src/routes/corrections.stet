@@ -1,18 +1,20 @@
-// Touch proofreaders mark corrections on a chapter's proof copy.
+// Touch proofreaders mark corrections on a chapter's proof copy, and check them.
 import json { Json }
 import server/http { Created, Reply, Request, Response, SignedIn }
 import server/verbs { Verbs }
 import ../access
 import ../braille
 import ../correction { Correction, CorrectionState, Mark }
-import ../decision { Decision }
+import ../decision { Decision, Note, Verdict }
 import ../page_map { PageMap }
+import ../page_range { PageNumber }
 import ../proof_copy { Place }
 import ../state { database }
-import ./decisions { Ordinal }
+import ./decisions { decided, Ordinal }
 
 pub fn add_routes(edit router: http.Router<Text>) {
   router.write("POST /books/:id/chapters/:number/corrections", mark)
+  router.write("POST /books/:id/pages/:number/checks", check_correction)
 }
 
 pub data CorrectionView {
@@ -70,5 +72,26 @@ fn mark(
     at = page.add_correction(Mark { offset, line, note: new.note, by: tx.user_id })
     state.pages.put((id, page_number), page)
     Created(view(page_number, at + 1, page.corrections[at])).respond()
+  })
+}
+
+data Check is Json { revision: Int, correction: Ordinal, verdict: Verdict, note: Note = "" }
+
+fn check_correction(
+  caller: SignedIn<Text>,
+  request: Request,
+  id: Str,
+  number: PageNumber,
+  new: Check,
+) -> Response {
+  database.write(request, caller, (state, tx) => {
+    access.check_proofreader(state, tx)
+    book = state.book(id)
+    book.chapters[book.find_open_chapter(number)].check_independent(tx.user_id)
+
+    var page = state.page(id, number)
+    page.check_correction(new.revision, new.correction - 1, decided(tx, new.verdict, new.note))
+    state.pages.put((id, number), page)
+    http.empty(204)
   })
 }

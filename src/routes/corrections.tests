@@ -3,6 +3,7 @@ import server/scenarios { kill, start }
 import ../duties { Duties }
 import ../layout { Format }
 import ../plants
+import ../samples { english_table }
 import ../school { hire, id_of, passage, School, with_server }
 
 with scenarios
@@ -113,5 +114,66 @@ test "a page takes 200 corrections, even from proofreaders who race, and a resta
     kill()
     start([])
     expect [1, 2].map(number => school.page(number).int_at("corrections.size")) == [200, 1]
+  })
+}
+
+fn state_on(school: School, page: Int) -> Text { school.page(page).text_at("corrections.0.state") }
+
+test "a check closes a correction or opens it again, and changes nothing else" {
+  with_server(() => {
+    school = plants.open_with([passage("the", "⠮", "diagram")], plants.second_page())
+    _ = school.rule(page: 1, revision: 1)
+    _ = school.review(page: 1, revision: 1)
+    _ = school.proofread(1)
+    before = all_but_corrections(school)
+
+    for _ in 0..2 { _ = school.mark(sheet: 1, line: 2) }
+    for (verdict, state) in [("send_back", "open"), ("accept", "closed"), ("send_back", "open")] {
+      expect school.check_correction(page: 1, revision: 1, verdict: verdict).status() == 204
+      expect state_on(school, 1) == state
+      expect school.page(1).text_at("corrections.0.decision.verdict") == verdict
+      expect school.page(1).text_at("corrections.1.state") == "open"
+      expect all_but_corrections(school) == before
+    }
+  })
+}
+
+fn all_but_corrections(school: School) -> List<Text> {
+  (page, chapter) = (school.page(1), school.chapter(1))
+  [
+    page.json_at("revision"),
+    page.json_at("passages"),
+    chapter.json_at("revision"),
+    chapter.json_at("proofreading"),
+    school.teacher.get("{school.book}/chapters/1/proof").body,
+  ]
+}
+
+test "a check is refused as a ruling would be" {
+  with_server(() => {
+    school = plants.open()
+    expect school.check_correction(page: 1, revision: 1).status() == 404
+    _ = school.mark(sheet: 1, line: 4)
+    expect school.check_correction(page: 3, revision: 1).status() == 404
+    expect refusal(school.check_correction(page: 1, revision: 2)) == "409 changed"
+
+    both = hire(school.coordinator, "both", Duties { transcribes: true, proofreads: true })
+    _ = School { ..school, transcriber: both }.submit(2, [])
+    expect refusal(School { ..school, proofreader: both }.check_correction(1, 1)) == "403 own_work"
+    expect refusal(School { ..school, proofreader: school.teacher }.check_correction(1, 1))
+      == "403 not_a_proofreader"
+    expect state_on(school, 1) == "open"
+  })
+}
+
+test "naming another table for a passage is an edit, which leaves a correction to be checked" {
+  with_server(() => {
+    school = plants.open_with([passage("a", "⠁")], [])
+    _ = school.mark(sheet: 1, line: 2)
+    _ = school.check_correction(page: 1, revision: 1)
+    _ = school.coordinator.put("/tables/other", english_table)
+    edited = school.submit(1, [`{"kind":"text","print":"a","braille":"⠁","table":"other"}`])
+    expect edited.text_at("corrections.0.state") == "to_check"
+    expect edited.text_at("corrections.0.decision.verdict") == "accept"
   })
 }
