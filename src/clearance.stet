@@ -11,6 +11,8 @@ pub table Holdup        | phrase: Str {
   braille_sent_back     | "A braille reader has asked for corrections on"
   review_due            | "Diagram descriptions are waiting for a teacher on"
   description_sent_back | "A teacher has asked for corrections on"
+  correction_open       | "Marked corrections are waiting for a transcriber on"
+  correction_to_check   | "Marked corrections are waiting for a touch proofreader on"
 }
 
 pub data Obstacle { page: Int, holdup: Holdup }
@@ -18,7 +20,7 @@ pub data Obstacle { page: Int, holdup: Holdup }
 fn holds_up(state: State, passage: Passage, holdup: Holdup) -> Bool {
   is_diagram = passage.transcript.kind is :diagram
   match holdup {
-    :not_submitted => false
+    :not_submitted | :correction_open | :correction_to_check => false
     :table_changed => state.table_version(passage.transcript.table) != passage.table_version
     :ruling_due => passage.findings.any(finding => finding.ruling is none)
     :braille_sent_back => passage.findings.any(finding => finding.ruling?.verdict == :send_back)
@@ -35,12 +37,22 @@ fn removal_holds_up(page: Page, holdup: Holdup) -> Bool {
   }
 }
 
+fn correction_holds_up(page: Page, holdup: Holdup) -> Bool {
+  page.corrections.any(correction => match correction.state {
+    :open => holdup is :correction_open
+    :to_check => holdup is :correction_to_check
+    :closed => false
+  })
+}
+
 pub fn holdups(state: State, book_id: Str, number: Int) -> List<Holdup> {
   claim result.is_empty() == is_settled(state, book_id, number)
 
   page = state.pages.get((book_id, number)) else return [:not_submitted]
   Holdup.all.filter(holdup => {
-    removal_holds_up(page, holdup) or page.passages.any(passage => holds_up(state, passage, holdup))
+    removal_holds_up(page, holdup)
+      or correction_holds_up(page, holdup)
+      or page.passages.any(passage => holds_up(state, passage, holdup))
   })
 }
 

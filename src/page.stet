@@ -265,7 +265,9 @@ spec fn Page.with_check(self, at: Int, decision: Decision) -> Page {
 }
 
 pub spec fn Page.is_accepted(self) -> Bool {
-  (not @diagram_removed or @removal_review?.verdict == :accept) and every passage in @passages {
+  is_removal_accepted = not @diagram_removed or @removal_review?.verdict == :accept
+  are_corrections_closed = every correction in @corrections { correction.state is :closed }
+  is_removal_accepted and are_corrections_closed and every passage in @passages {
     (passage.transcript.kind is :text or passage.review?.verdict == :accept)
       and every finding in passage.findings { finding.ruling?.verdict == :accept }
   }

@@ -40,7 +40,8 @@ spec fn is_referred_or_stale(passage: Passage, table: SymbolTable?) -> Bool {
   }
 }
 
-// Every page of every volume is stored, with all of its findings and descriptions accepted.
+// Every page of every volume is stored, with all of its findings and descriptions accepted, and all
+// of its corrections closed.
 pub spec fn has_released_only_accepted(state: State) -> Bool {
   every id: Text {
     every number: Int {

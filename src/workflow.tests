@@ -35,6 +35,7 @@ data ModelChapter {
   passages: List<ModelPassage> = [],
   revision: Int = 0,
   transcribers: List<Int> = [],
+  corrections: List<Text> = [],  // the state of each
   has_lost_diagram: Bool = false,
   waits_for_teacher: Bool = false,
   is_signed_off: Bool = false,
@@ -46,6 +47,7 @@ fn ModelChapter.is_cleared(self) -> Bool {
   @is_signed_off
     and not @is_stale
     and not @waits_for_teacher
+    and @corrections.all(state => state == "closed")
     and @passages.all(it => it.is_reviewed or not it.sent.is_diagram)
     and @passages.all(it => it.findings.all(finding => finding.ruling == :accept))
 }
@@ -81,6 +83,7 @@ fn ModelChapter.submit(
   @compare(known)
   @transcribers.push(person)
   @is_signed_off = false
+  for edit state in @corrections { state = "to_check" }
   true
 }
 
@@ -107,6 +110,8 @@ table Action     | weight: Int {
   review         | 10
   review_removal | 5
   proofread      | 6
+  mark           | 2
+  check_mark     | 12
   release        | 5
   change_table   | 3
   recheck        | 6
@@ -182,6 +187,30 @@ fn take_step(
         chapter.is_signed_off = is_accepted
       }
     }
+    :mark => {
+      // Under the page's rule, each passage has one line.
+      offset = at + finding
+      named = school.chapter(number).int_at("revision") - if step.is_late { 1 } else { 0 }
+      reply = School { ..school, proofreader: client }.mark(
+        sheet: 1,
+        line: offset + 1,
+        revision: named,
+        chapter: number,
+      )
+      is_allowed =
+        chapter.may_be_read_by(step.person) and not step.is_late and offset <= chapter.passages.size
+      if expect_outcome(reply, is_allowed) { chapter.corrections.push("open") }
+    }
+    :check_mark => {
+      index = count % max(chapter.corrections.size, 2)
+      reply = client.post("{page}/checks", decision.put("correction", index + 1).finish())
+      is_allowed = chapter.may_be_read_by(step.person)
+        and not step.is_late
+        and index < chapter.corrections.size
+      if expect_outcome(reply, is_allowed) {
+        chapter.corrections[index] = if is_accepted { "closed" } else { "open" }
+      }
+    }
     :release => _ = expect_outcome(school.release(number), release(edit chapters[..number]))
     :change_table => {
       known = [at == 1, finding == 1]
@@ -220,6 +249,8 @@ fn expect_page(school: School, number: Int, chapter: ModelChapter) {
   page = school.page(number)
   expect page.int_at("revision") == chapter.revision
   expect page.json_at("diagram_removed") == "{chapter.has_lost_diagram}"
+  expect json.parse(page.body).at("corrections").items().map(it => it.at("state").text())
+    == chapter.corrections
   for at, listed in json.parse(page.body).at("passages").items() {
     expected = chapter.passages[at].findings
     expect page.int_at("passages.{at}.findings.size") == expected.size
@@ -241,7 +272,7 @@ test "the server accepts and refuses just what a plain model does" (seed: u64) w
     people = List.filled_by(4, at => hire(school.coordinator, "person{at}", every_duty))
 
     var chapters = List.filled(2, ModelChapter {}), known = [false, false]
-    for count in 0..200 {
+    for count in 0..250 {
       step = Step {
         action: actions[rng.below(actions.size)],
         person: rng.below(people.size),

@@ -177,3 +177,73 @@ test "naming another table for a passage is an edit, which leaves a correction t
     expect edited.text_at("corrections.0.decision.verdict") == "accept"
   })
 }
+
+test "a correction holds its chapter through any sign-off, until a proofreader accepts it" {
+  with_server(() => {
+    school = plants.open()
+    _ = school.proofread(1)
+    _ = school.mark(sheet: 1, line: 4)
+    expect school.chapter(1).text_at("proofreading.verdict") == "accept"
+    expect refusal(school.release(1)) == "409 not_cleared"
+    expect school.teacher.get("{school.book}/chapters/1/report")
+      .contains("Marked corrections are waiting for a transcriber on print page 1.")
+
+    proofreader = hire(school.coordinator, "second", Duties { proofreads: true })
+    second = School { ..school, proofreader }
+    expect second.proofread(1).status() == 204
+    expect refusal(school.release(1)) == "409 not_cleared"
+    expect second.check_correction(page: 1, revision: 1).status() == 204
+    expect school.release(1).status() == 201
+
+    expect refusal(school.mark(sheet: 1, line: 4)) == "409 released"
+    expect refusal(school.check_correction(page: 1, revision: 1)) == "409 released"
+    expect state_on(school, 1) == "closed"
+  })
+}
+
+test "a chapter lists its corrections after its other holdups, and the open ones first" {
+  with_server(() => {
+    school = plants.open()
+    for line in [4, 7] { _ = school.mark(sheet: 1, line: line) }
+    _ = school.submit(1, [passage("a", "⠁", "diagram")])
+    _ = school.mark(sheet: 1, line: 2)
+    expect school.chapter(1).text_at("obstacles.1.holdup") == "correction_open"
+    expect school.chapter(1).text_at("obstacles.2.holdup") == "correction_to_check"
+    expect school.teacher.get("{school.book}/chapters/1/report").body.lines()[1..4] == [
+      "Diagram descriptions are waiting for a teacher on print page 1.",
+      "Marked corrections are waiting for a transcriber on print pages 1 to 2.",
+      "Marked corrections are waiting for a touch proofreader on print page 1.",
+    ]
+  })
+}
+
+test "when a mark, a check, an edit and a release race, nothing that's unchecked goes out" {
+  with_server(() => {
+    school = plants.open()
+    _ = school.proofread(1)
+    _ = school.mark(sheet: 1, line: 4)
+    statuses = simulate(only: [], () => tasks.map_index(4, at => match at {
+      0 => school.check_correction(page: 1, revision: 1).status()
+      1 => school.release(1).status()
+      2 => school.mark(sheet: 1, line: 7, revision: 2).status()
+      else => school.submit(1, []).status()
+    }))
+
+    expect school.page(2).int_at("corrections.size") == if statuses[2] == 201 { 1 } else { 0 }
+    if statuses[1] == 201 {
+      expect statuses == [204, 201, 409, 409] and state_on(school, 1) == "closed"
+    } else {
+      expect statuses[3] == 200 and state_on(school, 1) == "to_check"
+    }
+  })
+}
+
+test "whatever fails, an acknowledged correction is kept" {
+  with_server(() => {
+    school = plants.open()
+    reply = simulate(() => school.mark(sheet: 1, line: 4, revision: 2))
+    if reply.end is :status(201) {
+      expect school.page(1).json_at("corrections") == "[{reply.body}]"
+    }
+  })
+}
