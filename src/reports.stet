@@ -1,6 +1,7 @@
 // Reports to listen to. Each is plain sentences, with one item on a line.
 import ./book { Book }
 import ./clearance { Holdup }
+import ./correction { Correction, CorrectionState }
 import ./decision { Decision }
 import ./page { Page }
 import ./page_range { PageRange }
@@ -38,6 +39,7 @@ pub fn on_page(number: Int, page: Page, needs_recheck: Bool) -> Text {
     }
   }
 
+  for at, correction in page.corrections { report.add("{say_correction(at + 1, correction)}\n") }
   report
 }
 
@@ -94,6 +96,24 @@ fn say_chapter(state: State, book_id: Str, book: Book, at: Int) -> Text {
   }
 
   "Chapter {at + 1}, {say_pages([chapter.pages])}: {as_sentence(chapter.title)} It {stage}."
+}
+
+fn say_correction(number: Int, correction: Correction) -> Text {
+  var said = "Correction {number}"
+  if correction.mark.line.passage is some(at) { said.add(", passage {at + 1}") }
+  if correction.mark.line.word is some(at) { said.add(", braille word {at + 1}") }
+  said.add(": {as_sentence(correction.mark.note)} {say_state(correction.state)}")
+  if correction.decision is some(latest) and not say_prose(latest.note).is_empty() {
+    said.add(" The latest note says: {as_sentence(latest.note)}")
+  }
+
+  said
+}
+
+table say_state(state: CorrectionState) -> Str {
+  :open     => "It is waiting for a transcriber."
+  :to_check => "It is waiting for a touch proofreader."
+  :closed   => "It is closed."
 }
 
 fn say_decision(decision: Decision?, decider: Str) -> Text {

@@ -34,6 +34,27 @@ test "a page's report has its findings and decisions" with scenarios {
   })
 }
 
+test "a page's report ends with its corrections" with scenarios {
+  with_server(() => {
+    school = School.open([(1, 1)])
+    _ = school.submit(1, [passage("a b", "⠁\n\n⠃")])
+    _ = school.mark(sheet: 1, line: 4, note: "Use ⠉")
+    _ = school.mark(sheet: 1, line: 3, note: "Why is this empty?")
+    _ = school.mark(sheet: 1, line: 1, note: "The heading is missing")
+    _ = school.submit(1, [passage("a b", "⠁")])
+    _ = school.check_correction(page: 1, revision: 2, verdict: "send_back", note: "Not done")
+    _ = school.check_correction(page: 1, revision: 2, correction: 2, note: " ")
+    expect school.teacher.get("{school.book}/pages/1/report").body == """
+      Print page 1, revision 2. It has 1 finding.
+      Passage 1, finding 1. After braille word 1, the braille leaves out: b. It is waiting for a braille reader.
+      Correction 1, passage 1, braille word 2: Use braille dots 1 4. It is waiting for a transcriber. The latest note says: Not done.
+      Correction 2, passage 1: Why is this empty? It is closed.
+      Correction 3: The heading is missing. It is waiting for a touch proofreader.
+
+      """
+  })
+}
+
 test "a chapter's report says what it's waiting for" with scenarios {
   with_server(() => {
     school = School.open([(1, 4)])
@@ -146,17 +167,22 @@ test "whole reports are speakable at every stage, whatever people type" (
 
     // The last cell isn't in the table, so there's always a finding to rule on.
     _ = school.submit(1, [passage(text_of(printed), "{cells} ⠪⠶", "diagram")])
+    marked = school.mark(sheet: 1, line: 2, note: text_of(note))
+    expect marked.status() == if text_of(note).is_blank() { 400 } else { 201 }
+    correction_count = school.mark(sheet: 1, line: 1).int_at("number")
     listen_to_reports(school)
 
     expect school.rule(page: 1, revision: 1, verdict: verdict.name, note: text_of(note)).status()
       == 204
     expect school.review(page: 1, revision: 1, verdict: verdict.name, note: text_of(note)).status()
       == 204
+    expect school.check_correction(1, 1, verdict: verdict.name, note: text_of(note)).status() == 204
     expect school.proofread(1, verdict.name, text_of(note)).status() == 204
     listen_to_reports(school)
 
     _ = school.submit(1, [])
     expect school.review_removal(page: 1, revision: 2, note: text_of(note)).status() == 204
+    for number in 1..=correction_count { _ = school.check_correction(1, 2, correction: number) }
     _ = school.proofread(1)
     expect school.release(1).status() == 201
     listen_to_reports(school)
