@@ -1,4 +1,4 @@
-import ./samples { page_of }
+import ./samples { page_of, sequence }
 
 fn page_with(passages: [Str]) -> Page {
   Page { passages: passages.flat_map(cells => page_of(cells).passages) }
@@ -34,4 +34,18 @@ test "a word that's cut is the first on each line that it runs on to" {
     ("A".repeat(20), 0, 3),
     ("D", 0, 4),
   ]
+}
+
+test "a finding is where its word begins, and missing words go with the word before" {
+  map = PageMap(7, page_with(["⠁", "\n⠃ {"⠁".repeat(41)} ⠉"]), 20)
+  extra = [0, 1, 2].map(word => {
+    map.offset_of_finding(1, Mismatch { word, problem: :extra_word(sequence("⠁"), "a") })
+  })
+
+  missing = [0, 1, 2, 3].map(word => {
+    map.offset_of_finding(1, Mismatch { word, problem: :missing_words(["a"]) })
+  })
+
+  expect extra == [3, 4, 6]
+  expect missing == [2, 3, 4, 6]
 }

@@ -26,6 +26,13 @@ pub fn find_line(
   fail no_such_line()
 }
 
+pub fn Place.after(text_lines: Size, format: Format) -> Place {
+  claim result.text_lines_before(format) == Int(text_lines)
+
+  per_sheet = format.text_lines_per_sheet()
+  Place { sheet: text_lines / per_sheet + 1, line: text_lines % per_sheet + 1 }
+}
+
 // It's none for a footer, and for a place that no proof could have.
 fn Place.text_lines_before(self, format: Format) -> Int? {
   per_sheet = format.text_lines_per_sheet()

@@ -3,8 +3,10 @@ import ./book { Book }
 import ./clearance { Holdup }
 import ./correction { Correction, CorrectionState }
 import ./decision { Decision }
-import ./page { Page }
+import ./page { Finding, Page }
+import ./page_map { PageMap }
 import ./page_range { PageRange }
+import ./proof_copy { Place }
 import ./speech { say_mismatch, say_prose }
 import ./state { State }
 
@@ -16,7 +18,7 @@ pub fn on_page(number: Int, page: Page, needs_recheck: Bool) -> Text {
     "It has {count.with_noun("finding", "findings")}"
   }
 
-  var report = "Print page {number}, revision {page.revision}. {summary}.\n"
+  var report = "{say_page(number, page)} {summary}.\n"
   if needs_recheck {
     report.add("A symbol table has changed, so this page needs a recheck.\n")
   }
@@ -34,8 +36,7 @@ pub fn on_page(number: Int, page: Page, needs_recheck: Bool) -> Text {
     }
 
     for index, finding in passage.findings {
-      report.add("Passage {at + 1}, finding {index + 1}. {say_mismatch(finding.mismatch)} ")
-      report.add("{say_decision(finding.ruling, "braille reader")}\n")
+      report.add("{say_finding(at + 1, index + 1, finding)}\n")
     }
   }
 
@@ -52,14 +53,61 @@ pub fn on_chapter(state: State, book_id: Str, number: Int) -> Text {
   obstacles = clearance.obstacles(state, book_id, chapter)
   for holdup in Holdup.all {
     pages = obstacles.filter(obstacle => obstacle.holdup == holdup).map(obstacle => obstacle.page)
-    if not pages.is_empty() {
-      report.add("{holdup.phrase} {say_pages(into_ranges(pages))}.\n")
-    }
+    if not pages.is_empty() { report.add("{say_holdup(holdup, pages)}\n") }
   }
 
   report.add("The chapter is at revision {chapter.revision}. ")
   report.add("{say_decision(chapter.proofreading, "touch proofreader")}\n")
   report
+}
+
+// What's still to be done in a chapter, in the order of its proof.
+pub fn worklist(state: State, book_id: Str, chapter_number: Int) -> Text {
+  book = state.book(book_id)
+  chapter = book.chapter(chapter_number - 1)
+  state.check_submitted(book_id, chapter.pages)
+
+  var listed = "", count = 0, stale_pages = List<Int>(), lines_before: Size = 0
+  for number in chapter.pages.first..=chapter.pages.last {
+    if clearance.needs_recheck(state, book_id, number) { stale_pages.push(number) }
+    page = state.page(book_id, number)
+    map = PageMap(number, page, book.format.cells_per_line)
+    for item in work_on(page, map) {
+      place = Place.after(lines_before + item.offset, book.format)
+      listed.add("Sheet {place.sheet}, line {place.line}. {say_page(number, page)} {item.text}\n")
+      count += 1
+    }
+
+    lines_before += map.lines.size
+  }
+
+  var heading = "Chapter {chapter_number}, revision {chapter.revision}. "
+  heading.add("It has {count.with_noun("item", "items")}.\n")
+  if not stale_pages.is_empty() { heading.add("{say_holdup(:table_changed, stale_pages)}\n") }
+  heading + listed
+}
+
+data WorkItem { offset: Size, text: Text }
+
+// Items on the same line are in the order of the page's report.
+fn work_on(page: Page, map: PageMap) -> List<WorkItem> {
+  var items = List<WorkItem>()
+  for at, passage in page.passages {
+    for index, finding in passage.findings {
+      if finding.ruling?.verdict == :accept { continue }
+      offset = map.offset_of_finding(at, finding.mismatch)
+      items.push(WorkItem { offset, text: say_finding(at + 1, index + 1, finding) })
+    }
+  }
+
+  for at, correction in page.corrections {
+    if correction.state is :closed { continue }
+    offset = map.offset_of_mark(correction.mark)
+    items.push(WorkItem { offset, text: say_correction(at + 1, correction) })
+  }
+
+  items.sort_by(item => item.offset)
+  items
 }
 
 pub fn on_book(state: State, book_id: Str) -> Text {
@@ -96,6 +144,17 @@ fn say_chapter(state: State, book_id: Str, book: Book, at: Int) -> Text {
   }
 
   "Chapter {at + 1}, {say_pages([chapter.pages])}: {as_sentence(chapter.title)} It {stage}."
+}
+
+fn say_holdup(holdup: Holdup, pages: [Int]) -> Text {
+  "{holdup.phrase} {say_pages(into_ranges(pages))}."
+}
+
+fn say_page(number: Int, page: Page) -> Text { "Print page {number}, revision {page.revision}." }
+
+fn say_finding(passage: Int, number: Int, finding: Finding) -> Text {
+  "Passage {passage}, finding {number}. {say_mismatch(finding.mismatch)} "
+    + say_decision(finding.ruling, "braille reader")
 }
 
 fn say_correction(number: Int, correction: Correction) -> Text {

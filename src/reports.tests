@@ -193,4 +193,6 @@ fn listen_to_reports(school: School) {
   for part in ["", "/chapters/1", "/pages/1"] {
     expect_speakable_report(school.proofreader.get("{school.book}{part}/report").body)
   }
+
+  expect_speakable_report(school.worklist(1).body)
 }

@@ -183,6 +183,10 @@ pub fn School.check_correction(
   @proofreader.post("{@book}/pages/{page}/checks", body.put("correction", correction).finish())
 }
 
+pub fn School.worklist(self, chapter: Int) -> Reply {
+  @teacher.get("{@book}/chapters/{chapter}/worklist")
+}
+
 pub fn School.release(self, through_chapter: Int) -> Reply {
   @coordinator.post(
     "{@book}/releases",

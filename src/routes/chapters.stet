@@ -13,6 +13,7 @@ import ./decisions { decided, Ordinal }
 pub fn add_routes(edit router: http.Router<Text>) {
   router.read("GET /books/:id/chapters/:number", show)
   router.read("GET /books/:id/chapters/:number/report", report)
+  router.read("GET /books/:id/chapters/:number/worklist", worklist)
   router.write("POST /books/:id/chapters/:number/proofreading", proofread)
 }
 
@@ -49,6 +50,10 @@ fn show(_: SignedIn<Text>, request: Request, id: Str, number: Ordinal) -> Chapte
 
 fn report(_: SignedIn<Text>, request: Request, id: Str, number: Ordinal) -> Response {
   http.text(200, database.read(request, state => reports.on_chapter(state, id, number)))
+}
+
+fn worklist(_: SignedIn<Text>, request: Request, id: Str, number: Ordinal) -> Response {
+  http.text(200, database.read(request, state => reports.worklist(state, id, number)))
 }
 
 data Proofreading is Json { revision: Int, verdict: Verdict, note: Note = "" }
