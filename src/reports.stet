@@ -1,4 +1,5 @@
 // Reports to listen to. Each is plain sentences, with one item on a line.
+import error
 import ./book { Book }
 import ./clearance { Holdup }
 import ./correction { Correction, CorrectionState }
@@ -61,53 +62,76 @@ pub fn on_chapter(state: State, book_id: Str, number: Int) -> Text {
   report
 }
 
-// What's still to be done in a chapter, in the order of its proof.
-pub fn worklist(state: State, book_id: Str, chapter_number: Int) -> Text {
-  book = state.book(book_id)
-  chapter = book.chapter(chapter_number - 1)
+// A worklist has what's still to be done in a chapter. Like the proof, it needs all of the pages.
+pub fn worklist_heading(state: State, book_id: Str, chapter_number: Int) -> Text {
+  chapter = state.book(book_id).chapter(chapter_number - 1)
   state.check_submitted(book_id, chapter.pages)
 
-  var listed = "", count = 0, stale_pages = List<Int>(), lines_before: Size = 0
-  for number in chapter.pages.first..=chapter.pages.last {
-    if clearance.needs_recheck(state, book_id, number) { stale_pages.push(number) }
+  numbers = List.filled_by(chapter.pages.size(), at => chapter.pages.first + at)
+  count = numbers.sum(number => work_on(state.page(book_id, number)).size)
+  var heading = "Chapter {chapter_number}, revision {chapter.revision}. "
+  heading.add("It has {count.with_noun("item", "items")}.\n")
+
+  stale = numbers.filter(number => clearance.needs_recheck(state, book_id, number))
+  if not stale.is_empty() { heading.add("{say_holdup(:table_changed, stale)}\n") }
+  heading
+}
+
+// The items are in the order of the proof. There can be more than a request may hold in memory, so
+// they're passed to `add` a line at a time.
+pub fn write_worklist_items(
+  state: State,
+  book_id: Str,
+  chapter_number: Int,
+  add: fn(Str) fails error.Error,
+) {
+  book = state.book(book_id)
+  pages = book.chapter(chapter_number - 1).pages
+  var lines_before: Size = 0
+  for number in pages.first..=pages.last {
     page = state.page(book_id, number)
     map = PageMap(number, page, book.format.cells_per_line)
-    for item in work_on(page, map) {
-      place = Place.after(lines_before + item.offset, book.format)
-      listed.add("Sheet {place.sheet}, line {place.line}. {say_page(number, page)} {item.text}\n")
-      count += 1
+    for item in work_on(page).sorted_by(item => item.offset(map)) {
+      Place { sheet, line } = Place.after(lines_before + item.offset(map), book.format)
+      add("Sheet {sheet}, line {line}. {say_page(number, page)} {item.say()}\n")
     }
 
     lines_before += map.lines.size
   }
-
-  var heading = "Chapter {chapter_number}, revision {chapter.revision}. "
-  heading.add("It has {count.with_noun("item", "items")}.\n")
-  if not stale_pages.is_empty() { heading.add("{say_holdup(:table_changed, stale_pages)}\n") }
-  heading + listed
 }
 
-data WorkItem { offset: Size, text: Text }
+type WorkItem =
+  | finding(passage: Size, index: Size, finding: Finding)
+  | correction(index: Size, correction: Correction)
 
-// Items on the same line are in the order of the page's report.
-fn work_on(page: Page, map: PageMap) -> List<WorkItem> {
+// They're in the order of the page's report.
+fn work_on(page: Page) -> List<WorkItem> {
   var items = List<WorkItem>()
   for at, passage in page.passages {
     for index, finding in passage.findings {
-      if finding.ruling?.verdict == :accept { continue }
-      offset = map.offset_of_finding(at, finding.mismatch)
-      items.push(WorkItem { offset, text: say_finding(at + 1, index + 1, finding) })
+      if finding.ruling?.verdict != :accept { items.push(:finding(at, index, finding)) }
     }
   }
 
-  for at, correction in page.corrections {
-    if correction.state is :closed { continue }
-    offset = map.offset_of_mark(correction.mark)
-    items.push(WorkItem { offset, text: say_correction(at + 1, correction) })
+  for index, correction in page.corrections {
+    if correction.state is not :closed { items.push(:correction(index, correction)) }
   }
 
-  items.sort_by(item => item.offset)
   items
+}
+
+fn WorkItem.offset(self, map: PageMap) -> Size {
+  match self {
+    :finding(passage, _, finding) => map.offset_of_finding(passage, finding.mismatch)
+    :correction(_, correction) => map.offset_of_mark(correction.mark)
+  }
+}
+
+fn WorkItem.say(self) -> Text {
+  match self {
+    :finding(passage, index, finding) => say_finding(passage + 1, index + 1, finding)
+    :correction(index, correction) => say_correction(index + 1, correction)
+  }
 }
 
 pub fn on_book(state: State, book_id: Str) -> Text {

@@ -75,6 +75,25 @@ fn page(print: Str, braille: Str) -> Text {
 
 fn count_in(response: web.Response, wanted: Str) -> Int { response.body.utf8_lossy().count(wanted) }
 
+// Gives each page of the first chapter as many unknown words as it can hold, and marks the last
+// line of its proof. The worklist then has over 500 MB.
+fn check_longest_worklist(transcriber: web.Client, proofreader: web.Client, id: Str) {
+  worst = page("a ".repeat(10_000), "⠮ ".repeat(5_000))
+  for number in 1..=pages_per_chapter {
+    reply = send(transcriber, "PUT", "/books/{id}/pages/{number}", worst)
+    if count_in(reply, "unknown_cells") != 5_000 { panic("an unknown cell wasn't reported") }
+  }
+
+  mark = `{"revision":500,"sheet":5230,"line":4,"note":"Indent this"}`
+  _ = send(proofreader, "POST", "/books/{id}/chapters/1/corrections", mark)
+
+  var worklist =
+    proofreader.open("/books/{id}/chapters/1/worklist", web.Request { max_body: 1 << 30 })
+  var chunk = List<u8>(), lines = 0
+  while worklist.next(edit chunk) { lines += chunk.count(byte => byte == '\n') }
+  if lines != pages_per_chapter * 5_001 + 2 { panic("the worklist isn't whole") }
+}
+
 fn main() {
   var server = start()
   coordinator = log_in("meera")
@@ -83,15 +102,16 @@ fn main() {
   _ = send(coordinator, "PUT", "/tables/english", english_table)
   id = plan_book(coordinator)
 
-  worst =
-    send(transcriber, "PUT", "/books/{id}/pages/1", page("a ".repeat(10_000), "⠮ ".repeat(5_000)))
-  if count_in(worst, "unknown_cells") != 5_000 { panic("an unknown cell wasn't reported") }
+  check_longest_worklist(transcriber, proofreader, id)
 
   full_page = page("cats ".repeat(2_000), "⠉⠁⠞⠎ ".repeat(2_000))
   page_count = chapter_count * pages_per_chapter
   for number in 1..=page_count {
     _ = send(transcriber, "PUT", "/books/{id}/pages/{number}", full_page)
   }
+
+  accepted = `{"revision":2,"correction":1,"verdict":"accept"}`
+  _ = send(proofreader, "POST", "/books/{id}/pages/{pages_per_chapter}/checks", accepted)
 
   for number in 1..=chapter_count {
     revision = proofreader.get_json<Chapter>("/books/{id}/chapters/{number}").revision

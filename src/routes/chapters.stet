@@ -13,8 +13,12 @@ import ./decisions { decided, Ordinal }
 pub fn add_routes(edit router: http.Router<Text>) {
   router.read("GET /books/:id/chapters/:number", show)
   router.read("GET /books/:id/chapters/:number/report", report)
-  router.read("GET /books/:id/chapters/:number/worklist", worklist)
   router.write("POST /books/:id/chapters/:number/proofreading", proofread)
+
+  // A worklist holds on to one moment's State, so a slow client mustn't keep it for long.
+  router.with(http.Options { time_limit: 2m, cpu: 5s }, group => {
+    group.stream("GET /books/:id/chapters/:number/worklist", worklist)
+  })
 }
 
 data ChapterView is Json {
@@ -52,8 +56,13 @@ fn report(_: SignedIn<Text>, request: Request, id: Str, number: Ordinal) -> Resp
   http.text(200, database.read(request, state => reports.on_chapter(state, id, number)))
 }
 
-fn worklist(_: SignedIn<Text>, request: Request, id: Str, number: Ordinal) -> Response {
-  http.text(200, database.read(request, state => reports.worklist(state, id, number)))
+fn worklist(_: SignedIn<Text>, edit out: http.Stream, request: Request, id: Str, number: Ordinal) {
+  state = database.state()
+  heading = request.compute(() => reports.worklist_heading(state, id, number))
+  out.send_with(http.text(200, ""), to => {
+    to.add(heading)
+    reports.write_worklist_items(state, id, number, line => to.add(line))
+  })
 }
 
 data Proofreading is Json { revision: Int, verdict: Verdict, note: Note = "" }
