@@ -255,6 +255,15 @@ pub fn Book.record_proofreading(edit self, at: Int, revision: Int, decision: Dec
 }
 
 pub fn Book.check_may_proofread(self, at: Int, revision: Int, proofreader: Text) {
+  claim if succeeds {
+    every page in @chapters[at].pages.first..=@chapters[at].pages.last {
+      not @has_released(page) and every volume in @volumes { not volume.pages.has(page) }
+    }
+  } by {
+    chapters_are_in_order(self, @chapters.size)
+    every_page_is_accounted_for(self, page)
+  }
+
   chapter = @chapter(at)
   @check_unreleased(at)
   chapter.check_independent(proofreader)

@@ -69,6 +69,8 @@ pub fn Page.compared(self, transcripts: [Transcript], tables: Map<Text, OpenTabl
       and passage.inherits_from(@passages.get(at))
   }
 
+  claim result.corrections.map(it => it.mark) == @corrections.map(it => it.mark)
+
   var passages = List<Passage>()
   for at, transcript in transcripts {
     open = tables.get(transcript.table) else panic("the caller opens every table")

@@ -6,6 +6,7 @@ import ./correction { Mark }
 import ./layout { LineWidth }
 import ./page { Page }
 import ./page_range { PageNumber }
+import ./specs/wrapping { all_rows_of }
 
 // `passage` is an index, and so is `word`, for the passage's first word that's on the line, even in
 // part. An empty line has no word, and a page's rule has no passage either.
@@ -17,6 +18,9 @@ data Starts { passage: Size, words: List<Size> = [] }
 pub type PageMap { pub readonly lines: List<Line>, starts: List<Starts> = [] }
 
 pub fn PageMap.new(number: PageNumber, page: Page, width: LineWidth) -> PageMap {
+  claim result.lines.map(line => line.cells)
+    == [layout.page_heading(number, width)] + all_rows_of(page.braille_lines(), width)
+
   rule = Line { cells: layout.page_heading(number, width), passage: none, word: none }
   var map = PageMap { lines: [rule] }
   for at, passage in page.passages { map.add_passage(at, passage.transcript.braille, width) }
@@ -25,6 +29,9 @@ pub fn PageMap.new(number: PageNumber, page: Page, width: LineWidth) -> PageMap 
 
 // Wrapping keeps every dotted cell, so counting those finds each word, even one that was cut.
 fn PageMap.add_passage(edit self, passage: Size, braille: Braille, width: LineWidth) {
+  claim @lines.map(line => line.cells)
+    == (old @lines).map(line => line.cells) + all_rows_of(braille.lines, width)
+
   words = braille.words()
   var starts = Starts { passage: @lines.size }, carried_cells = 0
   for cells in braille.lines.flat_map(line => layout.wrap(line, width)) {

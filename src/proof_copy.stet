@@ -15,6 +15,8 @@ pub fn find_line(
   format: Format,
   place: Place,
 ) -> (PageNumber, Size) {
+  claim if succeeds { pages.has(result.0) }
+
   var offset = place.text_lines_before(format) else fail no_such_line()
   for number in pages.first..=pages.last {
     count = state.pages.read((book_id, number), page => layout.count_lines(page, format))

@@ -197,9 +197,8 @@ pub fn keeps_marks(before: State, after: State) -> Bool {
   after.pages.all_changes(before.pages, (_, was, now) => {
     earlier = was else return true
     page = now else return false
-    every at, correction in earlier.corrections {
-      page.corrections.get(at)?.mark == correction.mark
-    }
+    page.corrections.map(it => it.mark).first_items(earlier.corrections.size)
+      == earlier.corrections.map(it => it.mark)
   })
 }
 

@@ -51,3 +51,32 @@ pub spec fn has_released_only_accepted(state: State) -> Bool {
     }
   }
 }
+
+// A correction that's closed after a change was closed before it, on the very same text, or has
+// just been accepted by a proofreader who isn't one of its chapter's transcribers.
+pub spec fn closes_only_what_was_checked(before: State, after: State, user_id: Text) -> Bool {
+  every id: Text {
+    every number: Int {
+      if after.pages.row((id, number)) is some(page) {
+        every at, correction in page.corrections {
+          if correction.state is :closed {
+            before.pages.row((id, number)) is some(earlier)
+              and earlier.transcripts() == page.transcripts()
+              and earlier.corrections.get(at) is some(same)
+              and (same.state is :closed
+                or (correction.decision?.verdict == :accept
+                  and may_check(before, id, number, user_id)))
+          }
+        }
+      }
+    }
+  }
+}
+
+spec fn may_check(state: State, book_id: Text, number: Int, user_id: Text) -> Bool {
+  state.duties.row(user_id)?.proofreads == true
+    and state.books.row(book_id) is some(book)
+    and any chapter in book.chapters {
+      chapter.pages.has(number) and not chapter.transcribers.has(user_id)
+    }
+}
