@@ -1,6 +1,6 @@
 # Braille textbook checking
 
-An HTTP service for a school that makes its own braille textbooks. Transcribers submit each print page with its braille, and the service reads the cells back through the school's symbol tables and lists the mismatches. A braille reader rules on those and proofreads the chapter by touch, and a subject teacher reviews the descriptions of diagrams. Cleared chapters are released as volumes to emboss, so the first can reach pupils while the rest are being transcribed.
+An HTTP service for a school that makes its own braille textbooks. Transcribers submit each print page with its braille, and the service reads the cells back through the school's symbol tables and lists the mismatches. A braille reader rules on those and proofreads the chapter by touch, marking any corrections, and a subject teacher reviews the descriptions of diagrams. Cleared chapters are released as volumes to emboss, so the first can reach pupils while the rest are being transcribed.
 
 ## Running it
 
@@ -62,15 +62,34 @@ Everyone who's signed in may use every GET. `…` stands for `/books/:id`. A ref
 | `POST …/pages/:number/rulings` | proofreader | the page's `revision`, `passage`, `finding`, `verdict` |
 | `POST …/pages/:number/reviews` | subject teacher | the page's `revision`, `passage`, `verdict`. Leave out `passage` to decide on the removal of a diagram |
 | `POST …/chapters/:number/proofreading` | proofreader | the chapter's `revision`, `verdict` |
+| `POST …/chapters/:number/corrections` | proofreader | the chapter's `revision`, the proof's `sheet` and `line`, each counted from 1, and a `note` |
+| `POST …/pages/:number/checks` | proofreader | the page's `revision`, `correction`, `verdict` |
 | `POST …/recheck` | coordinator | Compares the unreleased pages again, after a table has changed |
 | `POST …/releases` | coordinator | `through_chapter` |
 | `GET /people`, `/tables`, `/tables/:name`, `/books`, `…`, `…/chapters/:number`, `…/pages/:number` | | JSON. `/books` takes `limit`, and its reply's `next` as `from` |
-| `GET …/report`, `…/chapters/:number/report`, `…/pages/:number/report` | | Plain text to listen to. A page's has its findings, and says on its second line if it needs a recheck |
+| `GET …/report`, `…/chapters/:number/report`, `…/pages/:number/report` | | Plain text to listen to. A page's has its findings and then its corrections, and says on its second line if it needs a recheck |
+| `GET …/chapters/:number/worklist` | | Plain text, with each finding that isn't accepted and each correction that isn't closed, by sheet and line of the current proof. A download that takes over two minutes is broken off |
 | `GET …/chapters/:number/proof`, `…/volumes/:number` | | A BRF file, or braille patterns with `?encoding=unicode`. A proof's revision is in its `chapter-revision` header |
 
 A `verdict` is `accept` or `send_back`, and may come with a `note`.
 
 Once an edit has left a page with fewer diagrams, its JSON has `diagram_removed` as true, and any teacher's decision in `removal_review`. For any other page, a review with no `passage` gets 409 `no_removal`.
+
+## Corrections
+
+A touch proofreader marks a correction on a line of the chapter's proof. A footer, the padding after the last page, or a place beyond the proof gets 400 `no_such_line`, and a page's 201st gets 409 `too_many_corrections`.
+
+The line's print page lists its `corrections`. Each has its `page`, `number`, `note`, `by`, `state` and any latest `decision`. It also has the line as it was marked: its `braille`, its `passage`, and the number of the first braille `word` on it. An empty line has no `word`, and a page's rule has no `passage` either.
+
+| `state` | After | The chapter's holdup |
+|-|-|-|
+| `open` | marking, or a check with `send_back` | `correction_open` |
+| `to_check` | any edit of its page, even if it was closed | `correction_to_check` |
+| `closed` | a check with `accept` | none |
+
+There are two limits to keep in mind:
+- **After an edit, a correction's place is approximate.** The worklist keeps it as many lines below its page's rule as when it was marked, or on the page's last line if the page is now too short. It doesn't follow the words, so look for its `braille` nearby.
+- **`to_check` doesn't mean that the line was touched,** only that something on its page was.
 
 ## Symbol tables
 
@@ -119,6 +138,15 @@ The numbers are those of the rules in NOTES.md.
 - Proved: An edit that lowers a page's count of diagrams marks the page, and drops any earlier decision about a removal. The mark stays, and the page is released only once a teacher of the subject has accepted the removal, in their own name.
 - Only tested: Counting a page's diagrams, and what the reports say.
 - Not checked: Only the count is watched. An edit that removes or relabels one diagram and adds another doesn't start the wait, though the new description needs its own review. Nor is a diagram noticed if it was never submitted as one, or was removed under a build that didn't watch the count.
+
+**9. Corrections are closed first**
+- Proved: Every correction on a released page is closed. One becomes closed only when a proofreader who hasn't transcribed any of the chapter so far accepts it, in their own name. Any edit of its page leaves it to be checked again.
+- Only tested: Which of the two holdups a correction has, and what the reports and the worklist say.
+- Not checked: That the braille was corrected. A proofreader can close a correction with no edit made.
+
+**10. A correction is never lost**
+- Proved: A stored correction keeps its page and its number, and its note, who marked it and the marked line never change.
+- Only tested: That it has the line that its `sheet` and `line` named, with the right passage and word, and the places in the worklist. Those are compared with every line of randomly drawn proofs.
 
 **For every rule**
 - Signing in, reading a request and sending its reply are only tested. So it isn't proved that the text, `kind` or `verdict` that's saved is the one that was sent, that it goes to the page or finding that was named, or that a reply has the file that was asked for.
