@@ -1,7 +1,7 @@
 # Notes
 
 ## Open questions
-None.
+- A move can put a closed correction in a chapter that its closer transcribed, which rule 9 forbids. Here the move succeeds and the correction goes back to `to_check`, so that page's JSON changes. Would the owner rather have the move refused? And should such a person's rulings on findings be given again too? Here they stand, since the ticket keeps them and rule 4 doesn't ask who gave them.
 
 ## Rules that must always hold
 1. Every print page is accounted for exactly once across the volumes. None is skipped, and none comes twice.
@@ -14,10 +14,12 @@ None.
 8. A page that has lost a diagram is never released until a teacher of the subject has accepted that.
 9. No chapter is released until each of its corrections has been closed, since its page was last edited, by a proofreader who hadn't transcribed that chapter.
 10. A correction is never lost, and what was marked never changes.
+11. A move of a chapter's start loses no page's text, findings or corrections.
+12. A move changes no chapter but that one and the one before it, and together they have the same pages as before.
 
 ## Other rules
 - Chapters go out in order, so a cleared one waits for those before it. A released chapter is frozen, with no errata or second editions.
-- Everyone who has ever changed one of a chapter's pages is its transcriber, and may not proofread it, rule on its findings, or mark or check its corrections. A ruling that they gave before their first edit stands while its passage is unchanged, and a correction that they closed stays so while its page is.
+- Everyone who has ever changed one of a chapter's pages is its transcriber, and may not proofread it, rule on its findings, or mark or check its corrections. A ruling that they gave before their first edit stands while its passage is unchanged, and a correction that they closed stays so while its page is, unless a move reopens it as below.
 - One account is one person. A teacher may approve a description that they transcribed.
 - The coordinator answers for the contents, and the touch proofreader for noticing a repeated page, a wrongly blank one or a typed page rule.
 - The service knows a diagram, or a blank page, only because the transcriber says so. A diagram's `print` is its description, and is compared with its braille like any text.
@@ -36,7 +38,10 @@ None.
 - A correction starts `open`. Any edit of its page makes it `to_check`, and leaves its latest decision on show. A recheck or an unchanged resend doesn't. From any state, a check that accepts it makes it `closed`, and one that sends it back makes it `open`. Nothing else closes one. Marking and checking change no revision, sign-off, ruling, review or embossed file.
 - A page's report ends with its corrections. A chapter's worklist has each finding that isn't accepted and each correction that isn't closed, by sheet and line, and then in the report's order. It doesn't list what's waiting for a teacher.
 - In the worklist, a finding is where its braille word begins. Missing words go with the braille word before them, or else on their passage's first line. A correction is as many lines below its page's rule as when it was marked, or on the page's last line if the page is now too short.
-- Once a chapter has a page, its range of pages is fixed. Nothing can be put before a released chapter. Books, tables and accounts are never deleted.
+- A move gives both chapters new revisions and undoes their sign-offs, since both proofs change. A chapter that was sent back keeps that verdict.
+- Everyone who has changed a page that moves becomes a transcriber of its new chapter, and stays one of its old chapter. A page that an older build first saved counts as changed by all of its chapter's transcribers.
+- A move makes a closed correction `to_check` if its page joins a chapter that its closer has transcribed, or its chapter gains a page that they have. That's so even if they closed it before their first edit.
+- Once a chapter has had a page, only a move changes its range of pages. Nothing can be put before a released chapter. Books, tables and accounts are never deleted.
 - A coordinator can disable, enable and reset the password of one who was added earlier, but never a later one or themselves. Those whom an older build added are equals, and can't do that to each other. A coordinator changes their own password as anyone does.
 - Each release begins a new volume. A chapter begins on a new sheet, and in a new volume unless all of it fits. One that's longer than a volume is split between print pages, and a single page that's longer is refused.
 - Each print page begins with a rule of dots 3 6 and its number, and each passage on a new line. Long lines wrap at a blank. A sheet's last line has the volume's number on the left, and its own on the right. There's no title page.
