@@ -26,12 +26,14 @@ pub data Passage {
 
 // A page that's blank in print has no passages. `diagram_removed` is whether an edit has ever left
 // it with fewer diagrams, and `removal_review` is a teacher's decision about the latest that did.
+// `transcribers` is everyone who has ever changed it, or none if an older build first saved it.
 pub data Page {
   revision: Int = 0,
   passages: List<Passage> = [],
   diagram_removed: Bool = false,
   removal_review: Decision? = none,
   corrections: List<Correction> = [],
+  transcribers: List<Text>? = none,
 }
 
 const max_corrections = 200
@@ -49,6 +51,16 @@ pub fn Page.transcripts(self) -> List<Transcript> {
 
 pub fn Page.diagram_count(self) -> Size {
   @passages.count(passage => passage.transcript.kind is :diagram)
+}
+
+// An older build's page stays without a list, since one that began now would leave people out.
+pub fn Page.record_transcriber(edit self, transcriber: Text) {
+  if edit @transcribers is some(ids) { ids.push_unique(transcriber) }
+}
+
+pub fn Page.may_be_work_of(self, transcriber: Text) -> Bool {
+  ids = @transcribers else return true
+  ids.has(transcriber)
 }
 
 pub spec fn Page.braille_lines(self) -> [List<Cell>] {

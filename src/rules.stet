@@ -95,6 +95,17 @@ pub fn keeps_transcribers(before: State, after: State) -> Bool {
   })
 }
 
+pub fn pages_know_transcribers(before: State, after: State, user_id: Text) -> Bool {
+  after.pages.all_changes(before.pages, (_, was, now) => {
+    page = now else return true
+    ids = page.transcribers else return was is some(older) and older.transcribers is none
+    earlier = was else return ids.has(user_id)
+    earlier.transcribers is some(earlier_ids)
+      and earlier_ids.all(id => ids.has(id))
+      and (page.transcripts() == earlier.transcripts() or ids.has(user_id))
+  })
+}
+
 pub fn has_true_proofreaders(before: State, after: State, user_id: Text) -> Bool {
   is_proofreader = before.duties_of(user_id).proofreads
   after.books.all_changes(before.books, (_, was, now) => {

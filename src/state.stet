@@ -140,6 +140,12 @@ pub State is saved_state.Stored {
     )
     proved require kept_transcribers
 
+    kept_page_transcribers = tx.keeps_rule(
+      "a page lists everyone who has changed it",
+      book_rules.pages_know_transcribers(before, after, tx.user_id),
+    )
+    proved require kept_page_transcribers
+
     kept_proofreaders = tx.keeps_rule(
       "a touch proofreader signs for themselves",
       book_rules.has_true_proofreaders(before, after, tx.user_id),

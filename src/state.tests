@@ -100,6 +100,26 @@ test "a chapter's transcribers can't be wiped" {
     == "a chapter never forgets a transcriber"
 }
 
+test "a page's list of transcribers can't leave anyone out" {
+  rule = "a page lists everyone who has changed it"
+  var listed = signed_off()
+  listed.edit_page(it => it.transcribers = ["tara"])
+  lists: List<List<Text>?> = [none, ["tara"], ["pranav"], ["tara", "pranav"]]
+  for transcribers in lists {
+    broken = broken_rule(listed, "pranav", state => {
+      state.pages.put(("book", 1), Page { ..blanked(revision: 2), transcribers })
+      state.edit_book(it => it.record_edit(1, "pranav"))
+    })
+
+    if transcribers?.size == 2 { expect broken is none } else { expect broken == rule }
+  }
+
+  // Nobody knows who else changed a page that has no list.
+  expect rule == broken_rule(signed_off(), "pranav", state => {
+    state.edit_page(it => it.transcribers = ["pranav"])
+  })
+}
+
 test "each decision comes from someone who has that duty, in their own name" {
   (user, signer) = (each("pranav", "sunita"), each("pranav", "sunita"))
   decision = Decision { ..accepted_by(signer), note: "Read again." }

@@ -132,10 +132,11 @@ fn submit(
     }
 
     book.record_edit(number, tx.user_id)
-    replaced = earlier else Page {}
+    replaced = earlier else Page { transcribers: List<Text>() }
     if new.revision is some(revision) { replaced.check_revision(revision) }
 
-    page = replaced.compared(transcripts, state.open_tables(transcripts))
+    var page = replaced.compared(transcripts, state.open_tables(transcripts))
+    page.record_transcriber(tx.user_id)
     layout.check_word_widths(page, book.format.cells_per_line)
     if layout.count_lines(page, book.format) > book.format.text_lines_per_volume() {
       fail error.bad_request("This page alone is longer than a volume.", code: "page_too_long")
