@@ -12,16 +12,18 @@ import ./volumes { divide, each_page_once, Extent, run_through, Volume }
 pub type Title = Text
   where not it.is_blank() and it.char_count() <= 200, "must have 1 to 200 characters"
 
+const max_chapter_pages = 500
+
 // A line of a book's contents.
 pub data Heading { title: Title, pages: PageRange }
-  where pages.size() <= 500, "may have up to 500 pages"
+  where pages.size() <= max_chapter_pages, "may have up to 500 pages"
 
 pub Heading is Json
 
 pub data Chapter {
   title: Title,
   pages: PageRange,
-  revision: Int = 0,              // the book's `edit_count` when one of these pages last changed
+  revision: Int = 0,  // the book's `edit_count` when its pages or their text last changed
   transcribers: List<Text> = [],  // everyone who has ever changed one
   proofreading: Decision? = none,
 }
@@ -199,6 +201,53 @@ pub fn Book.replan(edit self, contents: [Heading]) {
 
     if earlier is some(chapter) { Chapter { ..chapter, title } } else { Chapter { title, pages } }
   })
+}
+
+// The pages that change chapter, and the indexes of the chapters that they leave and join.
+pub data Move { pages: PageRange, from: Size, to: Size }
+
+// Returns what has to move for the chapter to begin on page `first`, or none if it already does.
+pub fn Book.plan_move(self, at: Int, first: Int) -> Move? {
+  pages = @chapter(at).pages
+  @check_unreleased(at)
+  error.check(at > 0, "Chapter 1 has no chapter before it.", code: "bad_contents")
+  @check_unreleased(at - 1)
+
+  previous = @chapters[at - 1].pages
+  if not (previous.first < first <= previous.first + max_chapter_pages
+      and pages.last - max_chapter_pages < first <= pages.last) {
+    fail error.bad_request(
+      "Chapters {at} and {at + 1} each have to be left with 1 to {max_chapter_pages} pages.",
+      code: "bad_contents",
+    )
+  }
+
+  if first > pages.first {
+    Move { pages: PageRange { first: pages.first, last: first - 1 }, from: at, to: at - 1 }
+  } else if first < pages.first {
+    Move { pages: PageRange { first, last: previous.last }, from: at - 1, to: at }
+  } else {
+    none
+  }
+}
+
+// `arriving` is the transcribers of the pages that change chapter.
+pub fn Book.move_start(edit self, at: Int, first: Int, arriving: [Text]) {
+  move = @plan_move(at, first) else return
+  (previous, chapter) = (@chapters[at - 1], @chapters[at])
+  @chapters[at - 1] =
+    previous.with_pages(PageRange { ..previous.pages, last: first - 1 }, @edit_count + 1)
+  @chapters[at] = chapter.with_pages(PageRange { ..chapter.pages, first }, @edit_count + 2)
+  @edit_count += 2
+
+  edit transcribers = @chapters[move.to].transcribers
+  transcribers.append(arriving.filter(id => not transcribers.has(id)))
+}
+
+// The chapter has a different proof now, so its revision and its verdict go as they do in an edit.
+fn Chapter.with_pages(self, pages: PageRange, revision: Int) -> Chapter {
+  proofreading = if @is_signed_off() { none } else { @proofreading }
+  Chapter { ..self, pages, revision, proofreading }
 }
 
 pub fn Book.chapter(self, at: Int) -> Chapter {

@@ -30,6 +30,7 @@ fn set_up_school(name: Str) -> Customer {
 
   contents = json.object().put("chapters", headings([(1, 1), (2, 3), (4, 4)])).finish()
   _ = coordinator.put("{school.book}/chapters", contents)
+  for page in [3, 4] { _ = school.move_start(3, page) }
 
   // The second chapter is left open, for the generated requests to work on.
   diagram = passage("the", "⠮", "diagram")

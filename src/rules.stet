@@ -82,17 +82,34 @@ fn chapter_with(state: State, book_id: Str, number: Int) -> Chapter? {
   book.chapters.first_where(chapter => chapter.pages.has(number))
 }
 
+// A chapter keeps its pages when the contents are corrected, and its number in a move.
 pub fn keeps_transcribers(before: State, after: State) -> Bool {
-  after.books.all_changes(before.books, (_, was, now) => {
+  after.books.all_changes(before.books, (id, was, now) => {
     earlier_book = was else return true
     book = now else return false
-    earlier_book.chapters.all(earlier => {
-      earlier.transcribers.is_empty() or book.chapters.any(chapter => {
-        chapter.pages == earlier.pages
-          and earlier.transcribers.all(id => chapter.transcribers.has(id))
+    every at, earlier in earlier_book.chapters {
+      earlier.transcribers.is_empty()
+        or book.chapters.any(it => it.pages == earlier.pages and has_transcribers_of(it, earlier))
+        or (book.chapters.get(at) is some(moved)
+          and has_transcribers_of(moved, earlier)
+          and transcribers_follow_pages(before, id, earlier, book))
+    }
+  })
+}
+
+fn has_transcribers_of(chapter: Chapter, earlier: Chapter) -> Bool {
+  earlier.transcribers.all(id => chapter.transcribers.has(id))
+}
+
+fn transcribers_follow_pages(before: State, book_id: Str, earlier: Chapter, book: Book) -> Bool {
+  every number in earlier.pages.first..=earlier.pages.last {
+    book.chapters.any(chapter => {
+      chapter.pages.has(number) and earlier.transcribers.all(id => {
+        chapter.transcribers.has(id)
+          or before.pages.read((book_id, number), page => page.may_be_work_of(id)) != true
       })
     })
-  })
+  }
 }
 
 pub fn pages_know_transcribers(before: State, after: State, user_id: Text) -> Bool {
@@ -110,14 +127,20 @@ pub fn has_true_proofreaders(before: State, after: State, user_id: Text) -> Bool
   is_proofreader = before.duties_of(user_id).proofreads
   after.books.all_changes(before.books, (_, was, now) => {
     book = now else return true
-    book.chapters.all(chapter => {
-      decision = chapter.proofreading else return true
-      (is_proofreader and decision.by == user_id)
-        or (was is some(earlier_book) and earlier_book.chapters.any(earlier => {
-          earlier.pages == chapter.pages and earlier.proofreading == decision
-        }))
-    })
+    every at, chapter in book.chapters {
+      chapter.proofreading is none
+        or (is_proofreader and chapter.proofreading?.by == user_id)
+        or (was is some(earlier_book) and had_verdict(earlier_book, at, chapter))
+    }
   })
+}
+
+// A sign-off is about just the pages that were read, but a send-back outlasts a move.
+fn had_verdict(earlier_book: Book, at: Int, chapter: Chapter) -> Bool {
+  any earlier_at, earlier in earlier_book.chapters {
+    earlier.proofreading == chapter.proofreading
+      and (earlier.pages == chapter.pages or (earlier_at == at and not chapter.is_signed_off()))
+  }
 }
 
 pub fn has_true_decisions(before: State, after: State, user_id: Text) -> Bool {

@@ -34,6 +34,8 @@ pub fn id_of(client: TestClient, name: Str) -> Text {
   panic("nobody has that name")
 }
 
+pub fn refusal(reply: Reply) -> Text { "{reply.status()} {reply.text_at("error")}" }
+
 // Takes the first and last print page of each chapter.
 pub fn headings(chapters: [(Int, Int)]) -> List<SentHeading> {
   chapters.map(((first, last)) => SentHeading {
@@ -185,6 +187,10 @@ pub fn School.check_correction(
 
 pub fn School.worklist(self, chapter: Int) -> Reply {
   @teacher.get("{@book}/chapters/{chapter}/worklist")
+}
+
+pub fn School.move_start(self, chapter: Int, page: Int) -> Reply {
+  @coordinator.put("{@book}/chapters/{chapter}/start", json.object().put("page", page).finish())
 }
 
 pub fn School.release(self, through_chapter: Int) -> Reply {

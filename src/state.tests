@@ -4,6 +4,7 @@ import ./book { Heading }
 import ./correction { Correction, Mark }
 import ./decision { Decision }
 import ./layout { Format }
+import ./moving
 import ./page_map { Line }
 import ./samples { brailled, english_table, page_of, symbols_in }
 import ./volumes { extents_of }
@@ -98,6 +99,46 @@ test "a page can't be edited under a sign-off, or in someone else's name" {
 test "a chapter's transcribers can't be wiped" {
   expect broken_rule(signed_off(), "meera", state => state.books.put("book", planned_book()))
     == "a chapter never forgets a transcriber"
+}
+
+fn two_chapters(second_begins: Int) -> Book {
+  contents = [(1, second_begins - 1), (second_begins, 3)].map(((first, last)) => {
+    Heading { title: "Animals", pages: PageRange { first, last } }
+  })
+
+  Book("Our World", "Science", "english", Format {}, contents)
+}
+
+// Tara and Asha have transcribed the second chapter, whose first page is 2.
+fn before_a_move(page: Page) -> State {
+  var state = State {}
+  state.books.put("book", two_chapters(second_begins: 2))
+  state.pages.put(("book", 2), page)
+  for id in ["tara", "asha"] { state.edit_book(it => it.record_edit(2, id)) }
+  state
+}
+
+test "a page can't change chapter without its transcribers, who are everyone for an older build's" {
+  is_older = each(false, true)
+  expected: List<Text> = if is_older { ["tara", "asha"] } else { ["asha"] }
+  before = before_a_move(Page { transcribers: if is_older { none } else { expected } })
+  expect "a chapter never forgets a transcriber" == broken_rule(before, "meera", state => {
+    state.edit_book(it => it.move_start(1, 3, expected[1..]))
+  })
+
+  expect broken_rule(before, "meera", state => {
+    expect moving.move_start(edit state, "book", 1, 3).chapters[0].transcribers == expected
+  }) is none
+}
+
+test "a sign-off can't be kept for other pages than were read" {
+  var before = State {}
+  before.books.put("book", two_chapters(second_begins: 2))
+  before.edit_book(it => it.record_proofreading(0, 0, accepted_by("pranav")))
+  expect "a touch proofreader signs for themselves" == broken_rule(before, "meera", state => {
+    state.books.put("book", two_chapters(second_begins: 3))
+    state.edit_book(it => it.record_proofreading(0, 0, accepted_by("pranav")))
+  })
 }
 
 test "a page's list of transcribers can't leave anyone out" {

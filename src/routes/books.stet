@@ -5,6 +5,7 @@ import server/verbs { Verbs }
 import ../book { Book, Heading, Title }
 import ../duties { Subject }
 import ../layout { Format }
+import ../moving
 import ../page_range { PageRange }
 import ../release { release }
 import ../reports
@@ -18,6 +19,7 @@ pub fn add_routes(edit router: http.Router<Text>) {
   router.read("GET /books/:id", show)
   router.read("GET /books/:id/report", report)
   router.write("PUT /books/:id/chapters", replan)
+  router.write("PUT /books/:id/chapters/:number/start", move_start)
   router.write("POST /books/:id/releases", release_chapters)
 }
 
@@ -110,6 +112,22 @@ fn replan(caller: Staff<Text>, request: Request, id: Str, new: Contents) -> Resp
     var book = state.book(id)
     book.replan(new.chapters)
     state.books.put(id, book)
+    http.json_of(200, view(id, book))
+  })
+}
+
+// `page` may be any number, so that one outside the book is refused in its turn, as "bad_contents".
+data Start is Json { page: Int }
+
+fn move_start(
+  caller: Staff<Text>,
+  request: Request,
+  id: Str,
+  number: Ordinal,
+  new: Start,
+) -> Response {
+  database.write(request, caller, (state, _) => {
+    book = moving.move_start(edit state, id, number - 1, new.page)
     http.json_of(200, view(id, book))
   })
 }

@@ -4,11 +4,9 @@ import ../duties { Duties }
 import ../layout { Format }
 import ../plants
 import ../samples { english_table }
-import ../school { hire, id_of, passage, School, with_server }
+import ../school { hire, id_of, passage, refusal, School, with_server }
 
 with scenarios
-
-fn refusal(reply: scenarios.Reply) -> Text { "{reply.status()} {reply.text_at("error")}" }
 
 test "a correction belongs to its line's print page, and has that line" {
   with_server(() => {
