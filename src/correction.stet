@@ -19,3 +19,7 @@ pub fn Correction.checked(self, decision: Decision) -> Correction {
 
   Correction { ..self, state, decision }
 }
+
+pub fn Correction.was_closed_by(self, people: [Text]) -> Bool {
+  @state is :closed and @decision is some(latest) and people.has(latest.by)
+}

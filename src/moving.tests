@@ -226,3 +226,65 @@ test "a move begins a chapter only if it brings a page that has been submitted" 
     }
   })
 }
+
+test "a correction is checked again if a move puts it in a chapter that its closer transcribed" {
+  (first, gaining) = each((4, 1), (2, 2))
+
+  // Either move brings pages 2 and 3 together.
+  (transcribed, corrected, chapter, line) = each((2, 3, 2, 2), (3, 2, 1, 4))
+  with_server(() => {
+    school = three_chapters()
+    asha = with_both_duties(school, "asha")
+    _ = asha.submit(transcribed, [])
+    for _ in 0..3 { _ = asha.mark(sheet: 1, line: line, chapter: chapter) }
+    _ = asha.check_correction(corrected, revision: 1, correction: 1)
+    _ = school.check_correction(corrected, revision: 1, correction: 2)
+    _ = asha.check_correction(corrected, revision: 1, correction: 3, verdict: "send_back")
+
+    page = school.page(corrected)
+    closed = page.json_at("corrections.0")
+    expect school.move_start(2, first).status() == 200
+    expect school.page(corrected).body
+      == page.body.replace(closed, closed.replace("closed", "to_check"))
+
+    _ = school.check_correction(corrected, revision: 1, correction: 3)
+    for number in 1..=2 { _ = school.proofread(number) }
+    expect school.chapter(gaining).text_at("obstacles.0.holdup") == "correction_to_check"
+    expect refusal(school.release(2)) == "409 not_cleared"
+    expect refusal(asha.check_correction(corrected, revision: 1)) == "403 own_work"
+    _ = school.check_correction(corrected, revision: 1)
+    expect school.release(2).status() == 201
+  })
+}
+
+test "a correction stays closed if its closer's own page stays in the other chapter" {
+  with_server(() => {
+    school = three_chapters()
+    asha = with_both_duties(school, "asha")
+    _ = asha.submit(4, [])
+    _ = asha.mark(sheet: 1, line: 2)
+    _ = asha.check_correction(page: 1, revision: 1)
+    expect school.move_start(chapter: 2, page: 4).status() == 200
+    expect school.page(1).text_at("corrections.0.state") == "closed"
+  })
+}
+
+test "a page keeps its rulings and reviews, even one by a transcriber of its new chapter" {
+  with_server(() => {
+    school = three_chapters()
+    asha = with_both_duties(school, "asha")
+    _ = asha.submit(1, [])
+    diagram = passage("the", "⠮", "diagram")
+    _ = school.submit(3, [diagram, diagram])
+    _ = school.submit(3, [diagram])
+    _ = asha.rule(page: 3, revision: 3)
+    _ = school.review(page: 3, revision: 3)
+    _ = school.review_removal(page: 3, revision: 3)
+
+    page = school.page(3).body
+    _ = school.move_start(chapter: 2, page: 4)
+    expect school.page(3).body == page
+    _ = school.proofread(1)
+    expect ranges(school.release(1), "volumes") == [(1, 3)]
+  })
+}

@@ -261,6 +261,13 @@ pub fn Page.check_correction(edit self, revision: Int, index: Int, decision: Dec
   @corrections[index] = correction.checked(decision)
 }
 
+// Leaves each correction that one of these people closed to be checked again.
+pub fn Page.undo_checks_by(edit self, people: [Text]) {
+  for edit correction in @corrections {
+    if correction.was_closed_by(people) { correction.state = :to_check }
+  }
+}
+
 spec fn Page.with_ruling(self, at: Int, index: Int, ruling: Decision) -> Page {
   passage = @passages.get(at) else return self
   finding = passage.findings.get(index) else return self

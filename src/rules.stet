@@ -252,9 +252,10 @@ pub fn has_true_corrections(before: State, after: State, user_id: Text) -> Bool 
     is_edited = earlier.transcripts() != page.transcripts()
     is_independent =
       chapter_with(after, id, number) is some(chapter) and not chapter.transcribers.has(user_id)
+    disqualified = transcribers_if_moved(before, after, id, number)
 
     every at, correction in page.corrections {
-      is_carried_over(correction, earlier.corrections.get(at), is_edited)
+      is_carried_over(correction, earlier.corrections.get(at), is_edited, disqualified)
         or (is_proofreader
           and is_independent
           and is_marked_or_checked_by(user_id, correction, is_new: at >= earlier.corrections.size))
@@ -262,10 +263,26 @@ pub fn has_true_corrections(before: State, after: State, user_id: Text) -> Bool 
   })
 }
 
-fn is_carried_over(correction: Correction, earlier: read Correction?, is_edited: Bool) -> Bool {
+// The transcribers of this page's chapter, if its range has just changed.
+fn transcribers_if_moved(before: State, after: State, book_id: Str, number: Int) -> List<Text> {
+  chapter = chapter_with(after, book_id, number) else return []
+  if chapter_with(before, book_id, number)?.pages == chapter.pages {
+    []
+  } else {
+    chapter.transcribers
+  }
+}
+
+fn is_carried_over(
+  correction: Correction,
+  earlier: read Correction?,
+  is_edited: Bool,
+  disqualified: [Text],
+) -> Bool {
   earlier is some(same)
     and correction.decision == same.decision
-    and (correction.state == same.state or (is_edited and correction.state is :to_check))
+    and (correction.state == same.state
+      or (correction.state is :to_check and (is_edited or same.was_closed_by(disqualified))))
 }
 
 fn is_marked_or_checked_by(user_id: Text, correction: Correction, is_new: Bool) -> Bool {

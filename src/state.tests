@@ -398,3 +398,18 @@ test "nothing but an acceptance closes a correction, and none begins closed" {
     state.edit_page(it => it.corrections.push(marked_by("pranav").checked(accepted_by("pranav"))))
   })
 }
+
+test "without an edit, only a move undoes a check, and only one by a transcriber" {
+  (closer, is_moved) = (each("tara", "pranav"), each(false, true))
+  before = before_a_move(Page { corrections: [marked_by("pranav").checked(accepted_by(closer))] })
+  broken = broken_rule(before, "meera", state => {
+    if is_moved { state.edit_book(it => it.move_start(1, 3, ["tara", "asha"])) }
+    _ = state.pages.update(("book", 2), page => page.corrections[0].state = :to_check)
+  })
+
+  if closer == "tara" and is_moved {
+    expect broken is none
+  } else {
+    expect broken == by_a_proofreader
+  }
+}
