@@ -1,4 +1,5 @@
 import json
+import tasks
 import server/scenarios { kill, start }
 import ./duties { Duties }
 import ./layout { Format }
@@ -286,5 +287,40 @@ test "a page keeps its rulings and reviews, even one by a transcriber of its new
     expect school.page(3).body == page
     _ = school.proofread(1)
     expect ranges(school.release(1), "volumes") == [(1, 3)]
+  })
+}
+
+test "a move that races a sign-off and a release never sends out a page that wasn't read" {
+  with_server(() => {
+    school = three_chapters()
+    _ = school.proofread(1)
+    statuses = simulate(only: [], () => tasks.map_index(3, at => match at {
+      0 => school.move_start(chapter: 2, page: 4).status()
+      1 => school.proofread_revision(chapter: 1, revision: 2).status()
+      else => school.release(1).status()
+    }))
+
+    book = fetch(school, "")
+    if statuses[0] == 200 {
+      expect ranges(book, "chapters")[0] == (1, 3) and ranges(book, "volumes").is_empty()
+    } else {
+      expect ranges(book, "chapters")[0] == (1, 2) and ranges(book, "volumes") == [(1, 2)]
+    }
+  })
+}
+
+test "whatever fails, a move is saved whole or not at all, and a retry finishes it" {
+  with_server(() => {
+    school = three_chapters()
+    asha = with_both_duties(school, "asha")
+    _ = asha.submit(3, [])
+    _ = asha.mark(sheet: 1, line: 2)
+    _ = asha.check_correction(page: 1, revision: 1)
+
+    reply = simulate(() => school.move_start(chapter: 2, page: 4))
+    is_moved = school.chapter(1).int_at("pages.last") == 3
+    if reply.end is :status(200) { expect is_moved }
+    expect (school.page(1).text_at("corrections.0.state") == "to_check") == is_moved
+    expect ranges(school.move_start(chapter: 2, page: 4), "chapters") == [(1, 3), (4, 4), (5, 6)]
   })
 }

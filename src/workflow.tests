@@ -30,44 +30,50 @@ fn ModelPassage.compare(edit self, known: [Bool; 2]) {
     + sent_back
 }
 
-// A chapter of one page.
-data ModelChapter {
+data ModelCorrection { state: Text = "open", checked_by: Int? = none }
+
+data ModelPage {
+  chapter: Int,
   passages: List<ModelPassage> = [],
   revision: Int = 0,
   transcribers: List<Int> = [],
-  corrections: List<Text> = [],  // the state of each
+  corrections: List<ModelCorrection> = [],
   has_lost_diagram: Bool = false,
   waits_for_teacher: Bool = false,
-  is_signed_off: Bool = false,
   is_stale: Bool = false,
-  is_released: Bool = false,
 }
 
-fn ModelChapter.is_cleared(self) -> Bool {
-  @is_signed_off
-    and not @is_stale
+fn ModelPage.is_settled(self) -> Bool {
+  not @is_stale
     and not @waits_for_teacher
-    and @corrections.all(state => state == "closed")
+    and @corrections.all(it => it.state == "closed")
     and @passages.all(it => it.is_reviewed or not it.sent.is_diagram)
     and @passages.all(it => it.findings.all(finding => finding.ruling == :accept))
 }
 
-fn ModelChapter.compare(edit self, known: [Bool; 2]) {
+fn ModelPage.compare(edit self, known: [Bool; 2]) {
   for edit it in @passages { it.compare(known) }
   @revision += 1
   @is_stale = false
 }
 
+data ModelChapter {
+  transcribers: List<Int> = [],
+  is_signed_off: Bool = false,
+  is_released: Bool = false,
+}
+
 // These return whether the server has to accept the request.
-fn ModelChapter.submit(
+fn ModelPage.submit(
   edit self,
+  edit chapter: ModelChapter,
   person: Int,
   sent: [Sent],
   replaces: Int?,
   known: [Bool; 2],
 ) -> Bool {
   if @revision > 0 and @passages.map(it => it.sent) == sent { return true }
-  if @is_released or (replaces is some(named) and named != @revision) { return false }
+  if chapter.is_released or (replaces is some(named) and named != @revision) { return false }
   if sent.count(it => it.is_diagram) < @passages.count(it => it.sent.is_diagram) {
     (@has_lost_diagram, @waits_for_teacher) = (true, true)
   }
@@ -82,25 +88,44 @@ fn ModelChapter.submit(
 
   @compare(known)
   @transcribers.push(person)
-  @is_signed_off = false
-  for edit state in @corrections { state = "to_check" }
+  chapter.transcribers.push(person)
+  chapter.is_signed_off = false
+  for edit correction in @corrections { correction.state = "to_check" }
   true
 }
 
-fn ModelChapter.may_be_reviewed(self) -> Bool { not @is_released and @revision > 0 }
+// Its middle page moves between its two chapters.
+data ModelBook { pages: List<ModelPage>, chapters: List<ModelChapter> }
 
-fn ModelChapter.may_be_read_by(self, person: Int) -> Bool {
-  @may_be_reviewed() and not @transcribers.has(person)
-}
+fn ModelBook.move_start(edit self, second_begins: Int) -> Bool {
+  if @chapters[0].is_released or second_begins is not 2..=3 { return false }
+  to = if second_begins == 2 { 1 } else { 0 }
+  if @pages[1].chapter == to { return true }
 
-fn release(edit chapters: [ModelChapter]) -> Bool {
-  if chapters.all(it => it.is_released)
-      or not chapters.all(it => it.is_released or it.is_cleared()) {
-    return false
+  @pages[1].chapter = to
+  for at in [1, 2 * to] {
+    others = if at == 1 { copy @chapters[to].transcribers } else { copy @pages[1].transcribers }
+    for edit it in @pages[at].corrections {
+      if it.state == "closed" and others.any(person => it.checked_by == person) {
+        it.state = "to_check"
+      }
+    }
   }
 
-  for edit chapter in chapters { chapter.is_released = true }
+  @chapters[to].transcribers += @pages[1].transcribers
+  for edit chapter in @chapters { chapter.is_signed_off = false }
   true
+}
+
+fn ModelBook.release(edit self, count: Int) -> Bool {
+  due = [0, 1].filter(at => at < count and not @chapters[at].is_released)
+  if due.is_empty() or not due.all(at => @is_cleared(at)) { return false }
+  for at in due { @chapters[at].is_released = true }
+  true
+}
+
+fn ModelBook.is_cleared(self, at: Int) -> Bool {
+  @chapters[at].is_signed_off and @pages.all(page => page.chapter != at or page.is_settled())
 }
 
 // The weights make it likely that a run gets as far as releasing.
@@ -113,6 +138,7 @@ table Action     | weight: Int {
   mark           | 2
   check_mark     | 12
   release        | 5
+  move_start     | 4
   change_table   | 3
   recheck        | 6
 }
@@ -120,7 +146,7 @@ table Action     | weight: Int {
 data Step {
   action: Action,
   person: Int,
-  chapter: Int,
+  page: Int,
   choices: [Int; 2],
   sent: List<Sent>,
   names_revision: Bool,
@@ -136,60 +162,65 @@ fn expect_outcome(reply: Reply, is_allowed: Bool) -> Bool {
 fn take_step(
   school: School,
   client: TestClient,
-  edit chapters: [ModelChapter],
+  edit book: ModelBook,
   edit known: [Bool; 2],
   step: Step,
   count: Int,
 ) {
-  number = step.chapter + 1
-  page = "{school.book}/pages/{number}"
+  number = book.pages[step.page].chapter + 1
+  path = "{school.book}/pages/{step.page + 1}"
   [at, finding] = step.choices
   is_accepted = step.verdict is :accept
-  revision = chapters[step.chapter].revision - if step.is_late { 1 } else { 0 }
+  revision = book.pages[step.page].revision - if step.is_late { 1 } else { 0 }
   decision = json.object().put("revision", revision).put("verdict", step.verdict.name)
 
-  edit chapter = chapters[step.chapter]
+  has_proof = book.pages.all(it => it.chapter != number - 1 or it.revision > 0)
+  edit page = book.pages[step.page]
+  edit chapter = book.chapters[number - 1]
+  may_review = not chapter.is_released and page.revision > 0
+  may_read = may_review and not chapter.transcribers.has(step.person)
   match step.action {
     :submit => {
       passages = step.sent.map(it => it.to_json())
       replaces: Int? = if step.names_revision { revision } else { none }
       body = replaces.map(named => page_replacing(named, passages)) else new_page(passages)
       _ = expect_outcome(
-        client.put(page, body),
-        chapter.submit(step.person, step.sent, replaces, known),
+        client.put(path, body),
+        page.submit(edit chapter, step.person, step.sent, replaces, known),
       )
     }
     :rule => {
       ruling = decision.put("passage", at + 1).put("finding", finding + 1)
-      is_allowed = chapter.may_be_read_by(step.person)
+      is_allowed = may_read
         and not step.is_late
-        and chapter.passages.get(at) is some(named)
+        and page.passages.get(at) is some(named)
         and finding < named.findings.size
-      if expect_outcome(client.post("{page}/rulings", ruling.finish()), is_allowed) {
-        chapter.passages[at].findings[finding].ruling = step.verdict
+      if expect_outcome(client.post("{path}/rulings", ruling.finish()), is_allowed) {
+        page.passages[at].findings[finding].ruling = step.verdict
       }
     }
     :review => {
-      reply = client.post("{page}/reviews", decision.put("passage", at + 1).finish())
-      is_diagram = chapter.passages.get(at)?.sent.is_diagram == true
-      if expect_outcome(reply, chapter.may_be_reviewed() and not step.is_late and is_diagram) {
-        chapter.passages[at].is_reviewed = is_accepted
+      reply = client.post("{path}/reviews", decision.put("passage", at + 1).finish())
+      is_diagram = page.passages.get(at)?.sent.is_diagram == true
+      if expect_outcome(reply, may_review and not step.is_late and is_diagram) {
+        page.passages[at].is_reviewed = is_accepted
       }
     }
     :review_removal => {
-      reply = client.post("{page}/reviews", decision.finish())
-      is_allowed = chapter.may_be_reviewed() and not step.is_late and chapter.has_lost_diagram
-      if expect_outcome(reply, is_allowed) { chapter.waits_for_teacher = not is_accepted }
+      reply = client.post("{path}/reviews", decision.finish())
+      is_allowed = may_review and not step.is_late and page.has_lost_diagram
+      if expect_outcome(reply, is_allowed) { page.waits_for_teacher = not is_accepted }
     }
     :proofread => {
       reply = School { ..school, proofreader: client }.proofread(number, step.verdict.name)
-      if expect_outcome(reply, chapter.may_be_read_by(step.person)) {
-        chapter.is_signed_off = is_accepted
-      }
+      if expect_outcome(reply, may_read and has_proof) { chapter.is_signed_off = is_accepted }
     }
     :mark => {
-      // Under the page's rule, each passage has one line.
-      offset = at + finding
+      // Under each page's rule, each passage has one line.
+      page_of_line = [0, 1, 2]
+        .filter(index => book.pages[index].chapter == number - 1)
+        .flat_map(index => List.filled(1 + book.pages[index].passages.size, index))
+      offset = count % (page_of_line.size + 1)
       named = school.chapter(number).int_at("revision") - if step.is_late { 1 } else { 0 }
       reply = School { ..school, proofreader: client }.mark(
         sheet: 1,
@@ -197,21 +228,27 @@ fn take_step(
         revision: named,
         chapter: number,
       )
-      is_allowed =
-        chapter.may_be_read_by(step.person) and not step.is_late and offset <= chapter.passages.size
-      if expect_outcome(reply, is_allowed) { chapter.corrections.push("open") }
-    }
-    :check_mark => {
-      index = count % max(chapter.corrections.size, 2)
-      reply = client.post("{page}/checks", decision.put("correction", index + 1).finish())
-      is_allowed = chapter.may_be_read_by(step.person)
-        and not step.is_late
-        and index < chapter.corrections.size
+      is_allowed = may_read and has_proof and not step.is_late and offset < page_of_line.size
       if expect_outcome(reply, is_allowed) {
-        chapter.corrections[index] = if is_accepted { "closed" } else { "open" }
+        book.pages[page_of_line[offset]].corrections.push(ModelCorrection {})
       }
     }
-    :release => _ = expect_outcome(school.release(number), release(edit chapters[..number]))
+    :check_mark => {
+      index = count % max(page.corrections.size, 2)
+      reply = client.post("{path}/checks", decision.put("correction", index + 1).finish())
+      is_allowed = may_read and not step.is_late and index < page.corrections.size
+      if expect_outcome(reply, is_allowed) {
+        page.corrections[index] = ModelCorrection {
+          state: if is_accepted { "closed" } else { "open" },
+          checked_by: step.person,
+        }
+      }
+    }
+    :release => _ = expect_outcome(school.release(number), book.release(number))
+    :move_start => {
+      first = 2 * at + finding + 1
+      _ = expect_outcome(school.move_start(2, first), book.move_start(first))
+    }
     :change_table => {
       known = [at == 1, finding == 1]
       var symbols: List<Text> = [symbol("⠁", "{count}")]  // so that every table is a new one
@@ -223,15 +260,15 @@ fn take_step(
         school.coordinator.put("/tables/english", `{"symbols":[` + symbols.join(",") + "]}"),
         true,
       )
-      for edit each_chapter in chapters {
-        each_chapter.is_stale =
-          not each_chapter.is_released and not each_chapter.passages.is_empty()
+      for edit each_page in book.pages {
+        each_page.is_stale =
+          not book.chapters[each_page.chapter].is_released and not each_page.passages.is_empty()
       }
     }
     :recheck => {
       _ = expect_outcome(school.coordinator.post("{school.book}/recheck", ""), true)
-      for edit each_chapter in chapters {
-        if each_chapter.is_stale { each_chapter.compare(known) }
+      for edit each_page in book.pages {
+        if each_page.is_stale { each_page.compare(known) }
       }
     }
   }
@@ -241,18 +278,18 @@ fn symbol(braille: Str, print: Str) -> Text {
   json.object().put("braille", braille).put("print", print).finish()
 }
 
-fn expect_page(school: School, number: Int, chapter: ModelChapter) {
+fn expect_page(school: School, number: Int, model: ModelPage) {
   report = school.teacher.get("{school.book}/pages/{number}/report").body
   stale_line = "A symbol table has changed, so this page needs a recheck."
-  expect report.lines().find(stale_line) == if chapter.is_stale { 1 } else { none }
+  expect report.lines().find(stale_line) == if model.is_stale { 1 } else { none }
 
   page = school.page(number)
-  expect page.int_at("revision") == chapter.revision
-  expect page.json_at("diagram_removed") == "{chapter.has_lost_diagram}"
+  expect page.int_at("revision") == model.revision
+  expect page.json_at("diagram_removed") == "{model.has_lost_diagram}"
   expect json.parse(page.body).at("corrections").items().map(it => it.at("state").text())
-    == chapter.corrections
+    == model.corrections.map(it => it.state)
   for at, listed in json.parse(page.body).at("passages").items() {
-    expected = chapter.passages[at].findings
+    expected = model.passages[at].findings
     expect page.int_at("passages.{at}.findings.size") == expected.size
     for index, finding in listed.at("findings").items() {
       expect finding.at("text").text().starts_with("Braille word {expected[index].word + 1} ")
@@ -267,16 +304,18 @@ test "the server accepts and refuses just what a plain model does" (seed: u64) w
   var rng = random.new(seed)
   actions = Action.all.flat_map(action => List.filled(action.weight, action))
   with_server(() => {
-    school = School.open([(1, 1), (2, 2)])
+    school = School.open([(1, 1), (2, 3)])
     every_duty = Duties { transcribes: true, proofreads: true, teaches: ["Science"] }
-    people = List.filled_by(4, at => hire(school.coordinator, "person{at}", every_duty))
+    people = List.filled_by(5, at => hire(school.coordinator, "person{at}", every_duty))
 
-    var chapters = List.filled(2, ModelChapter {}), known = [false, false]
-    for count in 0..250 {
+    pages = [0, 1, 1].map(chapter => ModelPage { chapter })
+    var book = ModelBook { pages, chapters: List.filled(2, ModelChapter {}) }
+    var known = [false, false]
+    for count in 0..375 {
       step = Step {
         action: actions[rng.below(actions.size)],
         person: rng.below(people.size),
-        chapter: rng.below(2),
+        page: rng.below(3),
         choices: [rng.below(2), rng.below(2)],
         sent: List.filled_by([0, 1, 2, 2, 2][rng.below(5)], _ => {
           Sent { first_word: rng.below(2), is_diagram: rng.below(3) > 0 }
@@ -286,10 +325,13 @@ test "the server accepts and refuses just what a plain model does" (seed: u64) w
         is_late: rng.below(10) == 0,
       }
 
-      take_step(school, people[step.person], edit chapters, edit known, step, count)
-      chapter = chapters[step.chapter]
-      expect school.chapter(step.chapter + 1).json_at("is_cleared") == "{chapter.is_cleared()}"
-      if chapter.revision > 0 { expect_page(school, step.chapter + 1, chapter) }
+      take_step(school, people[step.person], edit book, edit known, step, count)
+      for at, page in book.pages {
+        if at != step.page and step.action is not :move_start { continue }
+        chapter = school.chapter(page.chapter + 1)
+        expect chapter.json_at("is_cleared") == "{book.is_cleared(page.chapter)}"
+        if page.revision > 0 { expect_page(school, at + 1, page) }
+      }
     }
   })
 }
