@@ -175,6 +175,14 @@ pub fn Book.replan(edit self, contents: [Heading]) {
     only_released_chapters_begin_in_volumes(self)
   }
 
+  claim every earlier in old @chapters {
+    earlier.transcribers.is_empty() or any chapter in @chapters {
+      chapter.pages == earlier.pages and chapter.transcribers == earlier.transcribers
+    }
+  } by {
+    chapters_are_in_order(old self, (old @chapters).size)
+  }
+
   check_contents(contents)
   for at, chapter in @chapters {
     is_kept = if at < @released_count {
@@ -208,6 +216,15 @@ pub data Move { pages: PageRange, from: Size, to: Size }
 
 // Returns what has to move for the chapter to begin on page `first`, or none if it already does.
 pub fn Book.plan_move(self, at: Int, first: Int) -> Move? {
+  claim if succeeds {
+    every page in @chapters[at - 1].pages.first..=@chapters[at].pages.last {
+      not @has_released(page) and every volume in @volumes { not volume.pages.has(page) }
+    }
+  } by {
+    chapters_are_in_order(self, @chapters.size)
+    every_page_is_accounted_for(self, page)
+  }
+
   pages = @chapter(at).pages
   @check_unreleased(at)
   error.check(at > 0, "Chapter 1 has no chapter before it.", code: "bad_contents")
@@ -233,6 +250,23 @@ pub fn Book.plan_move(self, at: Int, first: Int) -> Move? {
 
 // `arriving` is the transcribers of the pages that change chapter.
 pub fn Book.move_start(edit self, at: Int, first: Int, arriving: [Text]) {
+  claim succeeds == (old self).may_start(at, first)
+  claim if succeeds { @is_moved_from(old self, at, first) }
+  claim @volumes == old @volumes and @released_count == old @released_count
+  claim every index, earlier in old @chapters {
+    every person in earlier.transcribers { @chapters[index].transcribers.has(person) }
+  }
+
+  // A volume's sheets break where they did.
+  claim every volume in @volumes {
+    every page in volume.pages.first..=volume.pages.last {
+      @begins_chapter(page) == (old self).begins_chapter(page)
+    }
+  } by {
+    only_released_chapters_begin_in_volumes(old self)
+    only_released_chapters_begin_in_volumes(self)
+  }
+
   move = @plan_move(at, first) else return
   (previous, chapter) = (@chapters[at - 1], @chapters[at])
   @chapters[at - 1] =
@@ -242,6 +276,26 @@ pub fn Book.move_start(edit self, at: Int, first: Int, arriving: [Text]) {
 
   edit transcribers = @chapters[move.to].transcribers
   transcribers.append(arriving.filter(id => not transcribers.has(id)))
+}
+
+pub spec fn Book.may_start(self, at: Int, first: Int) -> Bool {
+  @released_count < at < @chapters.size
+    and 1 <= first - @chapters[at - 1].pages.first <= 500
+    and 1 <= @chapters[at].pages.last - first + 1 <= 500
+}
+
+pub spec fn Book.is_moved_from(self, earlier: Book, at: Int, first: Int) -> Bool {
+  0 < at < @chapters.size
+    and @chapters.size == earlier.chapters.size
+    and @chapters[at].pages.first == first
+    and (every page: Int {
+      (@chapters[at - 1].pages.has(page) or @chapters[at].pages.has(page))
+        == (earlier.chapters[at - 1].pages.has(page) or earlier.chapters[at].pages.has(page))
+    })
+    and every other, chapter in @chapters {
+      chapter.title == earlier.chapters[other].title
+        and (other == at - 1 or other == at or chapter == earlier.chapters[other])
+    }
 }
 
 // The chapter has a different proof now, so its revision and its verdict go as they do in an edit.
@@ -286,6 +340,12 @@ pub spec fn Book.has_counted_edits(self) -> Bool {
 
 // Call this in every change to what a page says.
 pub fn Book.record_edit(edit self, page: Int, transcriber: Text) {
+  claim every index, earlier in old @chapters {
+    @chapters.get(index) is some(same)
+      and same.pages == earlier.pages
+      and every person in earlier.transcribers { same.transcribers.has(person) }
+  }
+
   at = @find_open_chapter(page)
   @edit_count += 1
   edit chapter = @chapters[at]

@@ -26,6 +26,12 @@ pub fn Format.text_lines_per_volume(self) -> Int { @text_lines_per_sheet() * @sh
 
 // A word that's cut can read as something else, as the end of a number does without its sign.
 pub fn check_word_widths(page: Page, width: LineWidth) {
+  claim if succeeds {
+    every passage in page.passages {
+      every word in passage.transcript.braille.words() { word.cells.size <= width }
+    }
+  }
+
   for at, passage in page.passages {
     if passage.transcript.braille.words().find_where(word => word.cells.size > width)
         is some(index) {

@@ -55,6 +55,12 @@ pub fn Page.diagram_count(self) -> Size {
 
 // An older build's page stays without a list, since one that began now would leave people out.
 pub fn Page.record_transcriber(edit self, transcriber: Text) {
+  claim identical(self, Page { ..old self, transcribers: @transcribers })
+  claim if @transcribers is some(people) {
+    old @transcribers is some(earlier)
+      and every person in people { person == transcriber or earlier.has(person) }
+  }
+
   if edit @transcribers is some(ids) { ids.push_unique(transcriber) }
 }
 
@@ -82,6 +88,9 @@ pub fn Page.compared(self, transcripts: [Transcript], tables: Map<Text, OpenTabl
   }
 
   claim result.corrections.map(it => it.mark) == @corrections.map(it => it.mark)
+  claim if transcripts != @transcripts() {
+    result.corrections == @corrections.map(it => Correction { ..it, state: :to_check })
+  }
 
   var passages = List<Passage>()
   for at, transcript in transcripts {
@@ -263,9 +272,25 @@ pub fn Page.check_correction(edit self, revision: Int, index: Int, decision: Dec
 
 // Leaves each correction that one of these people closed to be checked again.
 pub fn Page.undo_checks_by(edit self, people: [Text]) {
-  for edit correction in @corrections {
-    if correction.was_closed_by(people) { correction.state = :to_check }
-  }
+  claim @has_undone_checks(old self, people)
+
+  @corrections = @corrections.map(it => {
+    if it.was_closed_by(people) { Correction { ..it, state: :to_check } } else { it }
+  })
+}
+
+pub spec fn Page.has_undone_checks(self, earlier: Page, people: [Text]) -> Bool {
+  identical(self, Page { ..earlier, corrections: @corrections })
+    and @corrections.size == earlier.corrections.size
+    and every at, correction in @corrections {
+      correction.mark == earlier.corrections[at].mark
+        and correction.decision == earlier.corrections[at].decision
+        and if earlier.corrections[at].was_closed_by(people) {
+          correction.state is :to_check
+        } else {
+          correction.state == earlier.corrections[at].state
+        }
+    }
 }
 
 spec fn Page.with_ruling(self, at: Int, index: Int, ruling: Decision) -> Page {

@@ -102,6 +102,8 @@ fn has_transcribers_of(chapter: Chapter, earlier: Chapter) -> Bool {
 }
 
 fn transcribers_follow_pages(before: State, book_id: Str, earlier: Chapter, book: Book) -> Bool {
+  claim result == have_followed(before, book_id, earlier, book)
+
   every number in earlier.pages.first..=earlier.pages.last {
     book.chapters.any(chapter => {
       chapter.pages.has(number) and earlier.transcribers.all(id => {
@@ -109,6 +111,26 @@ fn transcribers_follow_pages(before: State, book_id: Str, earlier: Chapter, book
           or before.pages.read((book_id, number), page => page.may_be_work_of(id)) != true
       })
     })
+  }
+}
+
+pub spec fn have_followed(before: State, book_id: Str, earlier: Chapter, book: Book) -> Bool {
+  opaque
+  every number in earlier.pages.first..=earlier.pages.last {
+    any chapter in book.chapters {
+      has_page_with_transcribers(chapter, number, before.pages.row((book_id, number)), earlier)
+    }
+  }
+}
+
+pub spec fn has_page_with_transcribers(
+  chapter: Chapter,
+  number: Int,
+  stored: Page?,
+  earlier: Chapter,
+) -> Bool {
+  chapter.pages.has(number) and every id in earlier.transcribers {
+    if stored is some(page) and page.may_be_work_of(id) { chapter.transcribers.has(id) }
   }
 }
 
@@ -137,10 +159,12 @@ pub fn has_true_proofreaders(before: State, after: State, user_id: Text) -> Bool
 
 // A sign-off is about just the pages that were read, but a send-back outlasts a move.
 fn had_verdict(earlier_book: Book, at: Int, chapter: Chapter) -> Bool {
-  any earlier_at, earlier in earlier_book.chapters {
-    earlier.proofreading == chapter.proofreading
-      and (earlier.pages == chapter.pages or (earlier_at == at and not chapter.is_signed_off()))
-  }
+  earlier_book.chapters.any(earlier => {
+    earlier.pages == chapter.pages and earlier.proofreading == chapter.proofreading
+  })
+    or (not chapter.is_signed_off()
+      and earlier_book.chapters.get(at) is some(moved)
+      and moved.proofreading == chapter.proofreading)
 }
 
 pub fn has_true_decisions(before: State, after: State, user_id: Text) -> Bool {
@@ -249,13 +273,18 @@ pub fn has_true_corrections(before: State, after: State, user_id: Text) -> Bool 
   after.pages.all_changes(before.pages, ((id, number), was, now) => {
     page = now else return true
     earlier = was else Page {}
+    own_chapter = chapter_with(after, id, number)
+    if own_chapter is some(moved)
+        and has_moved(before, id, moved)
+        and only_undoes_checks(page, earlier, moved.transcribers) {
+      return true
+    }
+
     is_edited = earlier.transcripts() != page.transcripts()
-    is_independent =
-      chapter_with(after, id, number) is some(chapter) and not chapter.transcribers.has(user_id)
-    disqualified = transcribers_if_moved(before, after, id, number)
+    is_independent = own_chapter is some(chapter) and not chapter.transcribers.has(user_id)
 
     every at, correction in page.corrections {
-      is_carried_over(correction, earlier.corrections.get(at), is_edited, disqualified)
+      is_carried_over(correction, earlier.corrections.get(at), is_edited)
         or (is_proofreader
           and is_independent
           and is_marked_or_checked_by(user_id, correction, is_new: at >= earlier.corrections.size))
@@ -263,26 +292,25 @@ pub fn has_true_corrections(before: State, after: State, user_id: Text) -> Bool 
   })
 }
 
-// The transcribers of this page's chapter, if its range has just changed.
-fn transcribers_if_moved(before: State, after: State, book_id: Str, number: Int) -> List<Text> {
-  chapter = chapter_with(after, book_id, number) else return []
-  if chapter_with(before, book_id, number)?.pages == chapter.pages {
-    []
-  } else {
-    chapter.transcribers
+fn is_carried_over(correction: Correction, earlier: read Correction?, is_edited: Bool) -> Bool {
+  earlier is some(same)
+    and correction.decision == same.decision
+    and (correction.state == same.state or (is_edited and correction.state is :to_check))
+}
+
+// Whether the only corrections that have changed are those whose checks by these people were
+// undone.
+pub fn only_undoes_checks(page: Page, earlier: Page, people: [Text]) -> Bool {
+  every at, correction in page.corrections {
+    earlier.corrections.get(at) is some(same)
+      and correction.decision == same.decision
+      and (correction.state == same.state
+        or (correction.state is :to_check and same.was_closed_by(people)))
   }
 }
 
-fn is_carried_over(
-  correction: Correction,
-  earlier: read Correction?,
-  is_edited: Bool,
-  disqualified: [Text],
-) -> Bool {
-  earlier is some(same)
-    and correction.decision == same.decision
-    and (correction.state == same.state
-      or (correction.state is :to_check and (is_edited or same.was_closed_by(disqualified))))
+fn has_moved(before: State, book_id: Str, chapter: Chapter) -> Bool {
+  before.books.get(book_id) is some(book) and book.chapters.all(it => it.pages != chapter.pages)
 }
 
 fn is_marked_or_checked_by(user_id: Text, correction: Correction, is_new: Bool) -> Bool {
@@ -298,6 +326,7 @@ fn is_marked_or_checked_by(user_id: Text, correction: Correction, is_new: Bool) 
 
 // A decision that's carried over to different text, or to another finding, counts as a new one.
 fn new_rulings(passage: Passage, earlier: read Passage?) -> List<Decision> {
+  claim if earlier is some(same) and same == passage { result.is_empty() }
   claim every ruling in result {
     any finding in passage.findings {
       finding.ruling == ruling

@@ -211,6 +211,10 @@ pub State is saved_state.Stored {
       proved require if sizes.pages_fit(before) { sizes.new_volumes_fit(before, after) }
       proved require sizes.keeps_files(before, after)
       proved require validity.closes_only_what_was_checked(before, after, tx.user_id)
+      proved require if validity.chapters_know_transcribers(before) {
+        validity.chapters_know_transcribers(after)
+      }
+
       proved require if validity.refers_all_unknown(before) { validity.refers_all_unknown(after) }
       proved require if validity.has_released_only_accepted(before) {
         validity.has_released_only_accepted(after)

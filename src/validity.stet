@@ -7,6 +7,7 @@ import ./symbols { SymbolTable }
 
 pub proof fn a_new_state_is_valid() {
   claim counts_edits(State {})
+  claim chapters_know_transcribers(State {})
   claim refers_all_unknown(State {})
   claim has_released_only_accepted(State {})
 }
@@ -14,6 +15,21 @@ pub proof fn a_new_state_is_valid() {
 pub spec fn counts_edits(state: State) -> Bool {
   every id: Text {
     if state.books.row(id) is some(book) { book.has_counted_edits() }
+  }
+}
+
+// Whoever has changed a page is a transcriber of the chapter that has it now.
+pub spec fn chapters_know_transcribers(state: State) -> Bool {
+  every id: Text {
+    every number: Int {
+      if state.pages.row((id, number)) is some(page) and page.transcribers is some(people) {
+        every person in people {
+          state.books.row(id) is some(book) and any chapter in book.chapters {
+            chapter.pages.has(number) and chapter.transcribers.has(person)
+          }
+        }
+      }
+    }
   }
 }
 

@@ -132,11 +132,21 @@ fn submit(
     }
 
     book.record_edit(number, tx.user_id)
-    replaced = earlier else Page { transcribers: List<Text>() }
+    spec stored = earlier else Page {}
+    var replaced = earlier else Page { transcribers: List<Text>() }
     if new.revision is some(revision) { replaced.check_revision(revision) }
 
-    var page = replaced.compared(transcripts, state.open_tables(transcripts))
-    page.record_transcriber(tx.user_id)
+    replaced.record_transcriber(tx.user_id)
+    page = replaced.compared(transcripts, state.open_tables(transcripts))
+    prove replaced.transcripts() == stored.transcripts()
+    prove replaced.corrections == stored.corrections
+    prove page.transcripts() == transcripts
+    prove page.corrections.size == stored.corrections.size
+    prove page.corrections.is_empty() or page.transcripts() != stored.transcripts()
+    prove every at, correction in page.corrections {
+      correction.decision == stored.corrections[at].decision and correction.state is :to_check
+    }
+
     layout.check_word_widths(page, book.format.cells_per_line)
     if layout.count_lines(page, book.format) > book.format.text_lines_per_volume() {
       fail error.bad_request("This page alone is longer than a volume.", code: "page_too_long")
