@@ -8,8 +8,11 @@ import web
 
 const english_table: Str = embed "../tables/english.json"
 const password = "a long password"
-const chapter_count = 4
+const page_count = 2_000
 const pages_per_chapter = 500
+
+// The second has room for all but one page of the first.
+const chapters = [(1, 500), (501, 501), (502, 1_000), (1_001, 1_500), (1_501, 2_000)]
 
 data Session is Json { token: Text }
 data Volume { number: Int }
@@ -56,10 +59,8 @@ fn hire(coordinator: web.Client, name: Str, duty: Str) -> web.Client {
 }
 
 fn plan_book(coordinator: web.Client) -> Text {
-  headings = List.filled_by(chapter_count, at => {
-    pages = json.object()
-      .put("first", at * pages_per_chapter + 1)
-      .put("last", (at + 1) * pages_per_chapter)
+  headings = chapters.map(((first, last)) => {
+    pages = json.object().put("first", first).put("last", last)
     json.object().put("title", "Cats").object("pages", pages).finish()
   })
 
@@ -104,8 +105,12 @@ fn main() {
 
   check_longest_worklist(transcriber, proofreader, id)
 
+  // The longest move, there and back.
+  for body in [`{"page":2}`, `{"page":501}`] {
+    _ = send(coordinator, "PUT", "/books/{id}/chapters/2/start", body)
+  }
+
   full_page = page("cats ".repeat(2_000), "⠉⠁⠞⠎ ".repeat(2_000))
-  page_count = chapter_count * pages_per_chapter
   for number in 1..=page_count {
     _ = send(transcriber, "PUT", "/books/{id}/pages/{number}", full_page)
   }
@@ -113,7 +118,7 @@ fn main() {
   accepted = `{"revision":2,"correction":1,"verdict":"accept"}`
   _ = send(proofreader, "POST", "/books/{id}/pages/{pages_per_chapter}/checks", accepted)
 
-  for number in 1..=chapter_count {
+  for number in 1..=chapters.size {
     revision = proofreader.get_json<Chapter>("/books/{id}/chapters/{number}").revision
     verdict = json.object().put("revision", revision).put("verdict", "accept").finish()
     _ = send(proofreader, "POST", "/books/{id}/chapters/{number}/proofreading", verdict)
@@ -123,7 +128,7 @@ fn main() {
     coordinator,
     "POST",
     "/books/{id}/releases",
-    json.object().put("through_chapter", chapter_count).finish(),
+    json.object().put("through_chapter", chapters.size).finish(),
   )
   _ = exec.stop(server, :kill, 0s)
   server = start()
