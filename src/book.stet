@@ -262,9 +262,6 @@ pub fn Book.move_start(edit self, at: Int, first: Int, arriving: [Text]) {
     every page in volume.pages.first..=volume.pages.last {
       @begins_chapter(page) == (old self).begins_chapter(page)
     }
-  } by {
-    only_released_chapters_begin_in_volumes(old self)
-    only_released_chapters_begin_in_volumes(self)
   }
 
   move = @plan_move(at, first) else return
