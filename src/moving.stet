@@ -59,6 +59,8 @@ pub fn move_start(edit state: State, book_id: Str, at: Int, first: Int) -> Book 
   gaining = book.chapters[move.to]
   book.move_start(at, first, arriving)
   state.books.put(book_id, book)
+
+  // Each page is in its old chapter or the one that gained, along with its transcribers.
   prove every person in arriving { book.chapters[move.to].transcribers.has(person) }
   prove every person in gaining.transcribers { book.chapters[move.to].transcribers.has(person) }
   prove every index, chapter in earlier_book.chapters {
@@ -89,6 +91,7 @@ pub fn move_start(edit state: State, book_id: Str, at: Int, first: Int) -> Book 
     validity.chapters_know_transcribers(state)
   }
 
+  // The rules find the longer chapter by its pages, and see that its range is new.
   proof chapters_are_in_order(book, book.chapters.size)
   prove every number in book.chapters[move.to].pages.first..=book.chapters[move.to].pages.last {
     book.chapters.find_where(chapter => chapter.pages.has(number)) == Int(move.to)
@@ -100,6 +103,8 @@ pub fn move_start(edit state: State, book_id: Str, at: Int, first: Int) -> Book 
   // Each part of the longer chapter may have been checked by a transcriber of the other.
   undo_checks(edit state, book_id, move.pages, gaining.transcribers)
   undo_checks(edit state, book_id, gaining.pages, arriving)
+
+  // Only that chapter's pages have changed, and only by losing those checks.
   prove every id: Text {
     every number: Int {
       identical(state.pages.row((id, number)), (old state).pages.row((id, number)))

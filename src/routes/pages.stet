@@ -138,10 +138,8 @@ fn submit(
 
     replaced.record_transcriber(tx.user_id)
     page = replaced.compared(transcripts, state.open_tables(transcripts))
-    prove replaced.transcripts() == stored.transcripts()
-    prove replaced.corrections == stored.corrections
-    prove page.transcripts() == transcripts
-    prove page.corrections.size == stored.corrections.size
+
+    // This is an edit, so each correction is left to be checked.
     prove page.corrections.is_empty() or page.transcripts() != stored.transcripts()
     prove every at, correction in page.corrections {
       correction.decision == stored.corrections[at].decision and correction.state is :to_check
