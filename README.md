@@ -58,6 +58,7 @@ Everyone who's signed in may use every GET. `…` stands for `/books/:id`. A ref
 | `PUT /tables/:name` | coordinator | `symbols`, as below |
 | `POST /books` | coordinator | `title`, `subject`, `table`, `chapters`, and optionally a `format` of `cells_per_line` (40), `lines_per_sheet` (25) and `sheets_per_volume` (80) |
 | `PUT …/chapters` | coordinator | `chapters`, to correct the contents |
+| `PUT …/chapters/:number/start` | coordinator | `page`, the print page on which the chapter is to begin, as below |
 | `PUT …/pages/:number` | transcriber | `passages`, each with a `kind` of `text` or `diagram`, `print`, Unicode `braille`, and optionally its own `table`. A blank page has none. A braille word that's wider than the book's line gets 400 `word_too_long`. Give the `revision` that it replaces, or 0 for a new page, to get 409 `changed` if the page is at another |
 | `POST …/pages/:number/rulings` | proofreader | the page's `revision`, `passage`, `finding`, `verdict` |
 | `POST …/pages/:number/reviews` | subject teacher | the page's `revision`, `passage`, `verdict`. Leave out `passage` to decide on the removal of a diagram |
@@ -84,12 +85,30 @@ The line's print page lists its `corrections`. Each has its `page`, `number`, `n
 | `state` | After | The chapter's holdup |
 |-|-|-|
 | `open` | marking, or a check with `send_back` | `correction_open` |
-| `to_check` | any edit of its page, even if it was closed | `correction_to_check` |
+| `to_check` | any edit of its page, even if it was closed, or a move as below | `correction_to_check` |
 | `closed` | a check with `accept` | none |
 
 There are two limits to keep in mind:
 - **After an edit, a correction's place is approximate.** The worklist keeps it as many lines below its page's rule as when it was marked, or on the page's last line if the page is now too short. It doesn't follow the words, so look for its `braille` nearby.
 - **`to_check` doesn't mean that the line was touched,** only that something on its page was.
+
+## Moving the start of a chapter
+
+`PUT …/chapters` can't change the range of a chapter that has been begun. To mend contents that were a page or two out, send `{"page":4}` to `PUT …/chapters/2/start`. Chapter 2 then begins on page 4, chapter 1 ends on page 3, and the reply is the book. It works in either direction, whether or not the pages have been submitted.
+
+Nothing has to be sent again. A page keeps its number, text and revision, and takes its findings, rulings, reviews and corrections with it. Proofs, reports, worklists and later releases follow the new ranges. Some checking has to be done again:
+- **Both chapters get new revisions, and need new sign-offs,** since both proofs have changed. One that was sent back keeps that verdict and its note.
+- **Whoever has changed a page that moves becomes a transcriber of its new chapter too,** so someone else has to proofread it. Older builds didn't record who changed which page, so a page that one of them first saved brings all of its chapter's transcribers.
+- **A closed correction becomes `to_check`** if its page joins a chapter that its closer has transcribed, or its chapter gains a page that they have.
+
+These refusals come in this order, and change nothing:
+1. 404 if the book has no such chapter.
+2. 409 `released` if that chapter, or the one before it, has been released.
+3. 400 `bad_contents` for chapter 1, or if either chapter would be left with no pages or with more than 500.
+
+Otherwise, naming the page on which the chapter already begins succeeds, and changes nothing.
+
+A move is saved all at once. One that would make corrections `to_check` on too many huge pages, such as 150 with 5,000 findings each, gets 413 or 422 and changes nothing. Move fewer pages at a time, or first have a proofreader who transcribed neither chapter check those corrections.
 
 ## Symbol tables
 
@@ -115,16 +134,17 @@ The numbers are those of the rules in NOTES.md.
 - Only tested: Refusing a table whose symbols clash, and which cells a finding names.
 
 **3. A second person proofreads**
-- Proved: Each released chapter was signed off from an account that never edited it. Only a transcriber edits a page. An edit records them for good, and undoes the sign-off. Only a proofreader signs, in their own name, and only a coordinator gives out duties.
+- Proved: Each released chapter was signed off from an account that never edited it. Only a transcriber edits a page. An edit records them for good, and undoes the sign-off. Whoever has changed a page is a transcriber of the chapter that has it now, however it has moved. Only a proofreader signs, in their own name, and only a coordinator gives out duties.
+- Only tested: That an older build's page takes all of its chapter's transcribers with it.
 - Not checked: That two accounts are two people.
 
 **4. Everything is accepted first**
-- Proved: A chapter is released only if it's signed off, its pages were compared through the current tables, and every finding and description that it then has was accepted. A ruling comes from a proofreader who hasn't transcribed any of the chapter so far, and a review from a teacher of the subject, each in their own name. The comparison reports every different, extra or missing word.
+- Proved: A chapter is released only if it's signed off, its pages were compared through the current tables, and every finding and description that it then has was accepted. A ruling comes from a proofreader who hasn't so far transcribed any of the chapter that the page is then in, and a review from a teacher of the subject, each in their own name. The comparison reports every different, extra or missing word.
 - Only tested: How print is split into words, and which ways of typing a letter count as the same. A mistake there could hide a wrong word. Also that a page is saved with all of its findings (rule 2 covers unknown cells), that matching braille gets none, and how a teacher's subjects are matched with the book's.
 - Not checked: That an edit corrects what was sent back. Any edit to a passage drops its decisions, and the chapter then has to be signed off again.
 
 **5. Pupils get what was checked**
-- Proved: A passage that changes loses its decisions, and a ruling never moves to another finding. New text gives the page and its chapter a new revision, and new findings give the page one. A released page never changes, and nor does anything else that its volume is laid out from.
+- Proved: A passage that changes loses its decisions, and a ruling never moves to another finding. New text gives the page and its chapter a new revision, and new findings give the page one. A chapter whose range is moved gets a new revision, and loses its sign-off. A released page never changes, and nor does anything else that its volume is laid out from.
 - Only tested: That the routes refuse a decision about an old revision, or a submission that names one. The functions that record a decision are proved to, but a new route could go round those. All 64 cells are checked against Braille ASCII, as glibc has it. No file has been tried on an embosser.
 
 **6. Findings are speakable**
@@ -140,13 +160,21 @@ The numbers are those of the rules in NOTES.md.
 - Not checked: Only the count is watched. An edit that removes or relabels one diagram and adds another doesn't start the wait, though the new description needs its own review. Nor is a diagram noticed if it was never submitted as one, or was removed under a build that didn't watch the count.
 
 **9. Corrections are closed first**
-- Proved: Every correction on a released page is closed. One becomes closed only when a proofreader who hasn't transcribed any of the chapter so far accepts it, in their own name. Any edit of its page leaves it to be checked again.
+- Proved: Every correction on a released page is closed. One becomes closed only when a proofreader who hasn't transcribed any of the chapter so far accepts it, in their own name. Any edit of its page leaves it to be checked again. So does a move that takes its page to a chapter that its closer has transcribed, or brings its chapter a page that they have. That last part is proved of the function that makes a move, which a new route could go round.
 - Only tested: Which of the two holdups a correction has, and what the reports and the worklist say.
 - Not checked: That the braille was corrected. A proofreader can close a correction with no edit made.
 
 **10. A correction is never lost**
 - Proved: A stored correction keeps its page and its number, and its note, who marked it and the marked line never change.
 - Only tested: That it has the line that its `sheet` and `line` named, with the right passage and word, and the places in the worklist. Those are compared with every line of randomly drawn proofs.
+
+**11. A move loses nothing**
+- Proved: After a move, every page is still stored and is just as it was, except that a correction's state may have become `to_check`.
+- Only tested: That proofs, reports and worklists then show a page in its new chapter.
+
+**12. A move changes only its two chapters**
+- Proved: The chapter begins on the page that was named, and the two together have the same pages as before. Every chapter keeps its number and title, and the book's other chapters don't change at all. A move is refused just when one of the three reasons above applies, short of the server's own limits.
+- Only tested: Which refusal it gets, and that naming the chapter's own first page changes nothing.
 
 **For every rule**
 - Signing in, reading a request and sending its reply are only tested. So it isn't proved that the text, `kind` or `verdict` that's saved is the one that was sent, that it goes to the page or finding that was named, or that a reply has the file that was asked for.
