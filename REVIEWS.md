@@ -29,3 +29,31 @@ I saw each of these happen. The owner has since decided them: 1, 2, 5, 7, 8 and 
 8. **After a table changes, a page's own report doesn't say that it's out of date.** It said "0 findings" of a cell that had been dropped. The chapter's report says so, and the chapter is held.
 9. **A coordinator who leaves can't be shut out,** even by a second coordinator, and can still reset anyone else's password and act as them.
 10. **Who counts as a second person.** A ruling stood after its author edited another passage of that page. A teacher approved a description that they had transcribed. One proofreader accepted a chapter that another had sent back, with nothing corrected.
+
+## 2027-01-08: a second review, after corrections and moves
+
+I read the code and its claims, and ran the built server. These went right:
+- 36,000 drawn steps on 300 books, with edits, moves, marks, checks, sign-offs and releases. Marks and worklists agreed with the proofs, and no move lost anything. Each released chapter had the proof that was signed off, by someone who had edited none of its pages.
+- Four books of 2,000 pages: an ordinary one, one with full pages, one on the wrong table, and one of 1,000 chapters. A recheck took up to 7 seconds, and a move, a proof, a worklist or a release under one. Also the hardest pages to compare, and a page with 200 corrections of 2,000 characters.
+- Strangers, repeats, extreme numbers, 269 accounts, three coordinators, a kill and a restart, and 200 races among a move, a mark, a sign-off and a release.
+- Data from the build before the first review, with a cut word. It opened, could be marked and moved, and kept its volume byte for byte.
+- A second server on the same data is refused. So is a journal that's cut short after a clean stop. One that's cut after a kill opens without its last writes, which is the store's way.
+- README.md's limits are as it says. Too large a move got 413, changed nothing, and then worked in four parts. A slow download of a worklist was broken off with an error.
+
+There was no screen reader or embosser to try.
+
+### Bugs
+I found nothing serious, and one slight bug.
+
+1. **A correction can have a blank note.** Mark a line with a `note` of just U+200E, a direction mark, or U+00AD, a soft hyphen. It should get 400, as a space or U+200B does, since NOTES.md says that the note can't be blank. It got 201 and held up the chapter, and the worklist said "Correction 1, passage 1, braille word 1: Blank. It is waiting for a transcriber."
+
+### For the owner to decide
+I saw each of these happen. README.md or NOTES.md allows them, but they could hurt. The worst come first.
+1. **Adding a passage drops the send-backs below it.** A reader sent ⠮ back with "Class 1 has not met this", and it stayed after ⠮ was added to the table. The transcriber then put a heading above that passage, and left the passage alone. The finding and its note vanished, and after a sign-off the same braille was released. Should an unchanged passage keep its send-backs when its place changes?
+2. **A description that a teacher sent back can still go out as text.** One edit relabelled it as `text` and added another diagram, so the count didn't fall. The teacher was asked only about the new one, and both were released. Should relabelling always go to a teacher?
+3. **A chapter's send-back doesn't follow its page.** Chapter 2 was sent back with "Page 3 is wrong", and a move then gave page 3 to chapter 1. The note stayed with chapter 2, and chapter 1's report and worklist said nothing of it. Chapter 1 was signed off and released, with page 3 as it was. Should the chapter that gains the page show the note too?
+4. **A chapter can go out on its own transcriber's decisions.** Someone who transcribed page 1 accepted a finding on page 3, which then moved into page 1's chapter. That's the open question in NOTES.md. Someone else closed a correction with no edit made, and then edited another page of its chapter. Both chapters were released, though on another person's sign-off.
+5. **Whether a move reopens a correction can depend on its size.** In chapters of pages 1 to 2 and 3 to 5, someone closed a correction on page 3, and then edited page 4. Starting chapter 2 on page 5 left it `closed`. Starting it on page 4 and then on page 5 made it `to_check`. NOTES.md can be read either way. Which is meant?
+6. **A mistaken move can't be wholly undone.** Page 3 was moved into chapter 1 and straight back. Its transcriber had signed off chapter 1, and now gets 403 `own_work` there for good. A school with few braille readers could be left with nobody to sign. Should a transcriber leave a chapter when all of their pages do?
+7. **After an edit, the worklist can point at the wrong line, and doesn't say so.** The line "three" was marked, and a heading was then added to its page. The worklist gave the line, passage and word that now have "two". Only the page's JSON has the marked braille, so a listener could check the wrong line and close it. Should the worklist say that the place is approximate?
+8. **An indent that doesn't fit becomes an empty line.** On a line of 20 cells, two blanks and a word of 19 were embossed as an empty line, and then the word with no indent. The proof shows it. Should it be refused, as a word that's too wide is?
