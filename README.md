@@ -139,12 +139,12 @@ The numbers are those of the rules in NOTES.md.
 - Not checked: That two accounts are two people.
 
 **4. Everything is accepted first**
-- Proved: A chapter is released only if it's signed off, its pages were compared through the current tables, and every finding and description that it then has was accepted. A ruling comes from a proofreader who hasn't so far transcribed any of the chapter that the page is then in, and a review from a teacher of the subject, each in their own name. The comparison reports every different, extra or missing word.
+- Proved: A chapter is released only if it's signed off, its pages were compared through the current tables, and every finding and description that it then has was accepted. Only a proofreader rules on a finding, and not while they're a transcriber of its chapter. Only a teacher of the subject reviews a description. Each does so in their own name. The comparison reports every different, extra or missing word.
 - Only tested: How print is split into words, and which ways of typing a letter count as the same. A mistake there could hide a wrong word. Also that a page is saved with all of its findings (rule 2 covers unknown cells), that matching braille gets none, and how a teacher's subjects are matched with the book's.
-- Not checked: That an edit corrects what was sent back. Any edit to a passage drops its decisions, and the chapter then has to be signed off again.
+- Not checked: That an edit corrects what was sent back. Any edit to a passage drops its decisions, even a send-back, and so does adding or removing a passage above it. The chapter then has to be signed off again.
 
 **5. Pupils get what was checked**
-- Proved: A passage that changes loses its decisions, and a ruling never moves to another finding. New text gives the page and its chapter a new revision, and new findings give the page one. A chapter whose range is moved gets a new revision, and loses its sign-off. A released page never changes, and nor does anything else that its volume is laid out from.
+- Proved: A passage that changes loses its decisions, and a ruling never moves to another finding. Changing a page's text gives the page and its chapter new revisions, and new findings give the page one. A move gives both of its chapters new revisions, and undoes their sign-offs. A released page never changes, and nor does anything else that its volume is laid out from.
 - Only tested: That the routes refuse a decision about an old revision, or a submission that names one. The functions that record a decision are proved to, but a new route could go round those. All 64 cells are checked against Braille ASCII, as glibc has it. No file has been tried on an embosser.
 
 **6. Findings are speakable**
@@ -153,6 +153,7 @@ The numbers are those of the rules in NOTES.md.
 **7. A send-back outlasts a change of table**
 - Proved: While a passage is unchanged and in its place, a finding that was sent back stays until a proofreader rules on it again. By rule 4, it holds the chapter until one accepts it.
 - Only tested: That it's listed just once, and in what order.
+- Not checked: A passage that changes place, as when a heading is added above it, loses its send-backs. If the new table reads its braille as the print, it then has no finding at all.
 
 **8. A lost diagram goes to a teacher**
 - Proved: An edit that lowers a page's count of diagrams marks the page, and drops any earlier decision about a removal. The mark stays, and the page is released only once a teacher of the subject has accepted the removal, in their own name.
@@ -160,7 +161,7 @@ The numbers are those of the rules in NOTES.md.
 - Not checked: Only the count is watched. An edit that removes or relabels one diagram and adds another doesn't start the wait, though the new description needs its own review. Nor is a diagram noticed if it was never submitted as one, or was removed under a build that didn't watch the count.
 
 **9. Corrections are closed first**
-- Proved: Every correction on a released page is closed. One becomes closed only when a proofreader who hasn't transcribed any of the chapter so far accepts it, in their own name. Any edit of its page leaves it to be checked again. So does a move that takes its page to a chapter that its closer has transcribed, or brings its chapter a page that they have. That last part is proved of the function that makes a move, which a new route could go round.
+- Proved: Every correction on a released page is closed. Only a proofreader closes one, in their own name, and not while they're a transcriber of its chapter. Any edit of its page leaves it to be checked again. So does a move that brings its page together with its closer's work from the other chapter.
 - Only tested: Which of the two holdups a correction has, and what the reports and the worklist say.
 - Not checked: That the braille was corrected. A proofreader can close a correction with no edit made.
 
@@ -173,11 +174,13 @@ The numbers are those of the rules in NOTES.md.
 - Only tested: That proofs, reports and worklists then show a page in its new chapter.
 
 **12. A move changes only its two chapters**
-- Proved: The chapter begins on the page that was named, and the two together have the same pages as before. Every chapter keeps its number and title, and the book's other chapters don't change at all. A move is refused just when one of the three reasons above applies, short of the server's own limits.
+- Proved: The chapter begins on the page that was named. Together, it and the one before it have the same pages as they did. Every chapter keeps its number and title, and the book's other chapters don't change at all. Apart from the server's own limits, a move is refused exactly when one of the three reasons under Moving the start of a chapter applies.
 - Only tested: Which refusal it gets, and that naming the chapter's own first page changes nothing.
 
 **For every rule**
-- Signing in, reading a request and sending its reply are only tested. So it isn't proved that the text, `kind` or `verdict` that's saved is the one that was sent, that it goes to the page or finding that was named, or that a reply has the file that was asked for.
+- Signing in, reading a request and sending its reply are only tested. So it isn't proved that the text, `kind` or `verdict` that's saved is the one that was sent, that it goes to the chapter, page, finding or correction that was named, or that a reply has the file that was asked for.
 - That fair requests succeed is only tested, against a plain model of the whole workflow. Who may call each route, which coordinator may manage which, races, crashes and a book of the largest size are tested too.
-- What's proved of stored data holds for every route, including any that's added later. The proofs trust the store to give back what it was given, and say nothing of a request that panics.
+- A ruling stands, and a correction stays closed, if the person who decided it goes on to edit another page of the chapter. A ruling also stands if a move makes them a transcriber of its chapter. Someone else still has to sign the chapter off.
+- What's proved of stored data holds for every route, including any that's added later. Moves are the exception. Rules 11 and 12, and a move's new revisions and reopened corrections, are proved of the function that makes a move, which a new route could go round.
+- The proofs trust the store to give back what it was given, and say nothing of a request that panics.
 - Data that an older build saved isn't checked again. A page keeps that build's findings until it's edited, or rechecked after its table changes. A word on it that's wider than a line is still cut, with no finding. An older build can't open what this one saves, so take a backup before upgrading.
