@@ -57,3 +57,31 @@ I saw each of these happen. README.md or NOTES.md allows them, but they could hu
 6. **A mistaken move can't be wholly undone.** Page 3 was moved into chapter 1 and straight back. Its transcriber had signed off chapter 1, and now gets 403 `own_work` there for good. A school with few braille readers could be left with nobody to sign. Should a transcriber leave a chapter when all of their pages do?
 7. **After an edit, the worklist can point at the wrong line, and doesn't say so.** The line "three" was marked, and a heading was then added to its page. The worklist gave the line, passage and word that now have "two". Only the page's JSON has the marked braille, so a listener could check the wrong line and close it. Should the worklist say that the place is approximate?
 8. **An indent that doesn't fit becomes an empty line.** On a line of 20 cells, two blanks and a word of 19 were embossed as an empty line, and then the word with no indent. The proof shows it. Should it be refused, as a word that's too wide is?
+
+## 2027-01-08: a third review, of what the second left out
+
+I read the code, and ran the built server. I looked mostly at rechecks, correcting the contents, teachers' reviews, accounts, refusals and failures. These went right:
+- 15,000 drawn steps on 150 books, which mixed edits, moves and releases with new contents, changes of table, rechecks and reviews. Each volume had its pages once and word for word, and never changed. No recheck lost a send-back, and each released chapter had the proof that was signed off.
+- 3,000 passages with a known number of wrong, extra or missing words. None passed in silence, and none had more than two findings for each mistake.
+- Two rechecks at once, with an edit and a change of table meanwhile, and rechecks that were killed or stopped. Pages that were left out of date stayed held until the next recheck.
+- A data file that can't grow, too little memory, 15 kills among four writers, and a data folder behind a link. No page that got 200 was lost, and none that was refused was saved. Copies of the folder that were taken during the writes all opened.
+- A book of 1,301 chapters in volumes of one sheet, paging through 460 books, idempotency keys, malformed bodies, a handover, and notes in seven Indian scripts.
+
+There was no screen reader or embosser to try. The second review's blank note hasn't been fixed yet.
+
+### Bugs, worst first
+I found nothing that loses data or releases a chapter against the rules, and two slight bugs.
+
+1. **A long recheck fails with 500.** Make a book of 2,000 pages, each with the passage "cat" three times, under three tables of 10,000 symbols. Reorder one table's symbols, and send `POST …/recheck`. It should answer 200 with all 2,000 pages, since the book is within the limits in NOTES.md. After 18 seconds it answered 500 `unsure`, with "this needs more CPU time than a request's limit of 250 ms", and 609 pages were still out of date. The sample tables are enough, too: give each page 2,300 Hindi words, and replace the Hindi table's symbols with the English ones. I saw it nine times, always after 12 to 18 seconds, so a slower machine may meet it with a smaller book. The remaining pages stayed held, and a second recheck finished them, but README.md doesn't say to ask again.
+2. **A new table's name is refused as "not found".** Send `PUT /tables/Tamil` with good symbols, or use `hindi_2` or a name in Devanagari. It should save the table, or say what a name may have, since neither README.md nor NOTES.md gives a rule. It answered 404 with "name: it wasn't found", which tells a coordinator who is adding a table only that it isn't there.
+
+### For the owner to decide
+I saw each of these happen. README.md or NOTES.md allows them, or doesn't say, but they could hurt. The worst come first.
+1. **A description can be rewritten after its teacher has accepted it as text.** "a leaf has veins" was relabelled from `diagram` to `text`, and the teacher accepted that with "The wording is right". The transcriber then changed it to "a leaf has legs". After a sign-off it was released, and the page's report still gave the teacher's acceptance and note. Rule 5 says that a decision counts only for the text that was read. Should a later edit send the removal back to the teacher?
+2. **A teacher can't learn which diagram was removed.** The report says only "A diagram has been removed from this page", and the page's JSON no longer has the description. Should the service keep it until they decide?
+3. **A shut-out account's decisions still clear a chapter.** README.md tells a new coordinator to disable any account that nobody recognizes. One such account had accepted a finding and signed off the chapter. After it was disabled, the chapter was still "cleared for release", with no warning, and was released. Should the report say so, or the chapter wait?
+4. **A Malayalam chillu before റ is read as another letter.** The name ഹെൻറി ("Henry") was typed with U+0D28 U+0D4D U+200D for its chillu. Braille that reads ഹെൻറി got a finding, and braille that reads ഹെന്റി passed. The code does that on purpose, since some people type ന്റ that way, but NOTES.md says that a chillu's joiner counts, and gives no exception. Should that spelling always go to a reader?
+5. **The end of a book is hard to correct.** Once the last chapter has a page, changing its last page gets 409 `chapter_begun`, and a move changes only starts. It can be done if the pages to drop are unsubmitted: add a spare chapter, move its start, and remove it. Nothing tells a coordinator that. Should there be a plain way?
+6. **`"revision": null` overwrites a page with no check.** It's taken as giving no revision, so a client's slip can replace another transcriber's work. A review refuses a null `passage` as a slip. Should a submission do the same?
+7. **The sample tables misread some numbers.** In English, ⠼⠁⠼⠃ passes as "12" with no finding, though it has a second number sign. In Hindi, the right braille for "1947-48" and "1,000" is reported as reading "1947-णदह" and "1,जजज". README.md says that the samples are unchecked. Should a braille reader go through them before the school relies on them?
+8. **A table within the limit can be too large to send.** One of 10,000 Hindi conjuncts was saved when sent as UTF-8. With `\u` escapes, which many JSON libraries write, it was over 1 MiB and got 413. Should that limit be raised, or stated?
