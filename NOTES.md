@@ -1,7 +1,7 @@
 # Notes
 
 ## Open questions
-- A move can put a closed correction in a chapter that its closer transcribed, which rule 9 forbids. Here the move succeeds and the correction goes back to `to_check`, so that page's JSON changes. Would the owner rather have the move refused? And should such a person's rulings on findings be given again too? Here they stand, since the ticket keeps them and rule 4 doesn't ask who gave them.
+None.
 
 ## Rules that must always hold
 1. Every print page is accounted for exactly once across the volumes. None is skipped, and none comes twice.
@@ -40,7 +40,7 @@
 - In the worklist, a finding is where its braille word begins. Missing words go with the braille word before them, or else on their passage's first line. A correction is as many lines below its page's rule as when it was marked, or on the page's last line if the page is now too short.
 - A move gives both chapters new revisions and undoes their sign-offs, since both proofs change. A chapter that was sent back keeps that verdict.
 - Everyone who has changed a page that moves becomes a transcriber of its new chapter, and stays one of its old chapter. A page that an older build first saved counts as changed by all of its chapter's transcribers.
-- A move makes a closed correction `to_check` if its page joins a chapter that its closer has transcribed, or its chapter gains a page that they have. That's so even if they closed it before their first edit.
+- A move makes a closed correction `to_check` if its page joins a chapter that its closer has transcribed, or its chapter gains a page that they have. That's so even if they closed it before their first edit. Their rulings on findings stand. Pages that move together don't reopen each other's corrections.
 - Once a chapter has had a page, only a move changes its range of pages. Nothing can be put before a released chapter. Books, tables and accounts are never deleted.
 - A coordinator can disable, enable and reset the password of one who was added earlier, but never a later one or themselves. Those whom an older build added are equals, and can't do that to each other. A coordinator changes their own password as anyone does.
 - Each release begins a new volume. A chapter begins on a new sheet, and in a new volume unless all of it fits. One that's longer than a volume is split between print pages, and a single page that's longer is refused.
