@@ -108,11 +108,12 @@ pub fn School.rule(
   finding: Int = 1,
   verdict: Str = "accept",
   note: Str = "",
+  in_passage: Int = 1,
 ) -> Reply {
   body = json.object().put("revision", revision).put("verdict", verdict).put("note", note)
   @proofreader.post(
     "{@book}/pages/{page}/rulings",
-    body.put("passage", 1).put("finding", finding).finish(),
+    body.put("passage", in_passage).put("finding", finding).finish(),
   )
 }
 

@@ -58,6 +58,26 @@ test "decisions last only as long as their passage is unchanged" {
   })
 }
 
+test "each copy of a passage takes its send-backs to a new place, but not its acceptances" {
+  with_server(() => {
+    school = School.open([(1, 1)])
+    (cat, dog) = (passage("cat", "⠉⠕⠞"), passage("dog", "⠙⠊⠛"))
+    waiting = school.submit(1, [cat, dog]).json_at("passages.1.findings")
+    _ = school.rule(page: 1, revision: 1, verdict: "send_back", note: "Wrong vowel")
+    expect school.rule(page: 1, revision: 1, in_passage: 2).status() == 204
+    sent_back = school.page(1).json_at("passages.0.findings")
+    expect sent_back.contains("Wrong vowel")
+
+    page = school.submit(1, [dog, cat, cat])
+    expect [0, 1, 2].map(at => page.json_at("passages.{at}.findings"))
+      == [waiting, sent_back, sent_back]
+
+    corrected = school.submit(1, [dog, passage("cat", "⠉⠁⠞")])
+    expect corrected.json_at("passages.0.findings") == waiting
+    expect corrected.json_at("passages.1.findings") == "[]"
+  })
+}
+
 test "a decision about an earlier revision is refused" {
   with_server(() => {
     school = School.open([(1, 1)])

@@ -1,6 +1,6 @@
-import server/scenarios { Reply }
+import server/scenarios { Reply, kill, start }
 import ../samples { english_table }
-import ../school { passage, School, with_server }
+import ../school { passage, refusal, School, with_server }
 
 with scenarios
 
@@ -72,6 +72,33 @@ test "a finding that was sent back outlasts new tables, until a braille reader a
     expect school.page(1).int_at("revision") == 3
     expect school.page(1).json_at("passages") == page.json_at("passages")
     expect school.rule(page: 1, revision: 3).status() == 204
+    expect school.release(1).status() == 201
+  })
+}
+
+test "a finding that was sent back follows its passage when a heading is added or taken away" {
+  with_server(() => {
+    school = rechecked_after("send_back")
+    (heading, cat) = (passage("pets", "⠏⠑⠞⠎"), passage("the cat", "⠮ ⠉⠁⠞"))
+    sent_back = school.page(1).json_at("passages.0.findings")
+    page = school.submit(1, [heading, cat])
+    expect page.json_at("passages.0.findings") == "[]"
+    expect page.json_at("passages.1.findings") == sent_back
+    expect page.text_at("passages.1.findings.0.ruling.note") == "Class 1 has not met this"
+    expect school.worklist(1).body
+      .lines()[1]
+      .starts_with("Sheet 1, line 3. Print page 1, revision 3. Passage 2, finding 1.")
+
+    _ = school.proofread(1)
+    expect school.chapter(1).json_at("obstacles") == `[{"page":1,"holdup":"braille_sent_back"}]`
+    expect refusal(school.release(1)) == "409 not_cleared"
+
+    expect school.submit(1, [cat]).json_at("passages.0.findings") == sent_back
+    kill()
+    start([])
+    expect school.page(1).json_at("passages.0.findings") == sent_back
+    _ = school.rule(page: 1, revision: 4)
+    _ = school.proofread(1)
     expect school.release(1).status() == 201
   })
 }
