@@ -10,7 +10,7 @@ None.
 4. No chapter is released until a braille reader has accepted each of its findings, and a teacher of the subject has accepted each description of a diagram.
 5. What pupils get is what was checked. A decision counts only for the text that the person read, and a released page never changes.
 6. Every finding can be read aloud: it's plain sentences, with no braille patterns or symbols for a screen reader to skip.
-7. A change of table never lifts a proofreader's send-back.
+7. A change of table never lifts a proofreader's send-back. Nor does adding, removing or reordering a page's other, different passages.
 8. A page that has lost a diagram is never released until a teacher of the subject has accepted that.
 9. No chapter is released until each of its corrections has been closed, since its page was last edited, by a proofreader who hadn't transcribed that chapter.
 10. A correction is never lost, and what was marked never changes.

@@ -15,6 +15,8 @@ pub data Transcript { kind: PassageKind, print: Text, braille: Braille, table: T
 
 pub data Finding { mismatch: Mismatch, ruling: Decision? }
 
+pub fn Finding.is_sent_back(self) -> Bool { @ruling?.verdict == :send_back }
+
 // `findings` came from version `table_version` of the transcript's table, and end with any that
 // were sent back and that it no longer finds. `review` is a teacher's decision about a diagram.
 pub data Passage {
@@ -111,6 +113,12 @@ pub fn Page.compared(self, transcripts: [Transcript], tables: Map<Text, OpenTabl
 }
 
 pub spec fn Passage.mismatches(self) -> [Mismatch] { @findings.map(finding => finding.mismatch) }
+
+pub spec fn Passage.has_send_back(self, mismatch: Mismatch) -> Bool {
+  any finding in @findings {
+    finding.mismatch == mismatch and finding.ruling?.verdict == :send_back
+  }
+}
 
 // Its findings begin with all that the comparison found. Any others were sent back.
 spec fn Passage.is_compared_by(self, open: OpenTable) -> Bool {

@@ -197,7 +197,8 @@ pub fn has_independent_rulings(before: State, after: State) -> Bool {
   })
 }
 
-// While a passage is unchanged, only another ruling ends one that sent it back.
+// While a passage is unchanged, only another ruling ends one that sent it back, wherever on its
+// page the passage goes.
 pub fn keeps_send_backs(before: State, after: State) -> Bool {
   after.pages.all_changes(before.pages, (_, was, now) => {
     earlier = was else return true
@@ -206,9 +207,23 @@ pub fn keeps_send_backs(before: State, after: State) -> Bool {
       if earlier.passages.get(at) is some(same) and same.transcript == passage.transcript {
         has_rulings_on_send_backs(passage, same)
       } else {
-        true
+        has_taken_send_backs(passage, earlier)
       }
     }
+  })
+}
+
+fn has_taken_send_backs(passage: Passage, earlier: Page) -> Bool {
+  claim result == every twin in earlier.passages {
+    twin.transcript != passage.transcript or every finding in twin.findings {
+      not finding.is_sent_back() or passage.has_send_back(finding.mismatch)
+    }
+  }
+
+  taken = Set.of(passage.findings.filter(it => it.is_sent_back()).map(it => it.mismatch))
+  earlier.passages.all(twin => {
+    twin.transcript != passage.transcript
+      or twin.findings.all(finding => not finding.is_sent_back() or taken.has(finding.mismatch))
   })
 }
 

@@ -239,19 +239,30 @@ test "a decision can't be moved to another finding, or to other text" {
   expect broken == "rulings come from braille readers, and reviews from the subject's teachers"
 }
 
+fn State.add_heading(edit self) {
+  @edit_book(it => it.record_edit(1, "tara"))
+  @edit_page(it => {
+    it.revision += 1
+    it.passages = page_of("⠁").passages + it.passages
+  })
+}
+
 test "a finding that was sent back can't be dropped, or lose its ruling" {
-  is_dropped = each(false, true)
+  (is_dropped, place) = (each(false, true), each(0, 1))
   var before = signed_off()
   before.edit_page(it => it.rule(1, 0, 0, Decision {
     ..accepted_by("pranav"),
     verdict: :send_back,
   }))
 
-  broken = broken_rule(before, "meera", state => state.edit_page(it => {
-    it.revision += 1
-    edit findings = it.passages[0].findings
-    if is_dropped { findings.clear() } else { findings[0].ruling = none }
-  }))
+  broken = broken_rule(before, if place == 0 { "meera" } else { "tara" }, state => {
+    if place == 1 { state.add_heading() }
+    state.edit_page(it => {
+      it.revision += 1
+      edit findings = it.passages[place].findings
+      if is_dropped { findings.clear() } else { findings[0].ruling = none }
+    })
+  })
 
   expect broken == "a finding that was sent back stays until it's accepted or corrected"
 }

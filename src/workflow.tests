@@ -57,6 +57,15 @@ fn ModelPage.compare(edit self, known: [Bool; 2]) {
   @is_stale = false
 }
 
+fn ModelPage.send_backs_of(self, sent: Sent) -> List<ModelFinding> {
+  var sent_back = List<ModelFinding>()
+  for finding in @passages.filter(it => it.sent == sent).flat_map(it => it.findings) {
+    if finding.ruling == :send_back { sent_back.push_unique(finding) }
+  }
+
+  sent_back
+}
+
 data ModelChapter {
   transcribers: List<Int> = [],
   is_signed_off: Bool = false,
@@ -82,7 +91,7 @@ fn ModelPage.submit(
     if @passages.get(at) is some(same) and same.sent == sent[at] {
       same
     } else {
-      ModelPassage { sent: sent[at] }
+      ModelPassage { sent: sent[at], findings: @send_backs_of(sent[at]) }
     }
   })
 
