@@ -141,7 +141,7 @@ The numbers are those of the rules in NOTES.md.
 **4. Everything is accepted first**
 - Proved: A chapter is released only if it's signed off, its pages were compared through the current tables, and every finding and description that it then has was accepted. Only a proofreader rules on a finding, and not while they're a transcriber of its chapter. Only a teacher of the subject reviews a description. Each does so in their own name. The comparison reports every different, extra or missing word.
 - Only tested: How print is split into words, and which ways of typing a letter count as the same. A mistake there could hide a wrong word. Also that a page is saved with all of its findings (rule 2 covers unknown cells), that matching braille gets none, and how a teacher's subjects are matched with the book's.
-- Not checked: That an edit corrects what was sent back. Any edit to a passage drops its decisions, even a send-back, and so does adding or removing a passage above it. The chapter then has to be signed off again.
+- Not checked: That an edit corrects what was sent back. Any edit to a passage drops its decisions, even a send-back. The chapter then has to be signed off again.
 
 **5. Pupils get what was checked**
 - Proved: A passage that changes loses its decisions, and a ruling never moves to another finding. Changing a page's text gives the page and its chapter new revisions, and new findings give the page one. A move gives both of its chapters new revisions, and undoes their sign-offs. A released page never changes, and nor does anything else that its volume is laid out from.
@@ -152,8 +152,7 @@ The numbers are those of the rules in NOTES.md.
 
 **7. A send-back outlasts a change of table**
 - Proved: While a passage is unchanged and in its place, a finding that was sent back stays until a proofreader rules on it again. By rule 4, it holds the chapter until one accepts it.
-- Only tested: That it's listed just once, and in what order.
-- Not checked: A passage that changes place, as when a heading is added above it, loses its send-backs. If the new table reads its braille as the print, it then has no finding at all.
+- Only tested: That it follows its passage to a new place, that it's listed just once, and in what order.
 
 **8. A lost diagram goes to a teacher**
 - Proved: An edit that lowers a page's count of diagrams marks the page, and drops any earlier decision about a removal. The mark stays, and the page is released only once a teacher of the subject has accepted the removal, in their own name.

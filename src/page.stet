@@ -76,9 +76,9 @@ pub spec fn Page.braille_lines(self) -> [List<Cell>] {
 }
 
 // Returns the page that these transcripts make, once they've been compared with their print. A
-// passage keeps its decisions only if it's in the same place, and says just what it did. A page
-// that's left with fewer diagrams waits for a teacher, and any edit leaves each of its corrections
-// to be checked.
+// passage that says just what it did keeps its decisions if it's in the same place, and only its
+// send-backs if it isn't. A page that's left with fewer diagrams waits for a teacher, and any edit
+// leaves each of its corrections to be checked.
 pub fn Page.compared(self, transcripts: [Transcript], tables: Map<Text, OpenTable>) -> Page {
   claim result.revision > @revision
   claim result.passages.size == transcripts.size
@@ -86,7 +86,7 @@ pub fn Page.compared(self, transcripts: [Transcript], tables: Map<Text, OpenTabl
     passage.transcript == transcripts[at]
       and tables.get(transcripts[at].table) is some(open)
       and passage.is_compared_by(open)
-      and passage.inherits_from(@passages.get(at))
+      and passage.inherits_from(self, at)
   }
 
   claim result.corrections.map(it => it.mark) == @corrections.map(it => it.mark)
@@ -97,7 +97,7 @@ pub fn Page.compared(self, transcripts: [Transcript], tables: Map<Text, OpenTabl
   var passages = List<Passage>()
   for at, transcript in transcripts {
     open = tables.get(transcript.table) else panic("the caller opens every table")
-    passages.push(compare_passage(transcript, open, @passages.get(at)))
+    passages.push(compare_passage(transcript, open, self, at))
   }
 
   var page = Page { ..self, revision: @revision + 1, passages }
@@ -144,10 +144,11 @@ pub spec fn refers_unknown_cells(
   }
 }
 
-// An unchanged passage keeps its review and the findings that were sent back, and each ruling stays
-// with the very mismatch that it was about. Any other passage has no decisions.
-spec fn Passage.inherits_from(self, earlier: Passage?) -> Bool {
-  if earlier is some(same) and same.transcript == @transcript {
+// A passage that's unchanged and in its place keeps its review and the findings that were sent
+// back, and each ruling stays with the very mismatch that it was about. Any other has the
+// send-backs of its twins, and no other decisions.
+spec fn Passage.inherits_from(self, earlier: Page, at: Int) -> Bool {
+  if earlier.passages.get(at) is some(same) and same.transcript == @transcript {
     keeps_send_backs = every ruled in same.findings {
       ruled.ruling?.verdict != :send_back or any finding in @findings {
         finding.mismatch == ruled.mismatch and finding.ruling is not none
@@ -162,38 +163,67 @@ spec fn Passage.inherits_from(self, earlier: Passage?) -> Bool {
       }
     }
   } else {
-    @review is none and every finding in @findings { finding.ruling is none }
+    sent_back = earlier.send_backs_of(@transcript)
+    @review is none
+      and (every finding in sent_back { @has_send_back(finding.mismatch) })
+      and every finding in @findings { finding.ruling is none or sent_back.has(finding) }
   }
 }
 
-fn compare_passage(transcript: Transcript, open: OpenTable, earlier: read Passage?) -> Passage {
+fn compare_passage(transcript: Transcript, open: OpenTable, earlier: Page, at: Int) -> Passage {
   claim result.transcript == transcript
   claim result.is_compared_by(open)
-  claim result.inherits_from(earlier)
+  claim result.inherits_from(earlier, at)
 
-  var rulings = Map<Mismatch, Decision>(), review: Decision? = none
-  var sent_back = List<Finding>()
-  if earlier is some(same) and same.transcript == transcript {
-    review = same.review
-    sent_back = same.findings.filter(finding => finding.ruling?.verdict == :send_back)
-    for at, finding in same.findings {
-      invariant every mismatch, ruling in rulings {
-        same.findings.has(Finding { mismatch, ruling })
-      }
+  var inherited = List<Finding>(), review: Decision? = none
+  if earlier.passages.get(at) is some(same) and same.transcript == transcript {
+    (inherited, review) = (same.findings, same.review)
+  } else {
+    inherited = earlier.send_backs_of(transcript)
+  }
 
-      invariant every done in same.findings[..at] {
-        done.ruling is none or rulings.has(done.mismatch)
-      }
+  var rulings = Map<Mismatch, Decision>()
+  for index, finding in inherited {
+    invariant every mismatch, ruling in rulings { inherited.has(Finding { mismatch, ruling }) }
+    invariant every done in inherited[..index] { done.ruling is none or rulings.has(done.mismatch) }
 
-      if finding.ruling is some(ruling) { rulings[finding.mismatch] = ruling }
-    }
+    if finding.ruling is some(ruling) { rulings[finding.mismatch] = ruling }
   }
 
   mismatches = compare(open.reader, print.words(transcript.print), transcript.braille.words())
   found = Set.of(mismatches)
   findings = mismatches.map(mismatch => Finding { mismatch, ruling: rulings.get(mismatch) })
-    + sent_back.filter(finding => not found.has(finding.mismatch))
+    + inherited.filter(finding => finding.is_sent_back() and not found.has(finding.mismatch))
   Passage { transcript, table_version: open.version, findings, review }
+}
+
+// The findings that were sent back on the transcript's twins, which are the passages that say just
+// what it does. One that several of them have is the first one's.
+pub fn Page.send_backs_of(self, transcript: Transcript) -> List<Finding> {
+  claim every finding in result {
+    finding.ruling?.verdict == :send_back
+      and any twin in @passages { twin.transcript == transcript and twin.findings.has(finding) }
+  }
+
+  claim every twin in @passages {
+    twin.transcript != transcript or every finding in twin.findings {
+      finding.ruling?.verdict != :send_back
+        or any kept in result { kept.mismatch == finding.mismatch }
+    }
+  }
+
+  var sent_back = List<Finding>(), seen = Set<Mismatch>()
+  for passage in @passages {
+    if passage.transcript != transcript { continue }
+    for finding in passage.findings {
+      if finding.is_sent_back() and not seen.has(finding.mismatch) {
+        seen.add(finding.mismatch)
+        sent_back.push(finding)
+      }
+    }
+  }
+
+  sent_back
 }
 
 pub fn Page.rule(

@@ -180,7 +180,7 @@ pub fn has_true_decisions(before: State, after: State, user_id: Text) -> Bool {
     has_true_removal_review and every at, passage in page.passages {
       (not has_new_review(passage, earlier.passages.get(at))
           or (is_teacher and passage.review?.by == user_id))
-        and new_rulings(passage, earlier.passages.get(at))
+        and new_rulings(passage, earlier, at)
           .all(ruling => duties.proofreads and ruling.by == user_id)
     }
   })
@@ -192,7 +192,7 @@ pub fn has_independent_rulings(before: State, after: State) -> Bool {
     transcribers = chapter_with(after, id, number)?.transcribers else List<Text>()
     earlier = was else Page {}
     every at, passage in page.passages {
-      new_rulings(passage, earlier.passages.get(at)).all(ruling => not transcribers.has(ruling.by))
+      new_rulings(passage, earlier, at).all(ruling => not transcribers.has(ruling.by))
     }
   })
 }
@@ -339,21 +339,25 @@ fn is_marked_or_checked_by(user_id: Text, correction: Correction, is_new: Bool) 
   }
 }
 
-// A decision that's carried over to different text, or to another finding, counts as a new one.
-fn new_rulings(passage: Passage, earlier: read Passage?) -> List<Decision> {
-  claim if earlier is some(same) and same == passage { result.is_empty() }
+// A ruling that's carried over to different text, or to another finding, counts as a new one. So
+// does an acceptance that's carried to another place.
+fn new_rulings(passage: Passage, earlier: Page, at: Int) -> List<Decision> {
+  claim if earlier.passages.get(at) is some(same) and same == passage { result.is_empty() }
   claim every ruling in result {
     any finding in passage.findings {
       finding.ruling == ruling
-        and not (earlier is some(same)
-          and same.transcript == passage.transcript
-          and same.findings.has(finding))
+        and if earlier.passages.get(at) is some(same) and same.transcript == passage.transcript {
+          not same.findings.has(finding)
+        } else {
+          not earlier.send_backs_of(passage.transcript).has(finding)
+        }
     }
   }
 
-  var kept = Set<Finding>()
-  if earlier is some(same) and same.transcript == passage.transcript {
-    kept = Set.of(same.findings)
+  kept = if earlier.passages.get(at) is some(same) and same.transcript == passage.transcript {
+    Set.of(same.findings)
+  } else {
+    Set.of(earlier.send_backs_of(passage.transcript))
   }
 
   passage.findings.filter_map(finding => if kept.has(finding) { none } else { finding.ruling })

@@ -2,7 +2,7 @@
 // would notice if a rule were weakened or removed.
 import ./book { Heading }
 import ./correction { Correction, Mark }
-import ./decision { Decision }
+import ./decision { Decision, Verdict }
 import ./layout { Format }
 import ./moving
 import ./page_map { Line }
@@ -245,6 +245,24 @@ fn State.add_heading(edit self) {
     it.revision += 1
     it.passages = page_of("⠁").passages + it.passages
   })
+}
+
+test "a send-back can follow its passage to a new place, but no other decision can" {
+  (is_ruling, verdict) = (each(false, true), each(Verdict.all))
+  decision = Decision { ..accepted_by("pranav"), verdict }
+  var before = signed_off()
+  before.edit_page(it => if is_ruling {
+    it.rule(1, 0, 0, decision)
+  } else {
+    it.review(1, 0, decision)
+  })
+
+  broken = broken_rule(before, "tara", state => state.add_heading())
+  if is_ruling and verdict is :send_back {
+    expect broken is none
+  } else {
+    expect broken == "rulings come from braille readers, and reviews from the subject's teachers"
+  }
 }
 
 test "a finding that was sent back can't be dropped, or lose its ruling" {

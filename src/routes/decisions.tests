@@ -78,6 +78,20 @@ test "each copy of a passage takes its send-backs to a new place, but not its ac
   })
 }
 
+test "a braille reader who moves a passage doesn't lift their own send-back" {
+  with_server(() => {
+    opened = School.open([(1, 1)])
+    both = hire(opened.coordinator, "both", Duties { transcribes: true, proofreads: true })
+    school = School { ..opened, transcriber: both, proofreader: both }
+    cat = passage("cat", "⠉⠕⠞")
+    _ = opened.submit(1, [cat])
+    _ = school.rule(page: 1, revision: 1, verdict: "send_back")
+    page = school.submit(1, [passage("a", "⠁"), cat])
+    expect page.text_at("passages.1.findings.0.ruling.verdict") == "send_back"
+    expect school.rule(page: 1, revision: 2, in_passage: 2).text_at("error") == "own_work"
+  })
+}
+
 test "a decision about an earlier revision is refused" {
   with_server(() => {
     school = School.open([(1, 1)])
