@@ -150,9 +150,9 @@ The numbers are those of the rules in NOTES.md.
 **6. Findings are speakable**
 - Only tested: That findings and reports have only letters, digits and pauses, that a pause follows a cell's dots, and that no two characters are named alike. The tests use random titles, notes, print and braille, and every character in Unicode. Nothing has been tried with a screen reader.
 
-**7. A send-back outlasts a change of table**
-- Proved: While a passage is unchanged and in its place, a finding that was sent back stays until a proofreader rules on it again. By rule 4, it holds the chapter until one accepts it.
-- Only tested: That it follows its passage to a new place, that it's listed just once, and in what order.
+**7. A send-back outlasts a change of table or of place**
+- Proved: While a passage is unchanged and in its place, a finding that was sent back stays until a proofreader rules on it again. Any other passage of an edited page has each send-back of the identical passages that the page had. So if a passage changes place, and the page has as many copies of it as before, one of them has the send-back. By rule 4, it holds the chapter until a proofreader accepts it.
+- Only tested: That it's listed just once, in what order, and that it has the first one's note if several passages had it.
 
 **8. A lost diagram goes to a teacher**
 - Proved: An edit that lowers a page's count of diagrams marks the page, and drops any earlier decision about a removal. The mark stays, and the page is released only once a teacher of the subject has accepted the removal, in their own name.
