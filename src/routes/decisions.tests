@@ -1,6 +1,8 @@
+import json
 import server/scenarios
 import ../duties { Duties }
-import ../school { hire, new_page, passage, School, with_server }
+import ../samples { english_table, symbols_in }
+import ../school { hire, new_page, passage, refusal, School, with_server }
 
 with scenarios
 
@@ -153,5 +155,34 @@ test "only a teacher's acceptance ends the wait for a removal, and only another 
     expect school.chapter(1).json_at("obstacles") == "[]"
     _ = school.submit(1, [])
     expect school.chapter(1).json_at("obstacles") == waiting
+  })
+}
+
+test "an edit drops a teacher's acceptance of a removal, but not their send-back" {
+  with_server(() => {
+    school = School.open([(1, 1)])
+    (print, cells) = ("a leaf has veins", "⠁ ⠇⠑⠁⠋ ⠓⠁⠎ ⠧⠑⠊⠝⠎")
+    for kind in ["diagram", "text"] { _ = school.submit(1, [passage(print, cells, kind)]) }
+    _ = school.review_removal(page: 1, revision: 2, note: "The wording is right")
+
+    _ = school.submit(1, [passage(print, cells)])
+    reordered = json.object().put("symbols", symbols_in(english_table).reversed())
+    _ = school.coordinator.put("/tables/english", reordered.finish())
+    expect school.coordinator.post("{school.book}/recheck", "").json_at("pages") == "[1]"
+    expect school.page(1).text_at("removal_review.note") == "The wording is right"
+
+    _ = school.submit(1, [passage("a leaf has legs", "⠁ ⠇⠑⠁⠋ ⠓⠁⠎ ⠇⠑⠛⠎")])
+    expect school.teacher.get("{school.book}/pages/1/report").body
+      .ends_with("A diagram has been removed from this page. It is waiting for a teacher.\n")
+    _ = school.proofread(1)
+    expect school.chapter(1).json_at("obstacles") == `[{"page":1,"holdup":"review_due"}]`
+    expect refusal(school.release(1)) == "409 not_cleared"
+
+    _ = school.review_removal(page: 1, revision: 4, verdict: "send_back")
+    _ = school.submit(1, [passage(print, cells)])
+    expect school.chapter(1).json_at("obstacles") == `[{"page":1,"holdup":"description_sent_back"}]`
+    _ = school.review_removal(page: 1, revision: 5)
+    _ = school.proofread(1)
+    expect school.release(1).status() == 201
   })
 }
