@@ -11,7 +11,7 @@ None.
 5. What pupils get is what was checked. A decision counts only for the text that the person read, and a released page never changes.
 6. Every finding can be read aloud: it's plain sentences, with no braille patterns or symbols for a screen reader to skip.
 7. A change of table never lifts a proofreader's send-back. Nor does adding, removing or reordering a page's other, different passages.
-8. A page that has lost a diagram is never released until a teacher of the subject has accepted that.
+8. A page that has lost a diagram is never released until a teacher of the subject has accepted that since the page was last edited.
 9. No chapter is released until each of its corrections has been closed, since its page was last edited, by a proofreader who hadn't transcribed that chapter.
 10. A correction is never lost, and what was marked never changes.
 11. A move of a chapter's start loses no page's text, findings or corrections.

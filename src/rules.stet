@@ -300,6 +300,14 @@ pub fn records_removals(before: State, after: State) -> Bool {
   })
 }
 
+// A teacher who accepts a removal has judged the whole page without that diagram.
+pub fn edits_need_removal_reviews(before: State, after: State) -> Bool {
+  after.pages.all_changes(before.pages, (_, was, now) => {
+    page = now else return true
+    page.removal_review?.verdict != :accept or (was else Page {}).transcripts() == page.transcripts()
+  })
+}
+
 // The layout would cut a wider word, and its end could then read as something else. A page that an
 // older build saved may have one, until it's edited.
 pub fn new_words_fit(before: State, after: State) -> Bool {

@@ -176,6 +176,12 @@ pub State is saved_state.Stored {
     )
     proved require kept_removals
 
+    kept_reviews_due = tx.keeps_rule(
+      "an edit leaves no acceptance of a removal",
+      book_rules.edits_need_removal_reviews(before, after),
+    )
+    proved require kept_reviews_due
+
     kept_widths = tx.keeps_rule(
       "an edit leaves no word that's wider than a line",
       book_rules.new_words_fit(before, after),

@@ -315,6 +315,17 @@ test "only a teacher of the subject ends the wait for a removal, in their own na
   expect (reviewed is none) == (user == "sunita" and signer == user)
 }
 
+test "a removal can't stay accepted through an edit of its page" {
+  var before = signed_off()
+  before.pages.put(("book", 1), Page {
+    ..blanked(revision: 2),
+    removal_review: accepted_by("sunita"),
+  })
+
+  expect broken_rule(before, "tara", state => state.add_heading())
+    == "an edit leaves no acceptance of a removal"
+}
+
 test "a word that's wider than a line can't be saved, unless the page already had just that text" {
   (size, is_stored) = (each(40, 41), each(false, true))
   page = page_of("⠁".repeat(size))

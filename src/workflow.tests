@@ -84,9 +84,10 @@ fn ModelPage.submit(
   if @revision > 0 and @passages.map(it => it.sent) == sent { return true }
   if chapter.is_released or (replaces is some(named) and named != @revision) { return false }
   if sent.count(it => it.is_diagram) < @passages.count(it => it.sent.is_diagram) {
-    (@has_lost_diagram, @waits_for_teacher) = (true, true)
+    @has_lost_diagram = true
   }
 
+  @waits_for_teacher = @has_lost_diagram
   @passages = List.filled_by(sent.size, at => {
     if @passages.get(at) is some(same) and same.sent == sent[at] {
       same
