@@ -74,7 +74,7 @@ Everyone who's signed in may use every GET. `…` stands for `/books/:id`. A ref
 
 A `verdict` is `accept` or `send_back`, and may come with a `note`.
 
-Once an edit has left a page with fewer diagrams, its JSON has `diagram_removed` as true, and any teacher's decision in `removal_review`. For any other page, a review with no `passage` gets 409 `no_removal`.
+Once an edit has left a page with fewer diagrams, its JSON has `diagram_removed` as true, and any teacher's decision in `removal_review`. Any later edit drops an acceptance, so the page waits again. For any other page, a review with no `passage` gets 409 `no_removal`.
 
 ## Corrections
 
@@ -155,7 +155,7 @@ The numbers are those of the rules in NOTES.md.
 - Only tested: That it's listed just once, in what order, and that it has the first one's note if several passages had it.
 
 **8. A lost diagram goes to a teacher**
-- Proved: An edit that lowers a page's count of diagrams marks the page, and drops any earlier decision about a removal. The mark stays, and the page is released only once a teacher of the subject has accepted the removal, in their own name.
+- Proved: An edit that lowers a page's count of diagrams marks the page, and drops any earlier decision about a removal. The mark stays, and the page is released only once a teacher of the subject has accepted the removal, in their own name. No edit leaves such an acceptance in place.
 - Only tested: Counting a page's diagrams, and what the reports say.
 - Not checked: Only the count is watched. An edit that removes or relabels one diagram and adds another doesn't start the wait, though the new description needs its own review. Nor is a diagram noticed if it was never submitted as one, or was removed under a build that didn't watch the count.
 

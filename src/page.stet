@@ -77,8 +77,8 @@ pub spec fn Page.braille_lines(self) -> [List<Cell>] {
 
 // Returns the page that these transcripts make, once they've been compared with their print. A
 // passage that says just what it did keeps its decisions if it's in the same place, and only its
-// send-backs if it isn't. A page that's left with fewer diagrams waits for a teacher, and any edit
-// leaves each of its corrections to be checked.
+// send-backs if it isn't. A page that's left with fewer diagrams waits for a teacher. Any edit
+// drops their acceptance of that, and leaves each of the page's corrections to be checked.
 pub fn Page.compared(self, transcripts: [Transcript], tables: Map<Text, OpenTable>) -> Page {
   claim result.revision > @revision
   claim result.passages.size == transcripts.size
@@ -103,6 +103,7 @@ pub fn Page.compared(self, transcripts: [Transcript], tables: Map<Text, OpenTabl
   var page = Page { ..self, revision: @revision + 1, passages }
   if page.transcripts() != @transcripts() {
     page.corrections = @corrections.map(correction => Correction { ..correction, state: :to_check })
+    if @removal_review?.verdict == :accept { page.removal_review = none }
   }
 
   if page.diagram_count() < @diagram_count() {

@@ -286,7 +286,8 @@ fn has_rulings_on_send_backs(passage: Passage, earlier: Passage) -> Bool {
   )
 }
 
-// Losing a diagram starts the wait for a teacher, and nothing else starts or undoes it.
+// Losing a diagram starts the wait for a teacher. Nothing else does, except an edit of what they
+// accepted.
 pub fn records_removals(before: State, after: State) -> Bool {
   after.pages.all_changes(before.pages, (_, was, now) => {
     earlier = was else Page {}
@@ -294,8 +295,10 @@ pub fn records_removals(before: State, after: State) -> Bool {
     if page.diagram_count() < earlier.diagram_count() {
       page.diagram_removed and page.removal_review is none
     } else {
+      is_outdated =
+        earlier.removal_review?.verdict == :accept and earlier.transcripts() != page.transcripts()
       page.diagram_removed == earlier.diagram_removed
-        and (page.removal_review is not none or earlier.removal_review is none)
+        and (page.removal_review is not none or earlier.removal_review is none or is_outdated)
     }
   })
 }
@@ -304,7 +307,8 @@ pub fn records_removals(before: State, after: State) -> Bool {
 pub fn edits_need_removal_reviews(before: State, after: State) -> Bool {
   after.pages.all_changes(before.pages, (_, was, now) => {
     page = now else return true
-    page.removal_review?.verdict != :accept or (was else Page {}).transcripts() == page.transcripts()
+    page.removal_review?.verdict != :accept
+      or (was else Page {}).transcripts() == page.transcripts()
   })
 }
 

@@ -326,6 +326,23 @@ test "a removal can't stay accepted through an edit of its page" {
     == "an edit leaves no acceptance of a removal"
 }
 
+test "without another removal, only an edit drops a decision about one, and only an acceptance" {
+  (verdict, is_edited) = (each(Verdict.all), each(false, true))
+  removal_review = Decision { ..accepted_by("sunita"), verdict }
+  var before = signed_off()
+  before.pages.put(("book", 1), Page { ..blanked(revision: 2), removal_review })
+  broken = broken_rule(before, "tara", state => {
+    if is_edited { state.add_heading() }
+    state.edit_page(it => it.removal_review = none)
+  })
+
+  if is_edited and verdict is :accept {
+    expect broken is none
+  } else {
+    expect broken == "a page that loses a diagram waits for a teacher"
+  }
+}
+
 test "a word that's wider than a line can't be saved, unless the page already had just that text" {
   (size, is_stored) = (each(40, 41), each(false, true))
   page = page_of("⠁".repeat(size))

@@ -130,7 +130,7 @@ test "a diagram that's relabelled as text waits for a teacher of the subject" {
   })
 }
 
-test "only a teacher's acceptance ends the wait for a removal, and only another starts it again" {
+test "only a teacher's acceptance ends the wait for a removal, and any edit starts it again" {
   with_server(() => {
     school = School.open([(1, 1)])
     (leaf, cat) = (passage("a leaf", "⠁ ⠇⠑⠁⠋", "diagram"), passage("a cat", "⠁ ⠉⠁⠞", "diagram"))
@@ -152,6 +152,8 @@ test "only a teacher's acceptance ends the wait for a removal, and only another 
     expect school.chapter(1).json_at("obstacles") == "[]"
 
     _ = school.submit(1, [leaf, cat, passage("a", "⠁")])
+    expect school.chapter(1).json_at("obstacles") == waiting
+    expect school.review_removal(page: 1, revision: 4).status() == 204
     expect school.chapter(1).json_at("obstacles") == "[]"
     _ = school.submit(1, [])
     expect school.chapter(1).json_at("obstacles") == waiting
