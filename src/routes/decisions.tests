@@ -188,3 +188,32 @@ test "an edit drops a teacher's acceptance of a removal, but not their send-back
     expect school.release(1).status() == 201
   })
 }
+
+test "a relabelled description waits for a teacher, even if another diagram is added" {
+  with_server(() => {
+    school = School.open([(1, 1)])
+    _ = school.submit(1, [passage("a leaf", "⠁ ⠇⠑⠁⠋", "diagram")])
+    _ = school.review(page: 1, revision: 1, verdict: "send_back")
+    page = school.submit(1, [passage("a leaf", "⠁ ⠇⠑⠁⠋"), passage("a root", "⠁ ⠗⠕⠕⠞", "diagram")])
+    expect page.json_at("diagram_removed") == "true"
+
+    review = `{"revision":2,"passage":2,"verdict":"accept"}`
+    expect school.teacher.post("{school.book}/pages/1/reviews", review).status() == 204
+    _ = school.proofread(1)
+    expect refusal(school.release(1)) == "409 not_cleared"
+    expect school.chapter(1).json_at("obstacles") == `[{"page":1,"holdup":"review_due"}]`
+    _ = school.review_removal(page: 1, revision: 2)
+    expect school.release(1).status() == 201
+  })
+}
+
+test "swapping a description with the same words as text, or rewording it, removes no diagram" {
+  with_server(() => {
+    school = School.open([(1, 1)])
+    (text, diagram) = (passage("a leaf", "⠁ ⠇⠑⠁⠋"), passage("a leaf", "⠁ ⠇⠑⠁⠋", "diagram"))
+    reworded = passage("a green leaf", "⠁ ⠛⠗⠑⠑⠝ ⠇⠑⠁⠋", "diagram")
+    for passages in [[text, diagram], [diagram, text], [reworded, text]] {
+      expect school.submit(1, passages).json_at("diagram_removed") == "false"
+    }
+  })
+}
