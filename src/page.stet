@@ -55,6 +55,27 @@ pub fn Page.diagram_count(self) -> Size {
   @passages.count(passage => passage.transcript.kind is :diagram)
 }
 
+// Whether it has fewer diagrams than it had, or a description has been relabelled as text.
+pub fn Page.has_lost_diagram(self, earlier: Page) -> Bool {
+  // The rules and the routes both tell a removal by this.
+  claim result
+    == (@diagram_count() < earlier.diagram_count()
+      or any wording: Text { @has_relabelled(wording, earlier) })
+
+  @diagram_count() < earlier.diagram_count() or earlier.passages.any(passage => {
+    passage.transcript.kind is :diagram and @has_relabelled(passage.transcript.print, earlier)
+  })
+}
+
+fn Page.has_relabelled(self, wording: Text, earlier: Page) -> Bool {
+  @count_of(:diagram, wording) < earlier.count_of(:diagram, wording)
+    and @count_of(:text, wording) > earlier.count_of(:text, wording)
+}
+
+fn Page.count_of(self, kind: PassageKind, wording: Text) -> Size {
+  @passages.count(it => it.transcript.kind == kind and it.transcript.print == wording)
+}
+
 // An older build's page stays without a list, since one that began now would leave people out.
 pub fn Page.record_transcriber(edit self, transcriber: Text) {
   claim identical(self, Page { ..old self, transcribers: @transcribers })

@@ -47,3 +47,24 @@ test "a passage keeps its rulings in its place, and takes its copies' first send
     }
   }
 }
+
+fn each_short_page() -> List<Drawn> {
+  List.filled_by(each(0..=3), _ => Drawn {
+    kind: each(PassageKind.all),
+    is_reworded: each(false, true),
+  })
+}
+
+test "a page loses a diagram just when it has fewer, or some wording turns from diagram to text" {
+  (stored, sent) = (each_short_page(), each_short_page())
+
+  // These are how many the page gains, of each wording.
+  var diagrams = [0, 0], texts = [0, 0]
+  for (passage, gain) in stored.map(it => (it, -1)) + sent.map(it => (it, 1)) {
+    edit gains = if passage.kind is :diagram { diagrams } else { texts }
+    gains[Int(passage.is_reworded)] += gain
+  }
+
+  expect Page {}.edited(stored).edited(sent).diagram_removed
+    == (diagrams.sum() < 0 or [0, 1].any(at => diagrams[at] < 0 and texts[at] > 0))
+}

@@ -292,7 +292,7 @@ pub fn records_removals(before: State, after: State) -> Bool {
   after.pages.all_changes(before.pages, (_, was, now) => {
     earlier = was else Page {}
     page = now else Page {}
-    if page.diagram_count() < earlier.diagram_count() {
+    if page.has_lost_diagram(earlier) {
       page.diagram_removed and page.removal_review is none
     } else {
       is_outdated =

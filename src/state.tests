@@ -300,6 +300,18 @@ test "a diagram can't be removed unnoticed, or under an earlier acceptance" {
   })
 }
 
+test "a description can't be relabelled unnoticed, behind a new diagram" {
+  broken = broken_rule(signed_off(), "tara", state => {
+    state.add_heading()
+    state.edit_page(it => {
+      it.passages[0].transcript.kind = :diagram
+      it.passages[1].transcript.kind = :text
+    })
+  })
+
+  expect broken == "a page that loses a diagram waits for a teacher"
+}
+
 test "only a teacher of the subject ends the wait for a removal, in their own name" {
   (user, signer) = (each("pranav", "sunita"), each("pranav", "sunita"))
   var before = signed_off()

@@ -83,7 +83,14 @@ fn ModelPage.submit(
 ) -> Bool {
   if @revision > 0 and @passages.map(it => it.sent) == sent { return true }
   if chapter.is_released or (replaces is some(named) and named != @revision) { return false }
-  if sent.count(it => it.is_diagram) < @passages.count(it => it.sent.is_diagram) {
+  is_relabelled = [0, 1].any(first_word => {
+    (diagram, text) =
+      (Sent { first_word, is_diagram: true }, Sent { first_word, is_diagram: false })
+    sent.count(it => it == diagram) < @passages.count(it => it.sent == diagram)
+      and sent.count(it => it == text) > @passages.count(it => it.sent == text)
+  })
+
+  if is_relabelled or sent.count(it => it.is_diagram) < @passages.count(it => it.sent.is_diagram) {
     @has_lost_diagram = true
   }
 
