@@ -33,7 +33,7 @@ None.
 - On a changed page, a passage keeps its decisions if it's unchanged and in the same place. Any other takes the sent-back findings of each identical passage (same kind, print, braille and table) that the page had just before, and the first one's if several had a finding. Acceptances and teachers' reviews don't follow a passage. Naming another table for it is an edit, and drops even a send-back. A chapter that was sent back keeps that verdict until a proofreader gives another.
 - When a table changes, unreleased pages that use it are held until they're rechecked. That gives each a new revision, and keeps the sign-off, the reviews, and the rulings on findings that remain.
 - While a passage is unchanged, a finding that was sent back stays, with its text, ruling and note. If the comparison no longer finds it, it's listed once, after the passage's other findings. Once accepted, it goes at the next comparison that doesn't find it.
-- Any edit that leaves a page with fewer diagrams makes it wait for a teacher. Only their acceptance ends the wait. Any edit of the page drops that, but a recheck, a move or an unchanged resend doesn't. Their send-back lasts through edits, unless one removes another diagram. The chapter lists the page as it does one whose description is waiting or was sent back, as `review_due` or `description_sent_back`.
+- Any edit that leaves a page with fewer diagrams makes it wait for a teacher. So does one that leaves it with fewer diagrams and more text passages that have some one `print`, exactly as sent. Only their acceptance ends the wait. Any edit of the page drops that, but a recheck, a move or an unchanged resend doesn't. Their send-back lasts through edits, unless one removes another diagram. The chapter lists the page as it does one whose description is waiting or was sent back, as `review_due` or `description_sent_back`.
 - A correction is marked on a line of the proof, by anyone who could sign the chapter off just then, and belongs to that line's print page. A page's rule or an empty line can be marked, but not a footer or the padding after the last page. A page has up to 200. Its note has up to 2,000 characters, and can't be blank.
 - A correction starts `open`. Any edit of its page makes it `to_check`, and leaves its latest decision on show. A recheck or an unchanged resend doesn't. From any state, a check that accepts it makes it `closed`, and one that sends it back makes it `open`. Nothing else closes one. Marking and checking change no revision, sign-off, ruling, review or embossed file.
 - A page's report ends with its corrections. A chapter's worklist has each finding that isn't accepted and each correction that isn't closed, by sheet and line, and then in the report's order. It doesn't list what's waiting for a teacher.

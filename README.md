@@ -74,7 +74,7 @@ Everyone who's signed in may use every GET. `…` stands for `/books/:id`. A ref
 
 A `verdict` is `accept` or `send_back`, and may come with a `note`.
 
-Once an edit has left a page with fewer diagrams, its JSON has `diagram_removed` as true, and any teacher's decision in `removal_review`. Any later edit drops an acceptance, so the page waits again. For any other page, a review with no `passage` gets 409 `no_removal`.
+An edit removes a diagram if it leaves the page with fewer, or relabels one, so that fewer diagrams and more text passages have exactly its `print`. Relabelling and rewording a description in the same edit isn't noticed, unless the count of diagrams falls. After a removal, the page's JSON has `diagram_removed` as true, and any teacher's decision in `removal_review`. Any later edit drops an acceptance, so the page waits again. For any other page, a review with no `passage` gets 409 `no_removal`.
 
 ## Corrections
 
@@ -155,9 +155,9 @@ The numbers are those of the rules in NOTES.md.
 - Only tested: That it's listed just once, in what order, and that it has the first one's note if several passages had it.
 
 **8. A lost diagram goes to a teacher**
-- Proved: An edit that lowers a page's count of diagrams marks the page, and drops any earlier decision about a removal. The mark stays, and the page is released only once a teacher of the subject has accepted the removal, in their own name. No edit leaves such an acceptance in place.
-- Only tested: Counting a page's diagrams, and what the reports say.
-- Not checked: Only the count is watched. An edit that removes or relabels one diagram and adds another doesn't start the wait, though the new description needs its own review. Nor is a diagram noticed if it was never submitted as one, or was removed under a build that didn't watch the count.
+- Proved: An edit that lowers a page's count of diagrams, or relabels one as text with the same print, marks the page, and drops any earlier decision about a removal. The mark stays, and the page is released only once a teacher of the subject has accepted the removal, in their own name. No edit leaves such an acceptance in place.
+- Only tested: Counting a page's diagrams and text passages, and what the reports say.
+- Not checked: An edit that deletes a diagram, or both relabels and rewords it, doesn't start the wait if it also adds another, though the new description needs its own review. Nor is a diagram noticed if it was never submitted as one, or was removed under a build that didn't watch for that. An acceptance that an older build kept through an edit stands until the next.
 
 **9. Corrections are closed first**
 - Proved: Every correction on a released page is closed. Only a proofreader closes one, in their own name, and not while they're a transcriber of its chapter. Any edit of its page leaves it to be checked again. So does a move that brings its page together with its closer's work from the other chapter.
