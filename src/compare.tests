@@ -44,6 +44,31 @@ test "a Malayalam chillu that's typed with a joiner isn't taken for another lett
   expect compare(malayalam, he, [sequence("⠁⠧⠝⠈")]) == []
 }
 
+test "a chillu that's typed with a joiner is still one before Malayalam rra" {
+  letters = [
+    ("⠓", "ഹ"),
+    ("⠢", "\u{d46}"),
+    ("⠼", "ൻ"),
+    ("⠝", "ന"),
+    ("⠈", "\u{d4d}"),
+    ("⠻", "റ"),
+    ("⠊", "\u{d3f}"),
+  ]
+  malayalam =
+    Reader(letters.map(((cells, letter)) => Symbol { braille: sequence(cells), print: letter }))
+  (with_chillu, with_nta) = (sequence("⠓⠢⠼⠻⠊"), sequence("⠓⠢⠝⠈⠻⠊"))
+
+  henry = print.words("ഹെന്\u{200d}റി")
+  expect compare(malayalam, henry, [with_chillu]) == []
+  expect compare(malayalam, henry, [with_nta])
+    == [Mismatch { word: 0, problem: :different_word(with_nta, "ഹെന്റി", "ഹെൻറി") }]
+
+  unjoined = print.words("ഹെന്റി")
+  expect compare(malayalam, unjoined, [with_nta]) == []
+  expect compare(malayalam, unjoined, [with_chillu])
+    == [Mismatch { word: 0, problem: :different_word(with_chillu, "ഹെൻറി", "ഹെന്റി") }]
+}
+
 table Word | cells: Str {
   cat      | "⠉⠁⠞"
   dog      | "⠙⠕⠛"
