@@ -19,7 +19,8 @@ table Letter        | spellings: Str {
   malayalam_l       | "ല് ല്\u{200c}"
   malayalam_ll      | "ള് ള്\u{200c}"
   malayalam_k       | "ക് ക്\u{200c}"
-  malayalam_nta     | "ന്റ ന്\u{200d}റ ൻ\u{d4d}റ"
+  malayalam_rra     | "റ"
+  malayalam_nta     | "ന്റ ൻ\u{d4d}റ ന്\u{200d}\u{d4d}റ"
   chillu_nn         | "ൺ ണ്\u{200d}"
   chillu_n          | "ൻ ൻ\u{200d} ന്\u{200d}"
   chillu_rr         | "ർ ര്\u{200d}"
@@ -33,6 +34,15 @@ test "two spellings match only if they're of the same letter" {
   for spelling in letter.spellings.words() {
     for other_spelling in other.spellings.words() {
       expect (words(spelling) == words(other_spelling)) == (letter == other)
+    }
+  }
+}
+
+test "a letter's spellings match whichever letter comes before or after it" {
+  (first, second) = (each(Letter.all), each(Letter.all))
+  for start in first.spellings.words() {
+    for ending in second.spellings.words() {
+      expect words(start + ending) == words(first.typed(0) + second.typed(0))
     }
   }
 }
