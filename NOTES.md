@@ -24,7 +24,7 @@ None.
 - The coordinator answers for the contents, and the touch proofreader for noticing a repeated page, a wrongly blank one or a typed page rule.
 - The service knows a diagram, or a blank page, only because the transcriber says so. A diagram's `print` is its description, and is compared with its braille like any text.
 - The comparison ignores the amount of white space, invisible characters such as joiners, and the different ways of typing one letter that Unicode recognizes. Capitals and punctuation count. A word that's divided between two lines is two words.
-- A joiner counts where it makes another letter: a Malayalam chillu, Bengali khanda ta, or Marathi eyelash ra. A table needs a symbol for each of those that its books use.
+- A joiner counts where it makes another letter: a Malayalam chillu, Bengali khanda ta, or Marathi eyelash ra. That's so for ൻ even before റ. A table needs a symbol for each of those that its books use.
 - A symbol can't span words, and has to stand for some print. Where its table doesn't allow it, its cells count as missing. A table that gives the same cells two meanings in one place is refused.
 - Only six-dot braille is accepted. Anything else is refused as it's submitted.
 - The latest decision about a finding, a description, a removal, a correction or a chapter stands, even if it overrules someone else's. Earlier ones aren't kept.

@@ -120,6 +120,8 @@ A symbol has its `braille` cells and the `print` that they stand for. It may hav
 
 List a capital or number sign together with the cell that follows it. tables/ has samples for uncontracted English and for Hindi. They're incomplete, and no braille reader has checked them.
 
+In Malayalam, U+0D28 U+0D4D U+200D always counts as the chillu ൻ, even before റ. Some people type ന്റ that way, and their print is then read as ൻറ, so the right braille gets a finding and braille that reads ൻറ doesn't. They have to leave out the U+200D. To bring an older build's findings up to date, reorder the table's symbols and recheck the book.
+
 ## What's proved, and what isn't
 
 The numbers are those of the rules in NOTES.md.

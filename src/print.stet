@@ -3,17 +3,16 @@ import unicode
 
 // Letters with a second spelling that Unicode's normal forms don't know. Without its joiner, such a
 // spelling would be another letter.
-const respellings: [(Str, Str); 10] = [
-  ("ന്\u{200d}റ", "ന്റ"),  // Malayalam nta, which comes first since it begins like a chillu
-  ("ൻ\u{d4d}റ", "ന്റ"),
+const respellings: [(Str, Str); 9] = [
   ("ണ്\u{200d}", "ൺ"),  // the Malayalam chillus
   ("ന്\u{200d}", "ൻ"),
   ("ര്\u{200d}", "ർ"),
   ("ല്\u{200d}", "ൽ"),
   ("ള്\u{200d}", "ൾ"),
   ("ക്\u{200d}", "ൿ"),
-  ("ত্\u{200d}", "ৎ"),  // Bengali khanda ta
-  ("र्\u{200d}", "ऱ्"),  // Marathi eyelash ra
+  ("ൻ\u{d4d}റ", "ന്റ"),  // Malayalam nta, once its chillu has been respelled
+  ("ত্\u{200d}", "ৎ"),   // Bengali khanda ta
+  ("र्\u{200d}", "ऱ्"),   // Marathi eyelash ra
 ]
 
 // Indian scripts have several ways to type the same letter, and invisible joiners that mostly just
