@@ -1,73 +1,20 @@
 // Takes the largest book that the limits allow through the built server, and checks that its
-// volumes survive a kill. It's run in an empty folder, with PROGRAM, PORT and URL set.
+// volumes survive a kill.
 import exec
 import json { Json }
-import settings
-import unix
 import web
+import ./served { hire, log_in, plan_book, send, start }
 
 const english_table: Str = embed "../tables/english.json"
-const password = "a long password"
 const page_count = 2_000
 const pages_per_chapter = 500
 
 // The second has room for all but one page of the first.
 const chapters = [(1, 500), (501, 501), (502, 1_000), (1_001, 1_500), (1_501, 2_000)]
 
-data Session is Json { token: Text }
 data Volume { number: Int }
-data Book is Json { id: Text, volumes: List<Volume> }
+data Book is Json { volumes: List<Volume> }
 data Chapter is Json { revision: Int }
-
-// Starts the server, and waits until it says that it's ready.
-fn start() -> exec.Child {
-  program = settings.program("PROGRAM") else panic("PROGRAM isn't set")
-  options = exec.Start {
-    output: :pipe,
-    error: :inherit,
-    env: [
-      exec.Variable { name: "COORDINATOR_NAME", value: "meera" },
-      exec.Variable { name: "COORDINATOR_PASSWORD", value: password },
-    ],
-    overrides: exec.any_environment(),
-  }
-
-  :started(server) = exec.start(program, options) else panic("the server didn't start")
-  if Exec.stream(server, :output)?.next() is none { panic("the server didn't start") }
-  server
-}
-
-fn log_in(name: Str) -> web.Client {
-  url = settings.url("URL") else panic("URL isn't set")
-  var client = web.Client { site: web.site(url) }
-  login = json.object().put("name", name).put("password", password).finish()
-  client.auth = web.bearer_from_secret(client.post_json<Session>("/login", login).token, url)
-  client
-}
-
-fn send(client: web.Client, method: Literal, path: Url, body: Str) -> web.Response {
-  client.request(path, web.Request { method, body: :bytes("application/json", body.bytes) })
-}
-
-fn hire(coordinator: web.Client, name: Str, duty: Str) -> web.Client {
-  person = json.object()
-    .put("name", name)
-    .put("password", password)
-    .object("duties", json.object().put(duty, true))
-  _ = send(coordinator, "POST", "/people", person.finish())
-  log_in(name)
-}
-
-fn plan_book(coordinator: web.Client) -> Text {
-  headings = chapters.map(((first, last)) => {
-    pages = json.object().put("first", first).put("last", last)
-    json.object().put("title", "Cats").object("pages", pages).finish()
-  })
-
-  plan =
-    `{"title":"Cats","subject":"Science","table":"english","chapters":[` + headings.join(",") + "]}"
-  json.decode<Book>(send(coordinator, "POST", "/books", plan).body).id
-}
 
 fn page(print: Str, braille: Str) -> Text {
   passage = json.object().put("kind", "text").put("print", print).put("braille", braille)
@@ -101,7 +48,7 @@ fn main() {
   transcriber = hire(coordinator, "tara", "transcribes")
   proofreader = hire(coordinator, "pranav", "proofreads")
   _ = send(coordinator, "PUT", "/tables/english", english_table)
-  id = plan_book(coordinator)
+  id = plan_book(coordinator, chapters)
 
   check_longest_worklist(transcriber, proofreader, id)
 
@@ -144,9 +91,5 @@ fn main() {
     panic("the volumes don't add up to the book")
   }
 
-  // On Windows, :term is a kill.
-  stopped = exec.stop(server, :term, 10s)
-  if stopped is not :exited(0) and Process.system() is not :windows {
-    panic("the server didn't stop cleanly")
-  }
+  served.stop(server)
 }
