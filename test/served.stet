@@ -10,6 +10,7 @@ const password = "a long password"
 
 data Session is Json { token: Text }
 data Book is Json { id: Text }
+data Rechecked is Json { pages: List<Int> }
 
 // Starts the server, and waits until it says that it's ready.
 pub fn start() -> exec.Child {
@@ -67,4 +68,9 @@ pub fn plan_book(coordinator: web.Client, chapters: [(Int, Int)]) -> Text {
   plan =
     `{"title":"Cats","subject":"Science","table":"english","chapters":[` + headings.join(",") + "]}"
   json.decode<Book>(send(coordinator, "POST", "/books", plan).body).id
+}
+
+pub fn recheck(coordinator: web.Client, id: Str) -> List<Int> {
+  reply = coordinator.request("/books/{id}/recheck", web.Request { method: "POST", timeout: 10m })
+  json.decode<Rechecked>(reply.body).pages
 }
