@@ -42,6 +42,13 @@ fn check_longest_worklist(transcriber: web.Client, proofreader: web.Client, id: 
   if lines != pages_per_chapter * 5_001 + 2 { panic("the worklist isn't whole") }
 }
 
+// Here the time goes on comparing the pages, and not on opening their tables.
+fn check_long_recheck(coordinator: web.Client, id: Str) {
+  table = english_table.replace(`{"symbols": [`, `{"symbols": [{"braille":"⠮","print":"the"},`)
+  _ = send(coordinator, "PUT", "/tables/english", table)
+  if served.recheck(coordinator, id).size != page_count { panic("a page wasn't rechecked") }
+}
+
 fn main() {
   var server = start()
   coordinator = log_in("meera")
@@ -58,11 +65,16 @@ fn main() {
   }
 
   full_page = page("cats ".repeat(2_000), "⠉⠁⠞⠎ ".repeat(2_000))
-  for number in 1..=page_count {
+  for number in pages_per_chapter + 1..=page_count {
     _ = send(transcriber, "PUT", "/books/{id}/pages/{number}", full_page)
   }
 
-  accepted = `{"revision":2,"correction":1,"verdict":"accept"}`
+  check_long_recheck(coordinator, id)
+  for number in 1..=pages_per_chapter {
+    _ = send(transcriber, "PUT", "/books/{id}/pages/{number}", full_page)
+  }
+
+  accepted = `{"revision":3,"correction":1,"verdict":"accept"}`
   _ = send(proofreader, "POST", "/books/{id}/pages/{pages_per_chapter}/checks", accepted)
 
   for number in 1..=chapters.size {
