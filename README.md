@@ -65,7 +65,7 @@ Everyone who's signed in may use every GET. `…` stands for `/books/:id`. A ref
 | `POST …/chapters/:number/proofreading` | proofreader | the chapter's `revision`, `verdict` |
 | `POST …/chapters/:number/corrections` | proofreader | the chapter's `revision`, the proof's `sheet` and `line`, each counted from 1, and a `note` |
 | `POST …/pages/:number/checks` | proofreader | the page's `revision`, `correction`, `verdict` |
-| `POST …/recheck` | coordinator | Compares the unreleased pages again, after a table has changed |
+| `POST …/recheck` | coordinator | Compares the unreleased pages again, after a table has changed, and lists them in `pages`. A large book can take minutes, and other requests are answered meanwhile |
 | `POST …/releases` | coordinator | `through_chapter` |
 | `GET /people`, `/tables`, `/tables/:name`, `/books`, `…`, `…/chapters/:number`, `…/pages/:number` | | JSON. `/books` takes `limit`, and its reply's `next` as `from` |
 | `GET …/report`, `…/chapters/:number/report`, `…/pages/:number/report` | | Plain text to listen to. A page's has its findings and then its corrections, and says on its second line if it needs a recheck |

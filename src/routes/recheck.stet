@@ -7,7 +7,9 @@ import ../clearance
 import ../state { database, State }
 
 pub fn add_routes(edit router: http.Router<Text>) {
-  router.with(http.Options { time_limit: 10m }, group => {
+  // A request may use 40 times its `cpu` in all. That has to cover 2,000 pages, each of which had
+  // up to a second when it was submitted. Other requests get their turns meanwhile.
+  router.with(http.Options { time_limit: 1h, cpu: 60s }, group => {
     group.write("POST /books/:id/recheck", recheck)
   })
 }
