@@ -142,6 +142,16 @@ pub spec fn Passage.has_send_back(self, mismatch: Mismatch) -> Bool {
   }
 }
 
+// Its twins are the passages that say just what it does.
+pub spec fn Passage.has_twins_send_backs(self, earlier: Page) -> Bool {
+  opaque
+  every twin in earlier.passages {
+    twin.transcript != @transcript or every finding in twin.findings {
+      finding.ruling?.verdict != :send_back or @has_send_back(finding.mismatch)
+    }
+  }
+}
+
 // Its findings begin with all that the comparison found. Any others were sent back.
 spec fn Passage.is_compared_by(self, open: OpenTable) -> Bool {
   (printed, brailled) = (print.words(@transcript.print), @transcript.braille.words())
@@ -187,7 +197,7 @@ spec fn Passage.inherits_from(self, earlier: Page, at: Int) -> Bool {
   } else {
     sent_back = earlier.send_backs_of(@transcript)
     @review is none
-      and (every finding in sent_back { @has_send_back(finding.mismatch) })
+      and @has_twins_send_backs(earlier)
       and every finding in @findings { finding.ruling is none or sent_back.has(finding) }
   }
 }
@@ -219,8 +229,8 @@ fn compare_passage(transcript: Transcript, open: OpenTable, earlier: Page, at: I
   Passage { transcript, table_version: open.version, findings, review }
 }
 
-// The findings that were sent back on the transcript's twins, which are the passages that say just
-// what it does. One that several of them have is the first one's.
+// The findings that were sent back on passages with this transcript. One that several of them have
+// is the first one's.
 pub fn Page.send_backs_of(self, transcript: Transcript) -> List<Finding> {
   claim every finding in result {
     finding.ruling?.verdict == :send_back

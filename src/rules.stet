@@ -260,11 +260,7 @@ proof fn twins_need_places(now: [Passage], was: [Passage], moved: Passage, left:
 }
 
 fn has_taken_send_backs(passage: Passage, earlier: Page) -> Bool {
-  claim result == every twin in earlier.passages {
-    twin.transcript != passage.transcript or every finding in twin.findings {
-      not finding.is_sent_back() or passage.has_send_back(finding.mismatch)
-    }
-  }
+  claim result == passage.has_twins_send_backs(earlier)
 
   taken = Set.of(passage.findings.filter(it => it.is_sent_back()).map(it => it.mismatch))
   earlier.passages.all(twin => {
