@@ -270,6 +270,19 @@ test "a correction stays closed if its closer's own page stays in the other chap
   })
 }
 
+test "pages that move together don't reopen each other's corrections" {
+  with_server(() => {
+    school = School.open([(1, 1), (2, 4)])
+    for page in 2..=4 { _ = school.submit(page, [passage("a", "⠁")]) }
+    asha = with_both_duties(school, "asha")
+    _ = asha.mark(sheet: 1, line: 2, chapter: 2)
+    _ = asha.check_correction(page: 2, revision: 1)
+    expect asha.submit(3, []).status() == 200
+    expect school.move_start(chapter: 2, page: 4).status() == 200
+    expect school.page(2).text_at("corrections.0.state") == "closed"
+  })
+}
+
 test "a page keeps its rulings and reviews, even one by a transcriber of its new chapter" {
   with_server(() => {
     school = three_chapters()

@@ -103,6 +103,17 @@ test "a finding that was sent back follows its passage when a heading is added o
   })
 }
 
+test "a send-back that several copies had is listed once, though it's no longer found" {
+  with_server(() => {
+    school = rechecked_after("send_back")
+    (heading, cat) = (passage("pets", "⠏⠑⠞⠎"), passage("the cat", "⠮ ⠉⠁⠞"))
+    first = school.submit(1, [heading, cat, cat]).json_at("passages.1.findings")
+    ruled = school.rule(page: 1, revision: 3, verdict: "send_back", note: "Spell it", in_passage: 3)
+    expect ruled.status() == 204
+    expect school.submit(1, [cat]).json_at("passages.0.findings") == first
+  })
+}
+
 test "correcting the braille ends a finding that was sent back" {
   with_server(() => {
     school = rechecked_after("send_back")
