@@ -146,7 +146,7 @@ The numbers are those of the rules in NOTES.md.
 - Not checked: That an edit corrects what was sent back. Any edit to a passage drops its decisions, even a send-back. The chapter then has to be signed off again.
 
 **5. Pupils get what was checked**
-- Proved: A passage that changes loses its decisions, and a ruling never moves to another finding. Changing a page's text gives the page and its chapter new revisions, and new findings give the page one. A move gives both of its chapters new revisions, and undoes their sign-offs. A released page never changes, and nor does anything else that its volume is laid out from.
+- Proved: A passage that changes loses its decisions, and a ruling never moves to a different finding. Only a send-back follows a passage to another place, or to a copy of it. Changing a page's text gives the page and its chapter new revisions, and new findings give the page one. A move gives both of its chapters new revisions, and undoes their sign-offs. A released page never changes, and nor does anything else that its volume is laid out from.
 - Only tested: That the routes refuse a decision about an old revision, or a submission that names one. The functions that record a decision are proved to, but a new route could go round those. All 64 cells are checked against Braille ASCII, as glibc has it. No file has been tried on an embosser.
 
 **6. Findings are speakable**
@@ -155,6 +155,7 @@ The numbers are those of the rules in NOTES.md.
 **7. A send-back outlasts a change of table or of place**
 - Proved: While a passage is unchanged and in its place, a finding that was sent back stays until a proofreader rules on it again. Any other passage of an edited page has each send-back of the identical passages that the page had. So if a passage changes place, and the page has as many copies of it as before, one of them has the send-back. By rule 4, it holds the chapter until a proofreader accepts it.
 - Only tested: That it's listed just once, in what order, and that it has the first one's note if several passages had it.
+- Not checked: A passage loses its send-backs if it goes to another page, or is taken out and put back by a later edit.
 
 **8. A lost diagram goes to a teacher**
 - Proved: An edit that lowers a page's count of diagrams, or relabels one as text with the same print, marks the page, and drops any earlier decision about a removal. The mark stays, and the page is released only once a teacher of the subject has accepted the removal, in their own name. No edit leaves such an acceptance in place.
@@ -180,7 +181,7 @@ The numbers are those of the rules in NOTES.md.
 
 **For every rule**
 - Signing in, reading a request and sending its reply are only tested. So it isn't proved that the text, `kind` or `verdict` that's saved is the one that was sent, that it goes to the chapter, page, finding or correction that was named, or that a reply has the file that was asked for.
-- That fair requests succeed is only tested, against a plain model of the whole workflow. Who may call each route, which coordinator may manage which, races, crashes and a book of the largest size are tested too.
+- That fair requests succeed is only tested, against a plain model of the whole workflow. Who may call each route, which coordinator may manage which, races, crashes and a book of the largest size are tested too, as is rechecking one while others work.
 - A ruling stands, and a correction stays closed, if the person who decided it goes on to edit another page of the chapter. A ruling also stands if a move makes them a transcriber of its chapter. Someone else still has to sign the chapter off.
 - What's proved of stored data holds for every route, including any that's added later. Moves are the exception. Rules 11 and 12, and a move's new revisions and reopened corrections, are proved of the function that makes a move, which a new route could go round.
 - The proofs trust the store to give back what it was given, and say nothing of a request that panics.

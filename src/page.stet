@@ -26,8 +26,8 @@ pub data Passage {
   review: Decision?,
 }
 
-// A page that's blank in print has no passages. `diagram_removed` is whether an edit has ever lost
-// it a diagram, and `removal_review` is a teacher's decision about the latest that did.
+// A page that's blank in print has no passages. `diagram_removed` is whether an edit has ever
+// removed a diagram, and `removal_review` is a teacher's decision about the latest that did.
 // `transcribers` is everyone who has ever changed it, or none if an older build first saved it.
 pub data Page {
   revision: Int = 0,
@@ -98,8 +98,8 @@ pub spec fn Page.braille_lines(self) -> [List<Cell>] {
 
 // Returns the page that these transcripts make, once they've been compared with their print. A
 // passage that says just what it did keeps its decisions if it's in the same place, and only its
-// send-backs if it isn't. A page that loses a diagram waits for a teacher. Any edit
-// drops their acceptance of that, and leaves each of the page's corrections to be checked.
+// send-backs if it isn't. A page that loses a diagram waits for a teacher. Any edit drops their
+// acceptance of that, and leaves each of the page's corrections to be checked.
 pub fn Page.compared(self, transcripts: [Transcript], tables: Map<Text, OpenTable>) -> Page {
   claim result.revision > @revision
   claim result.passages.size == transcripts.size

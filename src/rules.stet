@@ -2,11 +2,11 @@
 // whichever route made it. The routes refuse first, with a better message.
 import ./book { Book, Chapter }
 import ./clearance
+import ./compare { Mismatch }
 import ./correction { Correction }
 import ./decision { Decision }
 import ./page { Finding, Page, Passage }
 import ./state { State }
-import ./compare { Mismatch }
 
 pub fn keeps_released_work(before: State, after: State) -> Bool {
   keeps_pages = after.pages.all_changes(before.pages, ((id, number), _, _) => {
