@@ -48,7 +48,7 @@ I found nothing serious, and one slight bug.
 1. **A correction can have a blank note.** Mark a line with a `note` of just U+200E, a direction mark, or U+00AD, a soft hyphen. It should get 400, as a space or U+200B does, since NOTES.md says that the note can't be blank. It got 201 and held up the chapter, and the worklist said "Correction 1, passage 1, braille word 1: Blank. It is waiting for a transcriber."
 
 ### For the owner to decide
-I saw each of these happen. README.md or NOTES.md allows them, but they could hurt. The worst come first.
+I saw each of these happen. README.md or NOTES.md allows them, but they could hurt. The worst come first. The owner has since decided them: 1 and 2 have been mended, and the rest stay as they are.
 1. **Adding a passage drops the send-backs below it.** A reader sent ⠮ back with "Class 1 has not met this", and it stayed after ⠮ was added to the table. The transcriber then put a heading above that passage, and left the passage alone. The finding and its note vanished, and after a sign-off the same braille was released. Should an unchanged passage keep its send-backs when its place changes?
 2. **A description that a teacher sent back can still go out as text.** One edit relabelled it as `text` and added another diagram, so the count didn't fall. The teacher was asked only about the new one, and both were released. Should relabelling always go to a teacher?
 3. **A chapter's send-back doesn't follow its page.** Chapter 2 was sent back with "Page 3 is wrong", and a move then gave page 3 to chapter 1. The note stayed with chapter 2, and chapter 1's report and worklist said nothing of it. Chapter 1 was signed off and released, with page 3 as it was. Should the chapter that gains the page show the note too?
@@ -70,13 +70,13 @@ I read the code, and ran the built server. I looked mostly at rechecks, correcti
 There was no screen reader or embosser to try. The second review's blank note hasn't been fixed yet.
 
 ### Bugs, worst first
-I found nothing that loses data or releases a chapter against the rules, and two slight bugs.
+I found nothing that loses data or releases a chapter against the rules, and two slight bugs. The first has since been fixed.
 
 1. **A long recheck fails with 500.** Make a book of 2,000 pages, each with the passage "cat" three times, under three tables of 10,000 symbols. Reorder one table's symbols, and send `POST …/recheck`. It should answer 200 with all 2,000 pages, since the book is within the limits in NOTES.md. After 18 seconds it answered 500 `unsure`, with "this needs more CPU time than a request's limit of 250 ms", and 609 pages were still out of date. The sample tables are enough, too: give each page 2,300 Hindi words, and replace the Hindi table's symbols with the English ones. I saw it nine times, always after 12 to 18 seconds, so a slower machine may meet it with a smaller book. The remaining pages stayed held, and a second recheck finished them, but README.md doesn't say to ask again.
 2. **A new table's name is refused as "not found".** Send `PUT /tables/Tamil` with good symbols, or use `hindi_2` or a name in Devanagari. It should save the table, or say what a name may have, since neither README.md nor NOTES.md gives a rule. It answered 404 with "name: it wasn't found", which tells a coordinator who is adding a table only that it isn't there.
 
 ### For the owner to decide
-I saw each of these happen. README.md or NOTES.md allows them, or doesn't say, but they could hurt. The worst come first.
+I saw each of these happen. README.md or NOTES.md allows them, or doesn't say, but they could hurt. The worst come first. The owner has since decided them: 1 and 4 have been mended, and the rest stay as they are.
 1. **A description can be rewritten after its teacher has accepted it as text.** "a leaf has veins" was relabelled from `diagram` to `text`, and the teacher accepted that with "The wording is right". The transcriber then changed it to "a leaf has legs". After a sign-off it was released, and the page's report still gave the teacher's acceptance and note. Rule 5 says that a decision counts only for the text that was read. Should a later edit send the removal back to the teacher?
 2. **A teacher can't learn which diagram was removed.** The report says only "A diagram has been removed from this page", and the page's JSON no longer has the description. Should the service keep it until they decide?
 3. **A shut-out account's decisions still clear a chapter.** README.md tells a new coordinator to disable any account that nobody recognizes. One such account had accepted a finding and signed off the chapter. After it was disabled, the chapter was still "cleared for release", with no warning, and was released. Should the report say so, or the chapter wait?
