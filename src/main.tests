@@ -1,8 +1,8 @@
-// Tests of the whole server. Each finds every route by itself.
+// Tests of the whole server. Those that use `set_up_school` find every route by themselves.
 import json
 import server/access_test { Customer }
 import server/request_search
-import server/scenarios
+import server/scenarios { anonymous }
 import ./duties { Duties }
 import ./school { headings, hire, page_replacing, passage, School, with_server }
 
@@ -70,4 +70,8 @@ test "each route refuses strangers, and people without the duty" with scenarios 
 test "no sequence of requests breaks a rule" (seed: request_search.Seed) with scenarios {
   set_time_limit(120s)
   request_search.run(with_server, seed, set_up_school)
+}
+
+test "the health check needs no token" with scenarios {
+  with_server(() => { expect anonymous().get("/healthz").status() == 200 })
 }

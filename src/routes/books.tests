@@ -1,5 +1,5 @@
 import server/scenarios
-import ../school { headings, new_book, School, with_server }
+import ../school { headings, new_book, passage, refusal, School, with_server }
 
 with scenarios
 
@@ -10,6 +10,22 @@ test "a coordinator plans a book, and the staff can find it" {
     expect school.transcriber.get(school.book).json_at("chapters.1.pages") == `{"first":7,"last":7}`
     expect school.transcriber.post("/books", new_book([(1, 1)])).status() == 403
     expect school.transcriber.get("/books/other").status() == 404
+  })
+}
+
+test "books are listed up to 200 at a time, and `next` leads on to the rest" {
+  with_server(() => {
+    meera = School.open([(1, 1)]).coordinator
+    for _ in 0..2 { _ = meera.post("/books", new_book([(1, 1)])) }
+    whole = meera.get("/books?limit=200")
+    expect whole.status() == 200 and whole.int_at("books.size") == 3
+
+    first = meera.get("/books?limit=2")
+    expect first.json_at("books") == "[{whole.json_at("books.0")},{whole.json_at("books.1")}]"
+    rest = meera.get("/books?limit=2&from={first.text_at("next")}")
+    expect rest.json_at("books") == "[{whole.json_at("books.2")}]"
+    expect not rest.contains(`"next"`)
+    for limit in [0, 201] { expect meera.get("/books?limit={limit}").status() == 400 }
   })
 }
 
@@ -39,6 +55,21 @@ test "the contents can be corrected around the chapters that have been begun" {
     expect send_contents(school, [(2, 2), (4, 9)]).text_at("error") == "bad_contents"
     expect send_contents(school, [(1, 1), (2, 2), (3, 5), (6, 12)]).status() == 200
     expect school.chapter(2).json_at("is_cleared") == "true"
+  })
+}
+
+test "the end of a last chapter that has been begun is changed by way of a spare chapter" {
+  with_server(() => {
+    school = School.open([(1, 4)])
+    _ = school.submit(1, [passage("a", "⠁")])
+    expect refusal(send_contents(school, [(1, 6)])) == "409 chapter_begun"
+    expect send_contents(school, [(1, 4), (5, 7)]).status() == 200
+    expect school.move_start(chapter: 2, page: 7).status() == 200
+
+    book = send_contents(school, [(1, 6)])
+    expect book.status() == 200 and book.int_at("chapters.size") == 1
+    expect book.json_at("chapters.0.pages") == `{"first":1,"last":6}`
+    expect school.page(1).int_at("revision") == 1
   })
 }
 

@@ -80,6 +80,20 @@ test "each copy of a passage takes its send-backs to a new place, but not its ac
   })
 }
 
+test "a passage that's taken out, and put back by a later edit, has lost its send-back" {
+  with_server(() => {
+    school = School.open([(1, 1)])
+    cat = passage("cat", "⠉⠕⠞")
+    _ = school.submit(1, [cat])
+    expect school.rule(page: 1, revision: 1, verdict: "send_back").status() == 204
+    _ = school.submit(1, [])
+
+    page = school.submit(1, [cat])
+    expect page.int_at("passages.0.findings.size") == 1 and not page.contains(`"ruling"`)
+    expect school.chapter(1).json_at("obstacles") == `[{"page":1,"holdup":"ruling_due"}]`
+  })
+}
+
 test "a braille reader who moves a passage doesn't lift their own send-back" {
   with_server(() => {
     opened = School.open([(1, 1)])

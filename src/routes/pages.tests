@@ -3,7 +3,7 @@ import server/scenarios
 import ../duties { Duties }
 import ../layout { Format }
 import ../samples { hindi_table }
-import ../school { hire, new_page, page_replacing, passage, School, with_server }
+import ../school { hire, new_page, page_replacing, passage, refusal, School, with_server }
 
 with scenarios
 
@@ -49,6 +49,20 @@ test "a page has to be in the book, in braille, of a page's size, and from a tra
   })
 }
 
+test "a page can have 200 passages and 20,000 print characters, and no more" {
+  with_server(() => {
+    school = School.open([(1, 1)])
+    expect school.submit(1, List.filled(200, passage("a", "⠁"))).status() == 200
+    expect school.submit(1, List.filled(201, passage("a", "⠁"))).status() == 400
+    expect school.submit(1, [passage("a" + " ".repeat(19_999), "⠁")]).status() == 200
+    expect school.submit(1, [passage("a" + " ".repeat(20_000), "⠁")]).status() == 400
+
+    page = school.page(1)
+    expect page.int_at("revision") == 2 and page.int_at("passages.size") == 1
+    expect page.json_at("passages.0.findings") == "[]"
+  })
+}
+
 test "a number that's wider than a line is refused, and one that fills it is taken" {
   with_server(() => {
     school = School.open_in_format([(1, 1)], Format { cells_per_line: 20 })
@@ -85,6 +99,18 @@ test "a transcriber who names the revision that they replace can't overwrite a l
     expect school.page(1).text_at("passages.0.print") == "cat"
     expect school.chapter(1).int_at("transcribers.size") == 1
     expect second.put(path, page_replacing(1, [dog])).int_at("revision") == 2
+  })
+}
+
+test "a submission's null revision counts as none" {
+  with_server(() => {
+    school = School.open([(1, 1)])
+    (path, dog) = ("{school.book}/pages/1", passage("dog", "⠙⠕⠛"))
+    _ = school.submit(1, [passage("cat", "⠉⠁⠞")])
+    expect refusal(school.transcriber.put(path, page_replacing(0, [dog]))) == "409 changed"
+    expect school.transcriber.put(path, `{"revision":null,"passages":[` + dog + "]}").status()
+      == 200
+    expect school.page(1).int_at("revision") == 2
   })
 }
 

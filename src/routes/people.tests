@@ -1,5 +1,5 @@
 import server/scenarios { anonymous, start }
-import ../school { hire, id_of, log_in, new_person, with_server }
+import ../school { hire, id_of, log_in, new_person, passage, School, with_server }
 
 with scenarios
 
@@ -36,6 +36,21 @@ test "someone who has left is shut out, and keeps their id if they come back" {
     expect tara.get("/people").status() == 401
     expect meera.put("/people/{id}/access", `{"is_active":true}`).status() == 204
     expect id_of(log_in("tara"), "tara") == id
+  })
+}
+
+test "a disabled account's decisions still count" {
+  with_server(() => {
+    school = School.open([(1, 1)])
+    _ = school.submit(1, [passage("cat", "⠉⠕⠞")])
+    expect school.rule(page: 1, revision: 1).status() == 204
+    expect school.proofread(1).status() == 204
+    id = id_of(school.coordinator, "our-proofreader")
+    expect school.coordinator.put("/people/{id}/access", `{"is_active":false}`).status() == 204
+
+    expect school.release(1).status() == 201
+    expect school.teacher.get("{school.book}/report").body.lines().last_items(2)
+      == ["Volume 1 has print page 1, on 1 sheet.", "Every print page is in a volume."]
   })
 }
 

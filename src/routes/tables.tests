@@ -20,6 +20,24 @@ test "a table's version goes up when its symbols change" {
   })
 }
 
+test "a table's name has up to 64 small letters, digits and hyphens" {
+  with_server(() => {
+    meera = log_in("meera")
+    allowed: List<Text> = ["a".repeat(64), "tamil-2"]
+    refused: List<Text> = ["Tamil", "hindi_2", "a".repeat(65)]
+    for name in allowed {
+      expect meera.put("/tables/{name}", english_table).status() == 200
+    }
+
+    for name in refused {
+      expect meera.put("/tables/{name}", english_table).status() == 404
+    }
+
+    listing = json.parse(meera.get("/tables").body)
+    expect listing.at("tables").items().map(it => it.at("name").text()) == allowed
+  })
+}
+
 test "a table is refused if it's ambiguous, or has a symbol that reads as nothing" {
   with_server(() => {
     meera = log_in("meera")
