@@ -96,6 +96,20 @@ test "a page can't be edited under a sign-off, or in someone else's name" {
   })
 }
 
+test "a new page is an edit, even if it's blank" {
+  var before = State {}
+  before.duties.put("tara", Duties { transcribes: true, teaches: ["Science"] })
+  before.books.put("book", planned_book())
+  page = Page { revision: 1, transcribers: ["tara"] }
+  expect broken_rule(before, "tara", state => state.pages.put(("book", 1), page))
+    == "an edit names its transcriber, and undoes the sign-off"
+
+  expect "an edit leaves no acceptance of a removal" == broken_rule(before, "tara", state => {
+    state.pages.put(("book", 1), Page { ..page, removal_review: accepted_by("tara") })
+    state.edit_book(it => it.record_edit(1, "tara"))
+  })
+}
+
 test "a chapter's transcribers can't be wiped" {
   expect broken_rule(signed_off(), "meera", state => state.books.put("book", planned_book()))
     == "a chapter never forgets a transcriber"

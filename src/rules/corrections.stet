@@ -13,8 +13,7 @@ pub fn keeps_marks(before: State, after: State) -> Bool {
 pub fn edits_need_checks(before: State, after: State) -> Bool {
   after.pages.all_changes(before.pages, (_, was, now) => {
     page = now else return true
-    (was else Page {}).transcripts() == page.transcripts()
-      or page.corrections.all(correction => correction.state is :to_check)
+    not is_edit(was, page) or page.corrections.all(correction => correction.state is :to_check)
   })
 }
 
@@ -30,7 +29,7 @@ pub fn has_true_corrections(before: State, after: State, user_id: Text) -> Bool 
       return true
     }
 
-    is_edited = earlier.transcripts() != page.transcripts()
+    is_edited = is_edit(was, page)
     is_independent = own_chapter is some(chapter) and not chapter.transcribers.has(user_id)
 
     every at, correction in page.corrections {

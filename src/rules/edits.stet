@@ -3,7 +3,7 @@ part of rules
 
 pub fn records_edits(before: State, after: State, user_id: Text) -> Bool {
   after.pages.all_changes(before.pages, ((id, number), was, now) => {
-    if was.map(page => page.transcripts()) == now.map(page => page.transcripts()) { return true }
+    if now is some(page) and not is_edit(was, page) { return true }
     if not before.duties_of(user_id).transcribes { return false }
     after.books.get(id) is some(book) and book.chapters.any(chapter => {
       chapter.pages.has(number)
@@ -18,7 +18,7 @@ pub fn raises_revisions(before: State, after: State) -> Bool {
   after.pages.all_changes(before.pages, ((id, number), was, now) => {
     earlier = was else return true
     page = now else return false
-    if page.transcripts() != earlier.transcripts() {
+    if is_edit(was, page) {
       return page.revision > earlier.revision
         and chapter_with(before, id, number) is some(earlier_chapter)
         and chapter_with(after, id, number) is some(chapter)
@@ -45,7 +45,7 @@ fn has_same_findings(earlier: Page, page: Page) -> Bool {
 pub fn new_words_fit(before: State, after: State) -> Bool {
   after.pages.all_changes(before.pages, ((id, _), was, now) => {
     page = now else return true
-    if was is some(earlier) and earlier.transcripts() == page.transcripts() { return true }
+    if not is_edit(was, page) { return true }
     after.books.get(id) is some(book) and page.passages.all(passage => {
       passage.transcript.braille.words().all(word => word.cells.size <= book.format.cells_per_line)
     })

@@ -10,8 +10,7 @@ pub fn records_removals(before: State, after: State) -> Bool {
     if page.has_lost_diagram(earlier) {
       page.diagram_removed and page.removal_review is none
     } else {
-      is_outdated =
-        earlier.removal_review?.verdict == :accept and earlier.transcripts() != page.transcripts()
+      is_outdated = earlier.removal_review?.verdict == :accept and is_edit(was, page)
       page.diagram_removed == earlier.diagram_removed
         and (page.removal_review is not none or earlier.removal_review is none or is_outdated)
     }
@@ -22,7 +21,6 @@ pub fn records_removals(before: State, after: State) -> Bool {
 pub fn edits_need_removal_reviews(before: State, after: State) -> Bool {
   after.pages.all_changes(before.pages, (_, was, now) => {
     page = now else return true
-    page.removal_review?.verdict != :accept
-      or (was else Page {}).transcripts() == page.transcripts()
+    page.removal_review?.verdict != :accept or not is_edit(was, page)
   })
 }

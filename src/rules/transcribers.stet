@@ -60,6 +60,6 @@ pub fn pages_know_transcribers(before: State, after: State, user_id: Text) -> Bo
     earlier = was else return ids.has(user_id)
     earlier.transcribers is some(earlier_ids)
       and earlier_ids.all(id => ids.has(id))
-      and (page.transcripts() == earlier.transcripts() or ids.has(user_id))
+      and (not is_edit(was, page) or ids.has(user_id))
   })
 }
