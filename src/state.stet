@@ -148,13 +148,13 @@ pub State is saved_state.Stored {
 
     kept_proofreaders = tx.keeps_rule(
       "a touch proofreader signs for themselves",
-      book_rules.has_true_proofreaders(before, after, tx.user_id),
+      book_rules.only_proofreaders_sign(before, after, tx.user_id),
     )
     proved require kept_proofreaders
 
     kept_decisions = tx.keeps_rule(
       "rulings come from braille readers, and reviews from the subject's teachers",
-      book_rules.has_true_decisions(before, after, tx.user_id),
+      book_rules.only_proofreaders_rule_and_teachers_review(before, after, tx.user_id),
     )
     proved require kept_decisions
 
@@ -166,7 +166,7 @@ pub State is saved_state.Stored {
 
     kept_send_backs = tx.keeps_rule(
       "a finding that was sent back stays until it's accepted or corrected",
-      book_rules.keeps_send_backs(before, after),
+      book_rules.no_page_loses_send_backs(before, after),
     )
     proved require kept_send_backs
 
@@ -202,7 +202,7 @@ pub State is saved_state.Stored {
 
     kept_corrections = tx.keeps_rule(
       "corrections are marked and checked by a proofreader who didn't transcribe the chapter",
-      book_rules.has_true_corrections(before, after, tx.user_id),
+      book_rules.only_independent_proofreaders_mark_and_check(before, after, tx.user_id),
     )
     proved require kept_corrections
 

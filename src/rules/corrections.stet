@@ -17,7 +17,11 @@ pub fn edits_need_checks(before: State, after: State) -> Bool {
   })
 }
 
-pub fn has_true_corrections(before: State, after: State, user_id: Text) -> Bool {
+pub fn only_independent_proofreaders_mark_and_check(
+  before: State,
+  after: State,
+  user_id: Text,
+) -> Bool {
   is_proofreader = before.duties_of(user_id).proofreads
   after.pages.all_changes(before.pages, ((id, number), was, now) => {
     page = now else return true

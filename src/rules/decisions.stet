@@ -1,7 +1,8 @@
 // Who may sign a chapter off, rule on a finding, or review a description or a removal.
 part of rules
 
-pub fn has_true_proofreaders(before: State, after: State, user_id: Text) -> Bool {
+// A new verdict on a chapter is in the caller's own name, and they have the duty.
+pub fn only_proofreaders_sign(before: State, after: State, user_id: Text) -> Bool {
   is_proofreader = before.duties_of(user_id).proofreads
   after.books.all_changes(before.books, (_, was, now) => {
     book = now else return true
@@ -23,17 +24,22 @@ fn had_verdict(earlier_book: Book, at: Int, chapter: Chapter) -> Bool {
       and moved.proofreading == chapter.proofreading)
 }
 
-pub fn has_true_decisions(before: State, after: State, user_id: Text) -> Bool {
+// Each new ruling or review is in the caller's own name, and they have the duty that it needs.
+pub fn only_proofreaders_rule_and_teachers_review(
+  before: State,
+  after: State,
+  user_id: Text,
+) -> Bool {
   duties = before.duties_of(user_id)
   after.pages.all_changes(before.pages, ((id, _), was, now) => {
     page = now else return true
     is_teacher = before.books.get(id) is some(book) and duties.is_teacher_of(book.subject)
     earlier = was else Page {}
-    has_true_removal_review = page.removal_review is none
+    is_removal_review_allowed = page.removal_review is none
       or page.removal_review == earlier.removal_review
       or (is_teacher and page.removal_review?.by == user_id)
 
-    has_true_removal_review and every at, passage in page.passages {
+    is_removal_review_allowed and every at, passage in page.passages {
       (not has_new_review(passage, earlier.passages.get(at))
           or (is_teacher and passage.review?.by == user_id))
         and new_rulings(passage, earlier, at)

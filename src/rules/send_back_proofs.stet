@@ -9,7 +9,7 @@ pub proof fn other_passages_lift_no_send_back(
   at: Int,
   mismatch: Mismatch,
 ) {
-  require has_kept_send_backs(page, earlier)
+  require no_passage_loses_send_backs(page, earlier)
   claim if earlier.passages.get(at) is some(moved)
       and moved.has_send_back(mismatch)
       and page.passages.get(at)?.transcript != moved.transcript

@@ -3,25 +3,26 @@ part of rules
 
 // While a passage is unchanged, only another ruling ends one that sent it back, wherever on its
 // page the passage goes.
-pub fn keeps_send_backs(before: State, after: State) -> Bool {
+pub fn no_page_loses_send_backs(before: State, after: State) -> Bool {
   after.pages.all_changes(before.pages, (_, was, now) => {
     earlier = was else return true
     page = now else return false
-    has_kept_send_backs(page, earlier)
+    no_passage_loses_send_backs(page, earlier)
   })
 }
 
-fn has_kept_send_backs(page: Page, earlier: Page) -> Bool {
+fn no_passage_loses_send_backs(page: Page, earlier: Page) -> Bool {
   every at, passage in page.passages {
     if earlier.passages.get(at) is some(same) and same.transcript == passage.transcript {
-      has_rulings_on_send_backs(passage, same)
+      own_send_backs_are_still_ruled(passage, same)
     } else {
-      has_taken_send_backs(passage, earlier)
+      inherits_twins_send_backs(passage, earlier)
     }
   }
 }
 
-fn has_rulings_on_send_backs(passage: Passage, earlier: Passage) -> Bool {
+// A proofreader may since have accepted one, so any ruling will do.
+fn own_send_backs_are_still_ruled(passage: Passage, earlier: Passage) -> Bool {
   claim result == every sent_back in earlier.findings {
     sent_back.ruling?.verdict != :send_back or any finding in passage.findings {
       finding.mismatch == sent_back.mismatch and finding.ruling is not none
@@ -34,7 +35,7 @@ fn has_rulings_on_send_backs(passage: Passage, earlier: Passage) -> Bool {
   )
 }
 
-fn has_taken_send_backs(passage: Passage, earlier: Page) -> Bool {
+fn inherits_twins_send_backs(passage: Passage, earlier: Page) -> Bool {
   claim result == passage.has_twins_send_backs(earlier)
 
   taken = Set.of(passage.findings.filter(it => it.is_sent_back()).map(it => it.mismatch))
