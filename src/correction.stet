@@ -20,6 +20,9 @@ pub fn Correction.checked(self, decision: Decision) -> Correction {
   Correction { ..self, state, decision }
 }
 
+// It has to be checked again, though its latest decision stays on show.
+pub fn Correction.reopened(self) -> Correction { Correction { ..self, state: :to_check } }
+
 pub fn Correction.was_closed_by(self, people: [Text]) -> Bool {
   @state is :closed and @decision is some(latest) and people.has(latest.by)
 }

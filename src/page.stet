@@ -98,8 +98,7 @@ pub spec fn Page.braille_lines(self) -> [List<Cell>] {
 
 // Returns the page that these transcripts make, once they've been compared with their print. A
 // passage that says just what it did keeps its decisions if it's in the same place, and only its
-// send-backs if it isn't. A page that loses a diagram waits for a teacher. Any edit drops their
-// acceptance of that, and leaves each of the page's corrections to be checked.
+// send-backs if it isn't. That's all that a recheck does, and editing.stet has the rest of an edit.
 pub fn Page.compared(self, transcripts: [Transcript], tables: Map<Text, OpenTable>) -> Page {
   claim result.revision > @revision
   claim result.passages.size == transcripts.size
@@ -110,10 +109,7 @@ pub fn Page.compared(self, transcripts: [Transcript], tables: Map<Text, OpenTabl
       and passage.inherits_from(self, at)
   }
 
-  claim result.corrections.map(it => it.mark) == @corrections.map(it => it.mark)
-  claim if transcripts != @transcripts() {
-    result.corrections == @corrections.map(it => Correction { ..it, state: :to_check })
-  }
+  claim result == Page { ..self, revision: result.revision, passages: result.passages }
 
   var passages = List<Passage>()
   for at, transcript in transcripts {
@@ -121,17 +117,7 @@ pub fn Page.compared(self, transcripts: [Transcript], tables: Map<Text, OpenTabl
     passages.push(compare_passage(transcript, open, self, at))
   }
 
-  var page = Page { ..self, revision: @revision + 1, passages }
-  if page.transcripts() != @transcripts() {
-    page.corrections = @corrections.map(correction => Correction { ..correction, state: :to_check })
-    if @removal_review?.verdict == :accept { page.removal_review = none }
-  }
-
-  if page.has_lost_diagram(self) {
-    Page { ..page, diagram_removed: true, removal_review: none }
-  } else {
-    page
-  }
+  Page { ..self, revision: @revision + 1, passages }
 }
 
 pub spec fn Passage.mismatches(self) -> [Mismatch] { @findings.map(finding => finding.mismatch) }
@@ -344,9 +330,7 @@ pub fn Page.check_correction(edit self, revision: Int, index: Int, decision: Dec
 pub fn Page.undo_checks_by(edit self, people: [Text]) {
   claim @has_undone_checks(old self, people)
 
-  @corrections = @corrections.map(it => {
-    if it.was_closed_by(people) { Correction { ..it, state: :to_check } } else { it }
-  })
+  @corrections = @corrections.map(it => if it.was_closed_by(people) { it.reopened() } else { it })
 }
 
 pub spec fn Page.has_undone_checks(self, earlier: Page, people: [Text]) -> Bool {

@@ -8,7 +8,7 @@ import ../braille { Braille }
 import ../clearance
 import ../compare { Problem }
 import ../decision { Decision }
-import ../layout
+import ../editing
 import ../page { Page, Passage, PassageKind, Transcript }
 import ../page_range { PageNumber }
 import ../reports
@@ -119,39 +119,13 @@ fn submit(
 ) -> Response {
   database.write(request, caller, (state, tx) => {
     access.check_transcriber(state, tx)
-    var book = state.book(id)
+    book_table = error.found(state.books.read(id, book => book.table))
     transcripts = new.passages.map(passage => {
       NewPassage { kind, print, braille, table } = passage
-      Transcript { kind, print, braille, table: table else book.table }
+      Transcript { kind, print, braille, table: table else book_table }
     })
 
-    // Sending the same page again mustn't undo anyone's checking.
-    earlier = state.pages.get((id, number))
-    if earlier is some(same) and same.transcripts() == transcripts {
-      return http.json_of(200, view(number, same))
-    }
-
-    book.record_edit(number, tx.user_id)
-    spec stored = earlier else Page {}
-    var replaced = earlier else Page { transcribers: List<Text>() }
-    if new.revision is some(revision) { replaced.check_revision(revision) }
-
-    replaced.record_transcriber(tx.user_id)
-    page = replaced.compared(transcripts, state.open_tables(transcripts))
-
-    // This is an edit, so each correction is left to be checked.
-    prove page.corrections.is_empty() or page.transcripts() != stored.transcripts()
-    prove every at, correction in page.corrections {
-      correction.decision == stored.corrections[at].decision and correction.state is :to_check
-    }
-
-    layout.check_word_widths(page, book.format.cells_per_line)
-    if layout.count_lines(page, book.format) > book.format.text_lines_per_volume() {
-      fail error.bad_request("This page alone is longer than a volume.", code: "page_too_long")
-    }
-
-    state.books.put(id, book)
-    state.pages.put((id, number), page)
+    page = editing.submit(edit state, id, number, transcripts, new.revision, tx.user_id)
     http.json_of(200, view(number, page))
   })
 }

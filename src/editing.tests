@@ -1,6 +1,8 @@
 // Edits of drawn pages. There are only a few different passages, so they often repeat or move.
-import ./decision { Verdict }
+import ./decision { Decision, Verdict }
+import ./page { PassageKind }
 import ./samples { brailled }
+import ./symbols { Reader }
 
 // The table is empty, so each passage has two findings.
 data Drawn { kind: PassageKind, is_reworded: Bool }
@@ -10,14 +12,14 @@ fn Drawn.transcript(self) -> Transcript {
   Transcript { kind: @kind, print, braille: brailled("⠁ ⠇"), table: "empty" }
 }
 
-fn Page.edited(self, sent: [Drawn]) -> Page {
+fn Page.edited_to(self, sent: [Drawn]) -> Page {
   tables = Map.of_pairs([(Text("empty"), OpenTable { version: 1, reader: Reader([]) })])
-  @compared(sent.map(it => it.transcript()), tables)
+  edited(self, sent.map(it => it.transcript()), tables, "tara")
 }
 
 // Each ruling's note says which passage it was given on.
 fn ruled_page(passages: [(Drawn, [Verdict?; 2])]) -> Page {
-  var page = Page {}.edited(passages.map(((sent, _)) => sent))
+  var page = Page {}.edited_to(passages.map(((sent, _)) => sent))
   for at, (_, verdicts) in passages {
     for index, given in verdicts {
       verdict = given else continue
@@ -33,7 +35,7 @@ test "a passage keeps its rulings in its place, and takes its copies' first send
   sent: List<Drawn>,
 ) {
   earlier = ruled_page(stored)
-  for at, passage in earlier.edited(sent).passages {
+  for at, passage in earlier.edited_to(sent).passages {
     if earlier.passages.get(at) is some(same) and same.transcript == passage.transcript {
       expect passage == same
       continue
@@ -65,6 +67,6 @@ test "a page loses a diagram just when it has fewer, or some wording turns from 
     gains[Int(passage.is_reworded)] += gain
   }
 
-  expect Page {}.edited(stored).edited(sent).diagram_removed
+  expect Page {}.edited_to(stored).edited_to(sent).diagram_removed
     == (diagrams.sum() < 0 or [0, 1].any(at => diagrams[at] < 0 and texts[at] > 0))
 }
