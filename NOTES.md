@@ -30,7 +30,7 @@ None.
 - The latest decision about a finding, a description, a removal, a correction or a chapter stands, even if it overrules someone else's. Earlier ones aren't kept.
 - Rulings, reviews and touch proofreading may come in any order, but proofreading needs all of the chapter's pages.
 - Sending a page again unchanged does nothing, and succeeds whatever `revision` it gives. Any other submission that gives one is refused unless that's the page's revision, which a recheck raises too. One that gives none replaces whatever is there.
-- On a changed page, a passage keeps its decisions if it's unchanged and in the same place. Any other takes the sent-back findings of each identical passage (same kind, print, braille and table) that the page had just before, and the first one's if several had a finding. Acceptances and teachers' reviews don't follow a passage. Naming another table for it is an edit, and drops even a send-back. A chapter that was sent back keeps that verdict until a proofreader gives another.
+- On a changed page, a passage keeps its decisions if it's unchanged and in the same place. Any other takes the sent-back findings of each twin (a passage with the same kind, print, braille and table) that the page had just before, and the first one's if several had a finding. Acceptances and teachers' reviews don't follow a passage. Naming another table for it is an edit, and drops even a send-back. A chapter that was sent back keeps that verdict until a proofreader gives another.
 - When a table changes, unreleased pages that use it are held until they're rechecked. That gives each a new revision, and keeps the sign-off, the reviews, and the rulings on findings that remain.
 - While a passage is unchanged, a finding that was sent back stays, with its text, ruling and note. If the comparison no longer finds it, it's listed once, after the passage's other findings. Once accepted, it goes at the next comparison that doesn't find it.
 - Any edit that leaves a page with fewer diagrams makes it wait for a teacher. So does one that leaves it with fewer diagrams and more text passages that have some one `print`, exactly as sent. Only their acceptance ends the wait. Any edit of the page drops that, but a recheck, a move or an unchanged resend doesn't. Their send-back lasts through edits, unless one removes another diagram. The chapter lists the page as it does one whose description is waiting or was sent back, as `review_due` or `description_sent_back`.

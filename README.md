@@ -146,14 +146,14 @@ The numbers are those of the rules in NOTES.md.
 - Not checked: That an edit corrects what was sent back. Any edit to a passage drops its decisions, even a send-back. The chapter then has to be signed off again.
 
 **5. Pupils get what was checked**
-- Proved: A passage that changes loses its decisions, and a ruling never moves to a different finding. Only a send-back follows a passage to another place, or to a copy of it. Changing a page's text gives the page and its chapter new revisions, and new findings give the page one. A move gives both of its chapters new revisions, and undoes their sign-offs. A released page never changes, and nor does anything else that its volume is laid out from.
+- Proved: A passage that changes loses its decisions, and a ruling never moves to a different finding. Only a send-back follows a passage to another place, or to a twin, which is a passage with the same kind, print, braille and table. Changing a page's text gives the page and its chapter new revisions, and new findings give the page one. A move gives both of its chapters new revisions, and undoes their sign-offs. A released page never changes, and nor does anything else that its volume is laid out from.
 - Only tested: That the routes refuse a decision about an old revision, or a submission that names one. The functions that record a decision are proved to, but a new route could go round those. All 64 cells are checked against Braille ASCII, as glibc has it. No file has been tried on an embosser.
 
 **6. Findings are speakable**
 - Only tested: That findings and reports have only letters, digits and pauses, that a pause follows a cell's dots, and that no two characters are named alike. The tests use random titles, notes, print and braille, and every character in Unicode. Nothing has been tried with a screen reader.
 
 **7. A send-back outlasts a change of table or of place**
-- Proved: While a passage is unchanged and in its place, a finding that was sent back stays until a proofreader rules on it again. Any other passage of an edited page has each send-back of the identical passages that the page had. So if a passage changes place, and the page has as many copies of it as before, one of them has the send-back. By rule 4, it holds the chapter until a proofreader accepts it.
+- Proved: While a passage is unchanged and in its place, a finding that was sent back stays until a proofreader rules on it again. Any other passage of an edited page has each send-back of the twins that the page had. So if a passage changes place, and the page has as many twins of it as before, one of them has the send-back. By rule 4, it holds the chapter until a proofreader accepts it.
 - Only tested: That it's listed just once, in what order, and that it has the first one's note if several passages had it.
 - Not checked: A passage loses its send-backs if it goes to another page, or is taken out and put back by a later edit.
 

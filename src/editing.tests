@@ -30,7 +30,7 @@ fn ruled_page(passages: [(Drawn, [Verdict?; 2])]) -> Page {
   page
 }
 
-test "a passage keeps its rulings in its place, and takes its copies' first send-backs elsewhere" (
+test "a passage keeps its rulings in its place, and takes its twins' first send-backs elsewhere" (
   stored: List<(Drawn, [Verdict?; 2])>,
   sent: List<Drawn>,
 ) {

@@ -5,8 +5,9 @@ part of page
 pub data OpenTable { version: Int, reader: Reader }
 
 // Returns the page that these transcripts make, once they've been compared with their print. A
-// passage that says just what it did keeps its decisions if it's in the same place, and only its
-// send-backs if it isn't. That's all that a recheck does, and editing.stet has the rest of an edit.
+// passage that says just what it did keeps its decisions if it's in the same place, and any other
+// takes only its twins' send-backs. That's all that a recheck does, and editing.stet has the rest
+// of an edit.
 pub fn Page.compared(self, transcripts: [Transcript], tables: Map<Text, OpenTable>) -> Page {
   claim result.revision > @revision
   claim result.passages.size == transcripts.size

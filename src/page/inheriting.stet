@@ -1,4 +1,5 @@
-// Which of a page's decisions a passage has when the page is compared again.
+// Which of a page's decisions a passage has when the page is compared again. Two passages are
+// twins if they have the same transcript.
 part of page
 
 // The findings that were sent back on passages with this transcript. One that several of them have
@@ -56,7 +57,6 @@ spec fn Passage.inherits_from(self, earlier: Page, at: Int) -> Bool {
   }
 }
 
-// Its twins are the passages that say just what it does.
 pub spec fn Passage.has_twins_send_backs(self, earlier: Page) -> Bool {
   opaque
   every twin in earlier.passages {

@@ -60,7 +60,7 @@ test "decisions last only as long as their passage is unchanged" {
   })
 }
 
-test "each copy of a passage takes its send-backs to a new place, but not its acceptances" {
+test "each twin of a passage takes its send-backs to a new place, but not its acceptances" {
   with_server(() => {
     school = School.open([(1, 1)])
     (cat, dog) = (passage("cat", "⠉⠕⠞"), passage("dog", "⠙⠊⠛"))

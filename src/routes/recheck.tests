@@ -103,7 +103,7 @@ test "a finding that was sent back follows its passage when a heading is added o
   })
 }
 
-test "a send-back that several copies had is listed once, though it's no longer found" {
+test "a send-back that several twins had is listed once, though it's no longer found" {
   with_server(() => {
     school = rechecked_after("send_back")
     (heading, cat) = (passage("pets", "⠏⠑⠞⠎"), passage("the cat", "⠮ ⠉⠁⠞"))
