@@ -101,10 +101,10 @@ pub fn move_start(edit state: State, book_id: Str, at: Int, first: Int) -> Book 
   prove every chapter in earlier_book.chapters { chapter.pages != book.chapters[move.to].pages }
 
   // Each part of the longer chapter may have been checked by a transcriber of the other.
-  undo_checks(edit state, book_id, move.pages, gaining.transcribers)
-  undo_checks(edit state, book_id, gaining.pages, arriving)
+  reopen_corrections(edit state, book_id, move.pages, gaining.transcribers)
+  reopen_corrections(edit state, book_id, gaining.pages, arriving)
 
-  // Only that chapter's pages have changed, and only by losing those checks.
+  // Only that chapter's pages have changed, and only by having those corrections reopened.
   prove every id: Text {
     every number: Int {
       identical(state.pages.row((id, number)), (old state).pages.row((id, number)))
@@ -113,8 +113,8 @@ pub fn move_start(edit state: State, book_id: Str, at: Int, first: Int) -> Book 
           and (every volume in earlier_book.volumes { not volume.pages.has(number) })
           and (old state).pages.row((id, number)) is some(earlier)
           and state.pages.row((id, number)) is some(page)
-          and rules.only_undoes_checks(page, earlier, book.chapters[move.to].transcribers)
-          and page.has_undone_checks(
+          and rules.changes_only_by_reopening(page, earlier, book.chapters[move.to].transcribers)
+          and page.is_reopened_from(
             earlier,
             if move.pages.has(number) { gaining.transcribers } else { arriving },
           ))
@@ -176,26 +176,33 @@ fn transcribers_of(state: State, book_id: Str, chapter: Chapter, pages: PageRang
   })
 }
 
-fn undo_checks(edit state: State, book_id: Str, pages: PageRange, people: [Text]) {
-  claim has_undone_checks(state, old state, book_id, pages.first, pages.last, people)
+fn reopen_corrections(edit state: State, book_id: Str, pages: PageRange, people: [Text]) {
+  claim has_reopened_just_these_pages(state, old state, book_id, pages.first, pages.last, people)
   claim if validity.chapters_know_transcribers(old state) {
     validity.chapters_know_transcribers(state)
   }
 
   for number in pages.first..pages.last + 1 {
-    invariant has_undone_checks(state, old state, book_id, pages.first, number - 1, people)
+    invariant has_reopened_just_these_pages(
+      state,
+      old state,
+      book_id,
+      pages.first,
+      number - 1,
+      people,
+    )
 
-    has_their_checks = state.pages.read((book_id, number), page => {
+    has_any_to_reopen = state.pages.read((book_id, number), page => {
       page.corrections.any(correction => correction.was_closed_by(people))
     })
 
-    if has_their_checks == true {
-      _ = state.pages.update((book_id, number), page => page.undo_checks_by(people))
+    if has_any_to_reopen == true {
+      _ = state.pages.update((book_id, number), page => page.reopen_corrections_closed_by(people))
     }
   }
 }
 
-spec fn has_undone_checks(
+spec fn has_reopened_just_these_pages(
   state: State,
   before: State,
   book_id: Str,
@@ -208,7 +215,7 @@ spec fn has_undone_checks(
       if id == book_id
           and first <= number <= last
           and before.pages.row((id, number)) is some(earlier) {
-        state.pages.row((id, number)) is some(page) and page.has_undone_checks(earlier, people)
+        state.pages.row((id, number)) is some(page) and page.is_reopened_from(earlier, people)
       } else {
         identical(state.pages.row((id, number)), before.pages.row((id, number)))
       }

@@ -482,7 +482,7 @@ test "nothing but an acceptance closes a correction, and none begins closed" {
   })
 }
 
-test "without an edit, only a move undoes a check, and only one by a transcriber" {
+test "without an edit, only a move reopens a correction, and only one that a transcriber closed" {
   (closer, is_moved) = (each("tara", "pranav"), each(false, true))
   before = before_a_move(Page { corrections: [marked_by("pranav").checked(accepted_by(closer))] })
   broken = broken_rule(before, "meera", state => {

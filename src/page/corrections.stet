@@ -34,14 +34,13 @@ spec fn Page.with_check(self, at: Int, decision: Decision) -> Page {
   Page { ..self, corrections: @corrections.with_item_at(at, correction.checked(decision)) }
 }
 
-// Leaves each correction that one of these people closed to be checked again.
-pub fn Page.undo_checks_by(edit self, people: [Text]) {
-  claim @has_undone_checks(old self, people)
+pub fn Page.reopen_corrections_closed_by(edit self, people: [Text]) {
+  claim @is_reopened_from(old self, people)
 
   @corrections = @corrections.map(it => if it.was_closed_by(people) { it.reopened() } else { it })
 }
 
-pub spec fn Page.has_undone_checks(self, earlier: Page, people: [Text]) -> Bool {
+pub spec fn Page.is_reopened_from(self, earlier: Page, people: [Text]) -> Bool {
   identical(self, Page { ..earlier, corrections: @corrections })
     and @corrections.size == earlier.corrections.size
     and every at, correction in @corrections {

@@ -29,7 +29,7 @@ pub fn only_independent_proofreaders_mark_and_check(
     own_chapter = chapter_with(after, id, number)
     if own_chapter is some(moved)
         and has_moved(before, id, moved)
-        and only_undoes_checks(page, earlier, moved.transcribers) {
+        and changes_only_by_reopening(page, earlier, moved.transcribers) {
       return true
     }
 
@@ -49,9 +49,8 @@ fn has_moved(before: State, book_id: Str, chapter: Chapter) -> Bool {
   before.books.get(book_id) is some(book) and book.chapters.all(it => it.pages != chapter.pages)
 }
 
-// Whether the only corrections that have changed are those whose checks by these people were
-// undone.
-pub fn only_undoes_checks(page: Page, earlier: Page, people: [Text]) -> Bool {
+// Whether each correction is as it was, or was closed by one of these people and has been reopened.
+pub fn changes_only_by_reopening(page: Page, earlier: Page, people: [Text]) -> Bool {
   every at, correction in page.corrections {
     earlier.corrections.get(at) is some(same)
       and correction.decision == same.decision
