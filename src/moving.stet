@@ -1,12 +1,14 @@
 // Moving the page on which a chapter begins. Pages are stored by their numbers, so what's on them
 // follows the new ranges by itself. Who may check them doesn't.
-import ./book { Book, Chapter, chapters_are_in_order }
+import ./book { Book, Chapter, chapters_are_in_order, Move }
 import ./correction { Correction }
 import ./page { Page }
 import ./page_range { PageRange }
 import ./rules
 import ./state { State }
 import ./validity
+
+part moving_proofs
 
 // Makes the chapter at index `at` begin on page `first`, and returns the book.
 pub fn move_start(edit state: State, book_id: Str, at: Int, first: Int) -> Book {
@@ -60,106 +62,23 @@ pub fn move_start(edit state: State, book_id: Str, at: Int, first: Int) -> Book 
   book.move_start(at, first, arriving)
   state.books.put(book_id, book)
 
-  // Each page is in its old chapter or the one that gained, along with its transcribers.
-  prove every person in arriving { book.chapters[move.to].transcribers.has(person) }
-  prove every person in gaining.transcribers { book.chapters[move.to].transcribers.has(person) }
-  prove every index, chapter in earlier_book.chapters {
-    every number in chapter.pages.first..=chapter.pages.last {
-      book.chapters[index].pages.has(number)
-        or (index == move.from
-          and move.pages.has(number)
-          and book.chapters[move.to].pages.has(number))
-    }
-  }
-
-  prove every index, chapter in earlier_book.chapters {
-    every number in chapter.pages.first..=chapter.pages.last {
-      rules.has_page_with_transcribers(
-        book.chapters[if book.chapters[index].pages.has(number) { index } else { move.to }],
-        number,
-        (old state).pages.row((book_id, number)),
-        chapter,
-      )
-    }
-  }
-
-  prove every chapter in earlier_book.chapters {
-    rules.have_followed(old state, book_id, chapter, book)
-  }
-
-  prove if validity.chapters_know_transcribers(old state) {
-    validity.chapters_know_transcribers(state)
-  }
-
-  // The rules find the longer chapter by its pages, and see that its range is new.
-  proof chapters_are_in_order(book, book.chapters.size)
-  prove every number in book.chapters[move.to].pages.first..=book.chapters[move.to].pages.last {
-    book.chapters.find_where(chapter => chapter.pages.has(number)) == Int(move.to)
-  }
-
-  proof chapters_are_in_order(earlier_book, book.chapters.size)
-  prove every chapter in earlier_book.chapters { chapter.pages != book.chapters[move.to].pages }
-
   // Each part of the longer chapter may have been checked by a transcriber of the other.
   reopen_corrections(edit state, book_id, move.pages, gaining.transcribers)
   reopen_corrections(edit state, book_id, gaining.pages, arriving)
 
-  // Only that chapter's pages have changed, and only by having those corrections reopened.
-  prove every id: Text {
-    every number: Int {
-      identical(state.pages.row((id, number)), (old state).pages.row((id, number)))
-        or (id == book_id
-          and book.chapters[move.to].pages.has(number)
-          and (every volume in earlier_book.volumes { not volume.pages.has(number) })
-          and (old state).pages.row((id, number)) is some(earlier)
-          and state.pages.row((id, number)) is some(page)
-          and rules.changes_only_by_reopening(page, earlier, book.chapters[move.to].transcribers)
-          and page.is_reopened_from(
-            earlier,
-            if move.pages.has(number) { gaining.transcribers } else { arriving },
-          ))
-    }
-  }
-
+  // These steps show that the store's rules allow the move.
+  proof transcribers_follow_the_move(old state, state, book_id, earlier_book, book, move, arriving)
+  proof rules_recognize_the_longer_chapter(earlier_book, book, move.to)
+  prove changes_only_the_longer_chapter(
+    old state,
+    state,
+    book_id,
+    earlier_book,
+    book,
+    move,
+    arriving,
+  )
   book
-}
-
-// No page that the chapter has gained from its neighbor has a correction that was closed by one of
-// its earlier transcribers, and none of its earlier pages has one closed by that page's.
-spec fn has_independent_checks(
-  state: State,
-  book_id: Str,
-  chapter: Chapter,
-  earlier: Chapter,
-  neighbor: Chapter,
-) -> Bool {
-  every number in neighbor.pages.first..=neighbor.pages.last {
-    if chapter.pages.has(number) and state.pages.row((book_id, number)) is some(gained) {
-      (every person in earlier.transcribers { not has_closed(person, gained) })
-        and every own in earlier.pages.first..=earlier.pages.last {
-          every person in neighbor.transcribers {
-            if gained.may_be_work_of(person) and state.pages.row((book_id, own)) is some(page) {
-              not has_closed(person, page)
-            }
-          }
-        }
-    }
-  }
-}
-
-spec fn has_closed(person: Text, page: Page) -> Bool {
-  any correction in page.corrections {
-    correction.state is :closed and correction.decision?.by == person
-  }
-}
-
-spec fn has_lost_nothing(page: Page, earlier: Page) -> Bool {
-  page == Page { ..earlier, corrections: page.corrections }
-    and page.corrections.size == earlier.corrections.size
-    and every at, correction in page.corrections {
-      correction == earlier.corrections[at]
-        or correction == Correction { ..earlier.corrections[at], state: :to_check }
-    }
 }
 
 // Those of the chapter's transcribers who may have changed one of these pages of it.
@@ -221,4 +140,42 @@ spec fn has_reopened_just_these_pages(
       }
     }
   }
+}
+
+// No page that the chapter has gained from its neighbor has a correction that was closed by one of
+// its earlier transcribers, and none of its earlier pages has one closed by that page's.
+spec fn has_independent_checks(
+  state: State,
+  book_id: Str,
+  chapter: Chapter,
+  earlier: Chapter,
+  neighbor: Chapter,
+) -> Bool {
+  every number in neighbor.pages.first..=neighbor.pages.last {
+    if chapter.pages.has(number) and state.pages.row((book_id, number)) is some(gained) {
+      (every person in earlier.transcribers { not has_closed(person, gained) })
+        and every own in earlier.pages.first..=earlier.pages.last {
+          every person in neighbor.transcribers {
+            if gained.may_be_work_of(person) and state.pages.row((book_id, own)) is some(page) {
+              not has_closed(person, page)
+            }
+          }
+        }
+    }
+  }
+}
+
+spec fn has_closed(person: Text, page: Page) -> Bool {
+  any correction in page.corrections {
+    correction.state is :closed and correction.decision?.by == person
+  }
+}
+
+spec fn has_lost_nothing(page: Page, earlier: Page) -> Bool {
+  page == Page { ..earlier, corrections: page.corrections }
+    and page.corrections.size == earlier.corrections.size
+    and every at, correction in page.corrections {
+      correction == earlier.corrections[at]
+        or correction == Correction { ..earlier.corrections[at], state: :to_check }
+    }
 }

@@ -1,0 +1,116 @@
+// What the proofs of `State.rules` need to know about a move. None of this runs.
+part of moving
+
+proof fn transcribers_follow_the_move(
+  before: State,
+  after: State,
+  book_id: Str,
+  earlier_book: Book,
+  book: Book,
+  move: Move,
+  arriving: [Text],
+) {
+  require book.chapters.size == earlier_book.chapters.size
+  require move.from < book.chapters.size, move.to < book.chapters.size
+  require before.books.row(book_id) == earlier_book, after.books.row(book_id) == book
+  require every id: Text {
+    id == book_id or identical(after.books.row(id), before.books.row(id))
+  }
+
+  require every id: Text {
+    every number: Int {
+      if after.pages.row((id, number)) is some(page) {
+        before.pages.row((id, number)) is some(earlier)
+          and page.transcribers == earlier.transcribers
+      }
+    }
+  }
+
+  // Each page is in its old chapter or the one that gained.
+  require every index, chapter in earlier_book.chapters {
+    every number in chapter.pages.first..=chapter.pages.last {
+      book.chapters[index].pages.has(number)
+        or (index == move.from
+          and move.pages.has(number)
+          and book.chapters[move.to].pages.has(number))
+    }
+  }
+
+  // Each chapter keeps its transcribers, and the one that gained has those of its new pages too.
+  require every index, chapter in earlier_book.chapters {
+    every person in chapter.transcribers { book.chapters[index].transcribers.has(person) }
+  }
+
+  require every person in arriving { book.chapters[move.to].transcribers.has(person) }
+  require every person in earlier_book.chapters[move.from].transcribers {
+    every number in move.pages.first..=move.pages.last {
+      if before.pages.row((book_id, number)) is some(page) and page.may_be_work_of(person) {
+        arriving.has(person)
+      }
+    }
+  }
+
+  claim every chapter in earlier_book.chapters {
+    rules.have_followed(before, book_id, chapter, book)
+  }
+
+  claim if validity.chapters_know_transcribers(before) {
+    validity.chapters_know_transcribers(after)
+  }
+
+  prove every index, chapter in earlier_book.chapters {
+    every number in chapter.pages.first..=chapter.pages.last {
+      rules.has_page_with_transcribers(
+        book.chapters[if book.chapters[index].pages.has(number) { index } else { move.to }],
+        number,
+        before.pages.row((book_id, number)),
+        chapter,
+      )
+    }
+  }
+}
+
+// The rules find the longer chapter by its pages, and see that its range is new.
+proof fn rules_recognize_the_longer_chapter(earlier_book: Book, book: Book, at: Size) {
+  require at < book.chapters.size, at < earlier_book.chapters.size
+  require book.chapters[at].pages != earlier_book.chapters[at].pages
+  require book.chapters[at].pages.has(earlier_book.chapters[at].pages.first)
+  claim every number in book.chapters[at].pages.first..=book.chapters[at].pages.last {
+    book.chapters.find_where(chapter => chapter.pages.has(number)) == Int(at)
+  }
+
+  claim every chapter in earlier_book.chapters { chapter.pages != book.chapters[at].pages }
+
+  chapters_are_in_order(book, book.chapters.size)
+  chapters_are_in_order(earlier_book, earlier_book.chapters.size)
+}
+
+// Each page that has changed is in the chapter that gained, and in no volume. Its only change is
+// that corrections which the other part's transcribers closed have been reopened.
+spec fn changes_only_the_longer_chapter(
+  before: State,
+  after: State,
+  book_id: Str,
+  earlier_book: Book,
+  book: Book,
+  move: Move,
+  arriving: [Text],
+) -> Bool {
+  gaining = earlier_book.chapters.get(move.to) else return false
+  longer = book.chapters.get(move.to) else return false
+  every id: Text {
+    every number: Int {
+      identical(after.pages.row((id, number)), before.pages.row((id, number)))
+        or (id == book_id
+          and longer.pages.has(number)
+          and (every volume in earlier_book.volumes { not volume.pages.has(number) })
+          and before.pages.row((id, number)) is some(earlier)
+          and after.pages.row((id, number)) is some(page)
+          and rules.changes_only_by_reopening(page, earlier, longer.transcribers)
+          and page.is_reopened_from(
+            earlier,
+            if move.pages.has(number) { gaining.transcribers } else { arriving },
+          ))
+    }
+  }
+}
