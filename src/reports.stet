@@ -1,13 +1,10 @@
 // Reports to listen to. Each is plain sentences, with one item on a line.
-import error
 import ./book { Book }
 import ./clearance { Holdup }
 import ./correction { Correction, CorrectionState }
 import ./decision { Decision }
 import ./page { Finding, Page }
-import ./page_map { PageMap }
 import ./page_range { PageRange }
-import ./proof_copy { Place }
 import ./speech { say_mismatch, say_prose }
 import ./state { State }
 
@@ -62,78 +59,6 @@ pub fn on_chapter(state: State, book_id: Str, number: Int) -> Text {
   report
 }
 
-// A worklist has what's still to be done in a chapter. Like the proof, it needs all of the pages.
-pub fn worklist_heading(state: State, book_id: Str, chapter_number: Int) -> Text {
-  chapter = state.book(book_id).chapter(chapter_number - 1)
-  state.check_submitted(book_id, chapter.pages)
-
-  numbers = List.filled_by(chapter.pages.size(), at => chapter.pages.first + at)
-  count = numbers.sum(number => work_on(state.page(book_id, number)).size)
-  var heading = "Chapter {chapter_number}, revision {chapter.revision}. "
-  heading.add("It has {count.with_noun("item", "items")}.\n")
-
-  stale = numbers.filter(number => clearance.needs_recheck(state, book_id, number))
-  if not stale.is_empty() { heading.add("{say_holdup(:table_changed, stale)}\n") }
-  heading
-}
-
-// The items are in the order of the proof. There can be more than a request may hold in memory, so
-// they're passed to `add` a line at a time.
-pub fn write_worklist_items(
-  state: State,
-  book_id: Str,
-  chapter_number: Int,
-  add: fn(Str) fails error.Error,
-) {
-  book = state.book(book_id)
-  pages = book.chapter(chapter_number - 1).pages
-  var lines_before: Size = 0
-  for number in pages.first..=pages.last {
-    page = state.page(book_id, number)
-    map = PageMap(number, page, book.format.cells_per_line)
-    for item in work_on(page).sorted_by(item => item.offset(map)) {
-      Place { sheet, line } = Place.after(lines_before + item.offset(map), book.format)
-      add("Sheet {sheet}, line {line}. {say_page(number, page)} {item.say()}\n")
-    }
-
-    lines_before += map.lines.size
-  }
-}
-
-type WorkItem =
-  | finding(passage: Size, index: Size, finding: Finding)
-  | correction(index: Size, correction: Correction)
-
-// They're in the order of the page's report.
-fn work_on(page: Page) -> List<WorkItem> {
-  var items = List<WorkItem>()
-  for at, passage in page.passages {
-    for index, finding in passage.findings {
-      if finding.ruling?.verdict != :accept { items.push(:finding(at, index, finding)) }
-    }
-  }
-
-  for index, correction in page.corrections {
-    if correction.state is not :closed { items.push(:correction(index, correction)) }
-  }
-
-  items
-}
-
-fn WorkItem.offset(self, map: PageMap) -> Size {
-  match self {
-    :finding(passage, _, finding) => map.offset_of_finding(passage, finding.mismatch)
-    :correction(_, correction) => map.offset_of_mark(correction.mark)
-  }
-}
-
-fn WorkItem.say(self) -> Text {
-  match self {
-    :finding(passage, index, finding) => say_finding(passage + 1, index + 1, finding)
-    :correction(index, correction) => say_correction(index + 1, correction)
-  }
-}
-
 pub fn on_book(state: State, book_id: Str) -> Text {
   book = state.book(book_id)
   var report = "{as_sentence(book.title)}\n"
@@ -170,18 +95,20 @@ fn say_chapter(state: State, book_id: Str, book: Book, at: Int) -> Text {
   "Chapter {at + 1}, {say_pages([chapter.pages])}: {as_sentence(chapter.title)} It {stage}."
 }
 
-fn say_holdup(holdup: Holdup, pages: [Int]) -> Text {
+pub fn say_holdup(holdup: Holdup, pages: [Int]) -> Text {
   "{holdup.phrase} {say_pages(into_ranges(pages))}."
 }
 
-fn say_page(number: Int, page: Page) -> Text { "Print page {number}, revision {page.revision}." }
+pub fn say_page(number: Int, page: Page) -> Text {
+  "Print page {number}, revision {page.revision}."
+}
 
-fn say_finding(passage: Int, number: Int, finding: Finding) -> Text {
+pub fn say_finding(passage: Int, number: Int, finding: Finding) -> Text {
   "Passage {passage}, finding {number}. {say_mismatch(finding.mismatch)} "
     + say_decision(finding.ruling, "braille reader")
 }
 
-fn say_correction(number: Int, correction: Correction) -> Text {
+pub fn say_correction(number: Int, correction: Correction) -> Text {
   var said = "Correction {number}"
   if correction.mark.line.passage is some(at) { said.add(", passage {at + 1}") }
   if correction.mark.line.word is some(at) { said.add(", braille word {at + 1}") }

@@ -8,6 +8,7 @@ import ../decision { Decision, Note, Verdict }
 import ../page_range { PageRange }
 import ../reports
 import ../state { database }
+import ../worklist
 import ./decisions { decided, Ordinal }
 
 pub fn add_routes(edit router: http.Router<Text>) {
@@ -17,7 +18,7 @@ pub fn add_routes(edit router: http.Router<Text>) {
 
   // A worklist holds on to one moment's State, so a slow client mustn't keep it for long.
   router.with(http.Options { time_limit: 2m, cpu: 5s }, group => {
-    group.stream("GET /books/:id/chapters/:number/worklist", worklist)
+    group.stream("GET /books/:id/chapters/:number/worklist", show_worklist)
   })
 }
 
@@ -56,12 +57,18 @@ fn report(_: SignedIn<Text>, request: Request, id: Str, number: Ordinal) -> Resp
   http.text(200, database.read(request, state => reports.on_chapter(state, id, number)))
 }
 
-fn worklist(_: SignedIn<Text>, edit out: http.Stream, request: Request, id: Str, number: Ordinal) {
+fn show_worklist(
+  _: SignedIn<Text>,
+  edit out: http.Stream,
+  request: Request,
+  id: Str,
+  number: Ordinal,
+) {
   state = database.state()
-  heading = request.compute(() => reports.worklist_heading(state, id, number))
+  heading = request.compute(() => worklist.heading(state, id, number))
   out.send_with(http.text(200, ""), to => {
     to.add(heading)
-    reports.write_worklist_items(state, id, number, line => to.add(line))
+    worklist.write_items(state, id, number, line => to.add(line))
   })
 }
 
