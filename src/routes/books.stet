@@ -11,7 +11,7 @@ import ../release { release }
 import ../reports
 import ../state { database }
 import ../symbols { TableName }
-import ./decisions { Ordinal }
+import ./inputs { Ordinal }
 
 pub fn add_routes(edit router: http.Router<Text>) {
   router.read("GET /books", list)

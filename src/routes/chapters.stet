@@ -9,7 +9,7 @@ import ../page_range { PageRange }
 import ../reports
 import ../state { database }
 import ../worklist
-import ./decisions { decided, Ordinal }
+import ./inputs { decided, Ordinal }
 
 pub fn add_routes(edit router: http.Router<Text>) {
   router.read("GET /books/:id/chapters/:number", show)

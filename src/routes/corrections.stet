@@ -10,7 +10,7 @@ import ../page_map { PageMap }
 import ../page_range { PageNumber }
 import ../proof_copy { Place }
 import ../state { database }
-import ./decisions { decided, Ordinal }
+import ./inputs { decided, Ordinal }
 
 pub fn add_routes(edit router: http.Router<Text>) {
   router.write("POST /books/:id/chapters/:number/corrections", mark)

@@ -1,23 +1,16 @@
 // Braille readers rule on findings, and subject teachers review the descriptions of diagrams.
 import json { Json }
 import server/http { Request, Response, SignedIn }
-import server/saved_state { Tx }
 import server/verbs { Verbs }
 import ../access
-import ../decision { Decision, Note, Verdict }
+import ../decision { Note, Verdict }
 import ../page_range { PageNumber }
 import ../state { database }
+import ./inputs { decided, Ordinal }
 
 pub fn add_routes(edit router: http.Router<Text>) {
   router.write("POST /books/:id/pages/:number/rulings", rule)
   router.write("POST /books/:id/pages/:number/reviews", review)
-}
-
-// People count chapters, passages and findings from 1.
-pub type Ordinal = Int where it >= 1
-
-pub fn decided(tx: Tx, verdict: Verdict, note: Note) -> Decision {
-  Decision { verdict, note, by: tx.user_id, at: tx.now }
 }
 
 data Ruling is Json {

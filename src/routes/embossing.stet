@@ -6,7 +6,7 @@ import ../layout { Encoding, Sheets }
 import ../page_range { PageRange }
 import ../specs/files { file_of, flow }
 import ../state { database, State }
-import ./decisions { Ordinal }
+import ./inputs { Ordinal }
 
 pub fn add_routes(edit router: http.Router<Text>) {
   router.read("GET /books/:id/chapters/:number/proof", proof_copy)
