@@ -162,8 +162,8 @@ fn check_contents(contents: [Heading]) {
   }
 }
 
-// Corrects the contents. Once work on a chapter has begun, it has to keep its pages, since its
-// transcribers and its sign-off are about those.
+// Corrects the contents. Once work on a chapter has begun, this can't change its pages, since its
+// transcribers and its sign-off are about those. Only a move can, as in moving.stet.
 pub fn Book.replan(edit self, contents: [Heading]) {
   // A volume's sheets break where they did.
   claim every volume in @volumes {

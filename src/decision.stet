@@ -1,4 +1,4 @@
-// What a person decided about a finding, a description or a whole chapter.
+// What a person decided about a finding, a description, a removal, a correction or a chapter.
 
 // `:accept` means that the braille may go out as it is.
 pub type Verdict = accept | send_back

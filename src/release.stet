@@ -3,7 +3,6 @@ import error
 import ./book { Book, chapters_are_in_order }
 import ./clearance
 import ./layout
-import ./specs/files { line_count }
 import ./specs/sizes { has_true_size, measured_volumes_fit, measures, pages_fit }
 import ./state { State }
 import ./volumes { can_be_divided, Extent, extents_of }

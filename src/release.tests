@@ -1,6 +1,6 @@
 import tasks
 import server/scenarios { kill, start }
-import ./school { new_book, passage, School, with_server }
+import ./school { passage, School, with_server }
 
 with scenarios
 

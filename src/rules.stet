@@ -5,7 +5,7 @@ import ./clearance
 import ./compare { Mismatch }
 import ./correction { Correction }
 import ./decision { Decision }
-import ./page { Finding, Page, Passage }
+import ./page { Page, Passage }
 import ./state { State }
 
 part rules/corrections

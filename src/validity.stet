@@ -1,7 +1,6 @@
 // What's true of the stored rows at all times. A new server starts out so, and `State.rules` proves
 // that every change keeps it so. None of this is tested as the server runs.
-import ./book { Book }
-import ./page { Page, Passage, refers_unknown_cells }
+import ./page { Passage, refers_unknown_cells }
 import ./state { State }
 import ./symbols { SymbolTable }
 

@@ -4,7 +4,7 @@ import server/scenarios
 import ../braille { blank, Braille, Cell, Sequence, to_ascii }
 import ../layout { Format }
 import ../samples { brailled }
-import ../school { new_book, passage, School, with_server }
+import ../school { passage, School, with_server }
 import ../symbols { Symbol }
 
 with scenarios

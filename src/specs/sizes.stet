@@ -1,5 +1,5 @@
 // Why every stored volume's file has the sheets that its book lists, and no more than it allows.
-import ../book { Book, chapters_are_in_order }
+import ../book { Book }
 import ../layout { Format }
 import ../state { State }
 import ../volumes { Extent, lines_used, Volume }
