@@ -4,7 +4,7 @@ import server/access_test { Customer }
 import server/request_search
 import server/scenarios { anonymous }
 import ./duties { Duties }
-import ./school { headings, hire, page_replacing, passage, School, with_server }
+import ./school { hire, page_replacing, passage, School, with_server }
 
 const other_writes = "POST PUT /* except /login /logout /password"
 
@@ -28,8 +28,7 @@ fn set_up_school(name: Str) -> Customer {
   for verdict in ["send_back", "accept"] { _ = school.proofread(1, verdict) }
   _ = school.release(1)
 
-  contents = json.object().put("chapters", headings([(1, 1), (2, 3), (4, 4)])).finish()
-  _ = coordinator.put("{school.book}/chapters", contents)
+  _ = school.send_contents([(1, 1), (2, 3), (4, 4)])
   for page in [3, 4] { _ = school.move_start(3, page) }
 
   // The second chapter is left open, for the generated requests to work on.

@@ -1,9 +1,8 @@
 import json
 import tasks
 import server/scenarios { kill, start }
-import ./duties { Duties }
 import ./layout { Format }
-import ./school { headings, hire, passage, refusal, School, with_server }
+import ./school { headings, passage, refusal, School, with_server }
 
 with scenarios
 
@@ -18,8 +17,6 @@ fn three_chapters(third_page_braille: Str = "⠃⠥⠙⠎") -> School {
   school
 }
 
-fn fetch(school: School, path: Str) -> scenarios.Reply { school.teacher.get("{school.book}{path}") }
-
 fn ranges(book: scenarios.Reply, list: Str) -> List<(Int, Int)> {
   json.parse(book.body).at(list).items().map(item => {
     (item.at("pages").at("first").int(), item.at("pages").at("last").int())
@@ -27,7 +24,7 @@ fn ranges(book: scenarios.Reply, list: Str) -> List<(Int, Int)> {
 }
 
 fn book_and_chapters(school: School) -> List<Text> {
-  ["", "/chapters/1", "/chapters/2", "/chapters/3"].map(path => fetch(school, path).body)
+  ["", "/chapters/1", "/chapters/2", "/chapters/3"].map(path => school.fetch(path).body)
 }
 
 fn page_rule(digit: Str) -> Text { "{"-".repeat(18)}#{digit}" }
@@ -37,8 +34,7 @@ test "a chapter can begin later, and the move outlasts a restart" {
     school = three_chapters()
     var contents = headings([(1, 2), (3, 4), (5, 6)])
     for at, title in ["Plants", "Flowers", "Fruit"] { contents[at].title = title }
-    body = json.object().put("chapters", contents).finish()
-    _ = school.coordinator.put("{school.book}/chapters", body)
+    _ = school.send_headings(contents)
 
     page = school.page(3).body
     moved = school.move_start(chapter: 2, page: 4)
@@ -47,9 +43,9 @@ test "a chapter can begin later, and the move outlasts a restart" {
     for at, heading in contents { expect moved.text_at("chapters.{at}.title") == heading.title }
 
     for _ in 0..2 {
-      expect fetch(school, "").body == moved.body and school.page(3).body == page
-      expect fetch(school, "/chapters/1/proof").body.lines()[4..6] == [page_rule("C"), "BUDS"]
-      expect fetch(school, "/chapters/2/proof").body.starts_with(page_rule("D"))
+      expect school.fetch("").body == moved.body and school.page(3).body == page
+      expect school.fetch("/chapters/1/proof").body.lines()[4..6] == [page_rule("C"), "BUDS"]
+      expect school.fetch("/chapters/2/proof").body.starts_with(page_rule("D"))
       kill()
       start([])
     }
@@ -60,16 +56,16 @@ test "a chapter can begin earlier, and releases follow the new ranges" {
   with_server(() => {
     school = three_chapters()
     _ = school.move_start(chapter: 2, page: 2)
-    expect fetch(school, "/chapters/2/report").body.starts_with("Chapter 2, print pages 2 to 4:")
+    expect school.fetch("/chapters/2/report").body.starts_with("Chapter 2, print pages 2 to 4:")
     for chapter in 1..=2 {
-      revision = fetch(school, "/chapters/{chapter}/proof").header("chapter-revision").to_int()
+      revision = school.fetch("/chapters/{chapter}/proof").header("chapter-revision").to_int()
         else panic("a proof has a revision")
       expect school.proofread_revision(chapter, revision).status() == 204
     }
 
     expect ranges(school.release(1), "volumes") == [(1, 1)]
     expect ranges(school.release(2), "volumes") == [(1, 1), (2, 4)]
-    expect [1, 2].map(number => fetch(school, "/volumes/{number}").body.count("-#")) == [1, 3]
+    expect [1, 2].map(number => school.fetch("/volumes/{number}").body.count("-#")) == [1, 3]
   })
 }
 
@@ -108,9 +104,9 @@ test "a chapter that gains a page that hasn't been submitted waits for it" {
     school = three_chapters()
     expect ranges(school.move_start(chapter: 3, page: 6), "chapters") == [(1, 2), (3, 5), (6, 6)]
     expect school.chapter(2).json_at("obstacles") == `[{"page":5,"holdup":"not_submitted"}]`
-    expect fetch(school, "/chapters/2/proof").status() == 409
+    expect school.fetch("/chapters/2/proof").status() == 409
     _ = school.submit(5, [])
-    expect fetch(school, "/chapters/2/proof").status() == 200
+    expect school.fetch("/chapters/2/proof").status() == 200
   })
 }
 
@@ -152,7 +148,7 @@ test "neither end of a released chapter can move" {
     school = three_chapters()
     _ = school.proofread(1)
     _ = school.release(1)
-    volume = fetch(school, "/volumes/1").body
+    volume = school.fetch("/volumes/1").body
     for chapter in 1..=2 {
       for page in 0..=5 {
         expect refusal(school.move_start(chapter, page)) == "409 released"
@@ -160,7 +156,7 @@ test "neither end of a released chapter can move" {
     }
 
     expect school.move_start(chapter: 3, page: 6).status() == 200
-    expect fetch(school, "/volumes/1").body == volume
+    expect school.fetch("/volumes/1").body == volume
   })
 }
 
@@ -192,17 +188,11 @@ test "a chapter that was sent back keeps its note through a move" {
   })
 }
 
-// The same school, with one new person as both its transcriber and its proofreader.
-fn with_both_duties(school: School, name: Str) -> School {
-  person = hire(school.coordinator, name, Duties { transcribes: true, proofreads: true })
-  School { ..school, transcriber: person, proofreader: person }
-}
-
 test "whoever has changed a page can't check the chapter that it moves to, and others still can" {
   (first, moved, left_behind, gaining) = each((4, 3, 4, 1), (2, 2, 1, 2))
   with_server(() => {
     school = three_chapters()
-    (asha, bala) = (with_both_duties(school, "asha"), with_both_duties(school, "bala"))
+    (asha, bala) = (school.with_both_duties("asha"), school.with_both_duties("bala"))
     _ = asha.submit(moved, [])
     _ = school.submit(moved, [passage("the", "⠮")])
     _ = bala.submit(left_behind, [])
@@ -222,8 +212,7 @@ test "a move begins a chapter only if it brings a page that has been submitted" 
     _ = school.submit(3, [])
     for (first, last, status) in [(4, 7, 200), (3, 8, 409)] {
       expect school.move_start(2, first).status() == 200
-      contents = json.object().put("chapters", headings([(1, first - 1), (first, last)])).finish()
-      expect school.coordinator.put("{school.book}/chapters", contents).status() == status
+      expect school.send_contents([(1, first - 1), (first, last)]).status() == status
     }
   })
 }
@@ -235,7 +224,7 @@ test "a correction is checked again if a move puts it in a chapter that its clos
   (transcribed, corrected, chapter, line) = each((2, 3, 2, 2), (3, 2, 1, 4))
   with_server(() => {
     school = three_chapters()
-    asha = with_both_duties(school, "asha")
+    asha = school.with_both_duties("asha")
     _ = asha.submit(transcribed, [])
     for _ in 0..3 { _ = asha.mark(sheet: 1, line: line, chapter: chapter) }
     _ = asha.check_correction(corrected, revision: 1, correction: 1)
@@ -261,7 +250,7 @@ test "a correction is checked again if a move puts it in a chapter that its clos
 test "a correction stays closed if its closer's own page stays in the other chapter" {
   with_server(() => {
     school = three_chapters()
-    asha = with_both_duties(school, "asha")
+    asha = school.with_both_duties("asha")
     _ = asha.submit(4, [])
     _ = asha.mark(sheet: 1, line: 2)
     _ = asha.check_correction(page: 1, revision: 1)
@@ -274,7 +263,7 @@ test "pages that move together don't reopen each other's corrections" {
   with_server(() => {
     school = School.open([(1, 1), (2, 4)])
     for page in 2..=4 { _ = school.submit(page, [passage("a", "⠁")]) }
-    asha = with_both_duties(school, "asha")
+    asha = school.with_both_duties("asha")
     _ = asha.mark(sheet: 1, line: 2, chapter: 2)
     _ = asha.check_correction(page: 2, revision: 1)
     expect asha.submit(3, []).status() == 200
@@ -286,7 +275,7 @@ test "pages that move together don't reopen each other's corrections" {
 test "a page keeps its rulings and reviews, even one by a transcriber of its new chapter" {
   with_server(() => {
     school = three_chapters()
-    asha = with_both_duties(school, "asha")
+    asha = school.with_both_duties("asha")
     _ = asha.submit(1, [])
     diagram = passage("the", "⠮", "diagram")
     _ = school.submit(3, [diagram, diagram])
@@ -313,7 +302,7 @@ test "a move that races a sign-off and a release never sends out a page that was
       else => school.release(1).status()
     }))
 
-    book = fetch(school, "")
+    book = school.fetch("")
     if statuses[0] == 200 {
       expect ranges(book, "chapters")[0] == (1, 3) and ranges(book, "volumes").is_empty()
     } else {
@@ -325,7 +314,7 @@ test "a move that races a sign-off and a release never sends out a page that was
 test "whatever fails, a move is saved whole or not at all, and a retry finishes it" {
   with_server(() => {
     school = three_chapters()
-    asha = with_both_duties(school, "asha")
+    asha = school.with_both_duties("asha")
     _ = asha.submit(3, [])
     _ = asha.mark(sheet: 1, line: 2)
     _ = asha.check_correction(page: 1, revision: 1)

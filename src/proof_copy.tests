@@ -64,7 +64,7 @@ test "each line is marked as the proof has it, and listed there with its finding
       expect school.submit(number, passages).status() == 200
     }
 
-    file = school.proofreader.get("{school.book}/chapters/2/proof?encoding=unicode").body
+    file = school.fetch("/chapters/2/proof?encoding=unicode", school.proofreader).body
     var page = 1, starts = List<Text>()
     for sheet, text in file.trim_suffix("\u{c}").split('\u{c}').list() {
       for line, row in text.lines()[..format.lines_per_sheet - 1] {

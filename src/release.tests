@@ -11,9 +11,9 @@ test "an early chapter goes out first, and the rest follow in volumes of their o
     _ = school.proofread(1)
     expect school.release(1).json_at("volumes")
       == `[{"number":1,"pages":{"first":5,"last":5},"sheets":1}]`
-    first_volume = school.teacher.get("{school.book}/volumes/1").body
+    first_volume = school.fetch("/volumes/1").body
     expect first_volume.contains("-#E\r\nCAT\r\n")
-    expect school.teacher.get("{school.book}/volumes/2").status() == 404
+    expect school.fetch("/volumes/2").status() == 404
 
     for page in 6..=7 { _ = school.submit(page, [passage("dog", "⠙⠕⠛")]) }
     for chapter in 2..=3 { _ = school.proofread(chapter) }
@@ -21,7 +21,7 @@ test "an early chapter goes out first, and the rest follow in volumes of their o
     start([])
     expect school.release(3).json_at("volumes.1")
       == `{"number":2,"pages":{"first":6,"last":7},"sheets":2}`
-    expect school.teacher.get("{school.book}/volumes/1").body == first_volume
+    expect school.fetch("/volumes/1").body == first_volume
     expect school.release(3).text_at("error") == "released"
     expect school.release(4).status() == 404
   })
@@ -91,7 +91,7 @@ test "when an edit races with the sign-off and two releases, only what was read 
       else => school.release(1).status()
     }))
 
-    volume = school.teacher.get("{school.book}/volumes/1")
+    volume = school.fetch("/volumes/1")
     if statuses[0] == 200 {
       expect not statuses.has(201) and volume.status() == 404
     } else {
@@ -108,7 +108,7 @@ test "whatever fails, an acknowledged release is kept, and a retry adds no secon
     reply = simulate(() => school.release(1))
     retry = school.release(1)
     if reply.end is :status(201) { expect retry.text_at("error") == "released" }
-    expect school.teacher.get(school.book).int_at("volumes.size") == 1
+    expect school.fetch("").int_at("volumes.size") == 1
   })
 }
 
@@ -164,10 +164,10 @@ fn page_rule(number: Int) -> Text {
 
 // Leaves out blank lines, and the last line of each sheet.
 fn embossed_lines(school: School) -> List<Text> {
-  book = school.teacher.get(school.book)
+  book = school.fetch("")
   var lines = List<Text>()
   for at in 0..book.int_at("volumes.size") {
-    file = school.teacher.get("{school.book}/volumes/{at + 1}").body
+    file = school.fetch("/volumes/{at + 1}").body
     sheets = file.trim_suffix("\u{c}").split('\u{c}').list()
     expect sheets.size == book.int_at("volumes.{at}.sheets") and sheets.size <= 3
     for sheet in sheets {

@@ -22,7 +22,7 @@ test "a page's report has its findings and decisions" with scenarios {
     school = School.open([(1, 1)])
     _ = school.submit(1, [passage("the", "⠮", "diagram"), passage("a cat", "⠁")])
     _ = school.rule(page: 1, revision: 1, verdict: "send_back", note: "Class 1 has not met ⠮")
-    report = school.proofreader.get("{school.book}/pages/1/report")
+    report = school.fetch("/pages/1/report", school.proofreader)
     expect report.header("content-type") == "text/plain; charset=utf-8"
     expect report.body == """
       Print page 1, revision 1. It has 2 findings.
@@ -44,7 +44,7 @@ test "a page's report ends with its corrections" with scenarios {
     _ = school.submit(1, [passage("a b", "⠁")])
     _ = school.check_correction(page: 1, revision: 2, verdict: "send_back", note: "Not done")
     _ = school.check_correction(page: 1, revision: 2, correction: 2, note: " ")
-    expect school.teacher.get("{school.book}/pages/1/report").body == """
+    expect school.fetch("/pages/1/report").body == """
       Print page 1, revision 2. It has 1 finding.
       Passage 1, finding 1. After braille word 1, the braille leaves out: b. It is waiting for a braille reader.
       Correction 1, passage 1, braille word 2: Use braille dots 1 4. It is waiting for a transcriber. The latest note says: Not done.
@@ -60,7 +60,7 @@ test "a chapter's report says what it's waiting for" with scenarios {
     school = School.open([(1, 4)])
     _ = school.submit(2, [passage("the", "⠮", "diagram")])
     _ = school.review(page: 2, revision: 1, verdict: "send_back")
-    expect school.transcriber.get("{school.book}/chapters/1/report").body == """
+    expect school.fetch("/chapters/1/report", school.transcriber).body == """
       Chapter 1, print pages 1 to 4: Animals. It has not been cleared.
       Nothing has been submitted for print pages 1, and 3 to 4.
       Findings are waiting for a braille reader on print page 2.
@@ -76,20 +76,19 @@ test "reports say that a page has lost a diagram, and what its teacher decided" 
     school = School.open([(1, 1)])
     _ = school.submit(1, [passage("a", "⠁", "diagram")])
     _ = school.submit(1, [])
-    (page, chapter) = ("{school.book}/pages/1/report", "{school.book}/chapters/1/report")
-    expect school.teacher.get(page).body == """
+    (page, chapter) = ("/pages/1/report", "/chapters/1/report")
+    expect school.fetch(page).body == """
       Print page 1, revision 2. It is blank.
       A diagram has been removed from this page. It is waiting for a teacher.
 
       """
-    expect school.teacher.get(chapter).contains("waiting for a teacher on print page 1.")
+    expect school.fetch(chapter).contains("waiting for a teacher on print page 1.")
 
     _ = school.review_removal(page: 1, revision: 2, verdict: "send_back", note: "They need it")
-    expect school.teacher.get(page)
+    expect school.fetch(page)
       .contains("this page. A teacher sent it back. Their note says: They need it.")
-    expect school.teacher.get(chapter)
-      .contains("A teacher has asked for corrections on print page 1.")
-    expect not school.teacher.get(chapter).contains("waiting for a teacher")
+    expect school.fetch(chapter).contains("A teacher has asked for corrections on print page 1.")
+    expect not school.fetch(chapter).contains("waiting for a teacher")
   })
 }
 
@@ -99,7 +98,7 @@ test "a book's report accounts for every print page" with scenarios {
     for page in 1..=3 { _ = school.submit(page, []) }
     for chapter in 1..=2 { _ = school.proofread(chapter) }
     _ = school.release(1)
-    expect school.teacher.get("{school.book}/report").body == """
+    expect school.fetch("/report").body == """
       Our World.
       Chapter 1, print pages 1 to 2: Animals. It has been released.
       Chapter 2, print page 3: Animals. It has been cleared for release.
@@ -191,7 +190,7 @@ test "whole reports are speakable at every stage, whatever people type" (
 
 fn listen_to_reports(school: School) {
   for part in ["", "/chapters/1", "/pages/1"] {
-    expect_speakable_report(school.proofreader.get("{school.book}{part}/report").body)
+    expect_speakable_report(school.fetch("{part}/report", school.proofreader).body)
   }
 
   expect_speakable_report(school.worklist(1).body)

@@ -85,6 +85,33 @@ pub fn School.open_in_format(chapters: [(Int, Int)], format: Format) -> School {
   School { ..school, book: "/books/{school.coordinator.post("/books", body).text_at("id")}" }
 }
 
+// The same school, with one new person as both its transcriber and its proofreader.
+pub fn School.with_both_duties(self, name: Str) -> School {
+  person = hire(@coordinator, name, Duties { transcribes: true, proofreads: true })
+  School { ..self, transcriber: person, proofreader: person }
+}
+
+// Gets a path under the book's. The teacher asks, unless another reader is given.
+pub fn School.fetch(self, path: Str, reader: TestClient? = none) -> Reply {
+  (reader else @teacher).get("{@book}{path}")
+}
+
+pub fn School.send_contents(self, chapters: [(Int, Int)]) -> Reply {
+  @send_headings(headings(chapters))
+}
+
+pub fn School.send_headings(self, contents: List<SentHeading>) -> Reply {
+  @coordinator.put("{@book}/chapters", json.object().put("chapters", contents).finish())
+}
+
+// Adds ⠮ to the English table, for "the".
+pub fn School.add_contraction(self) {
+  table = english_table.replace(`{"symbols": [`, `{"symbols": [{"braille":"⠮","print":"the"},`)
+  expect @coordinator.put("/tables/english", table).int_at("version") == 2
+}
+
+pub fn School.recheck(self) -> Reply { @coordinator.post("{@book}/recheck", "") }
+
 pub fn passage(print: Str, cells: Str, kind: Str = "text") -> Text {
   json.object().put("kind", kind).put("print", print).put("braille", cells).finish()
 }

@@ -283,7 +283,7 @@ fn take_step(
       }
     }
     :recheck => {
-      _ = expect_outcome(school.coordinator.post("{school.book}/recheck", ""), true)
+      _ = expect_outcome(school.recheck(), true)
       for edit each_page in book.pages {
         if each_page.is_stale { each_page.compare(known) }
       }
@@ -296,7 +296,7 @@ fn symbol(braille: Str, print: Str) -> Text {
 }
 
 fn expect_page(school: School, number: Int, model: ModelPage) {
-  report = school.teacher.get("{school.book}/pages/{number}/report").body
+  report = school.fetch("/pages/{number}/report").body
   stale_line = "A symbol table has changed, so this page needs a recheck."
   expect report.lines().find(stale_line) == if model.is_stale { 1 } else { none }
 

@@ -1,15 +1,9 @@
 // Scenes about a chapter's worklist. src/plants.tests shows the proof that they begin with.
 import server/scenarios
 import ./plants
-import ./samples { english_table }
 import ./school { passage, School, with_server }
 
 with scenarios
-
-fn add_symbol(school: School) {
-  table = english_table.replace(`{"symbols": [`, `{"symbols": [{"braille":"⠮","print":"the"},`)
-  expect school.coordinator.put("/tables/english", table).int_at("version") == 2
-}
 
 test "a worklist has its corrections in the order of the proof" {
   with_server(() => {
@@ -41,7 +35,7 @@ test "a worklist needs all of its chapter's pages, and a released one needs no r
     _ = school.submit(2, [])
     _ = school.proofread(1)
     _ = school.release(1)
-    add_symbol(school)
+    school.add_contraction()
     expect school.worklist(1).body == "Chapter 1, revision 2. It has 0 items.\n"
   })
 }
@@ -60,7 +54,7 @@ test "an edit leaves its page's corrections to be checked, and moves those of la
 
     expect school.check_correction(page: 1, revision: 1).text_at("error") == "changed"
     expect school.check_correction(1, 2, verdict: "send_back", note: "Not done").status() == 204
-    expect school.teacher.get("{school.book}/pages/1/report").body.ends_with(
+    expect school.fetch("/pages/1/report").body.ends_with(
       "Correction 1, passage 2, braille word 4: Indent this. It is waiting for a transcriber. "
         + "The latest note says: Not done.\n"
     )
@@ -73,14 +67,14 @@ test "a correction stays closed through a resend and a recheck, but not once its
     marked = school.mark(sheet: 1, line: 5)
     _ = school.check_correction(page: 1, revision: 1)
     _ = school.submit(1, plants.first_page())
-    add_symbol(school)
+    school.add_contraction()
     expect school.worklist(1).body == """
       Chapter 1, revision 2. It has 0 items.
       A symbol table has changed, so a recheck is needed for print pages 1 to 2.
 
       """
 
-    expect school.coordinator.post("{school.book}/recheck", "").json_at("pages") == "[1,2]"
+    expect school.recheck().json_at("pages") == "[1,2]"
     expect school.page(1).text_at("corrections.0.state") == "closed"
 
     blanked = school.submit(1, [])

@@ -1,5 +1,5 @@
 import server/scenarios
-import ../school { headings, new_book, passage, refusal, School, with_server }
+import ../school { new_book, passage, refusal, School, with_server }
 
 with scenarios
 
@@ -7,7 +7,8 @@ test "a coordinator plans a book, and the staff can find it" {
   with_server(() => {
     school = School.open([(5, 6), (7, 7)])
     expect school.transcriber.get("/books").text_at("books.0.title") == "Our World"
-    expect school.transcriber.get(school.book).json_at("chapters.1.pages") == `{"first":7,"last":7}`
+    expect school.fetch("", school.transcriber).json_at("chapters.1.pages")
+      == `{"first":7,"last":7}`
     expect school.transcriber.post("/books", new_book([(1, 1)])).status() == 403
     expect school.transcriber.get("/books/other").status() == 404
   })
@@ -41,19 +42,14 @@ test "chapters can't leave a gap, overlap or come out of order" {
   })
 }
 
-fn send_contents(school: School, chapters: [(Int, Int)]) -> scenarios.Reply {
-  body = json.object().put("chapters", headings(chapters)).finish()
-  school.coordinator.put("{school.book}/chapters", body)
-}
-
 test "the contents can be corrected around the chapters that have been begun" {
   with_server(() => {
     school = School.open([(2, 2), (3, 9)])
     _ = school.submit(2, [])
     _ = school.proofread(1)
-    expect send_contents(school, [(2, 3), (4, 9)]).text_at("error") == "chapter_begun"
-    expect send_contents(school, [(2, 2), (4, 9)]).text_at("error") == "bad_contents"
-    expect send_contents(school, [(1, 1), (2, 2), (3, 5), (6, 12)]).status() == 200
+    expect school.send_contents([(2, 3), (4, 9)]).text_at("error") == "chapter_begun"
+    expect school.send_contents([(2, 2), (4, 9)]).text_at("error") == "bad_contents"
+    expect school.send_contents([(1, 1), (2, 2), (3, 5), (6, 12)]).status() == 200
     expect school.chapter(2).json_at("is_cleared") == "true"
   })
 }
@@ -62,11 +58,11 @@ test "the end of a last chapter that has been begun is changed by way of a spare
   with_server(() => {
     school = School.open([(1, 4)])
     _ = school.submit(1, [passage("a", "⠁")])
-    expect refusal(send_contents(school, [(1, 6)])) == "409 chapter_begun"
-    expect send_contents(school, [(1, 4), (5, 7)]).status() == 200
+    expect refusal(school.send_contents([(1, 6)])) == "409 chapter_begun"
+    expect school.send_contents([(1, 4), (5, 7)]).status() == 200
     expect school.move_start(chapter: 2, page: 7).status() == 200
 
-    book = send_contents(school, [(1, 6)])
+    book = school.send_contents([(1, 6)])
     expect book.status() == 200 and book.int_at("chapters.size") == 1
     expect book.json_at("chapters.0.pages") == `{"first":1,"last":6}`
     expect school.page(1).int_at("revision") == 1
@@ -79,7 +75,7 @@ test "no page can be put before those that have been released" {
     _ = school.submit(2, [])
     _ = school.proofread(1)
     _ = school.release(1)
-    expect send_contents(school, [(1, 1), (2, 2)]).text_at("error") == "chapter_begun"
-    expect send_contents(school, [(2, 2), (3, 3)]).status() == 200
+    expect school.send_contents([(1, 1), (2, 2)]).text_at("error") == "chapter_begun"
+    expect school.send_contents([(2, 2), (3, 3)]).status() == 200
   })
 }

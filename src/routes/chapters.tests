@@ -1,6 +1,5 @@
 import server/scenarios
-import ../duties { Duties }
-import ../school { hire, new_page, passage, School, with_server }
+import ../school { passage, School, with_server }
 
 with scenarios
 
@@ -19,13 +18,12 @@ test "a touch proofreader signs off a chapter once all its pages are in" {
 
 test "a transcriber can't proofread their chapter, even after someone has redone their page" {
   with_server(() => {
-    var school = School.open([(1, 1), (2, 2)])
-    school.proofreader =
-      hire(school.coordinator, "both", Duties { transcribes: true, proofreads: true })
-    _ = school.proofreader.put("{school.book}/pages/1", new_page([]))
+    school = School.open([(1, 1), (2, 2)])
+    both = school.with_both_duties("both")
+    _ = both.submit(1, [])
     for page in 1..=2 { _ = school.submit(page, [passage("a", "⠁")]) }
-    expect school.proofread(1).text_at("error") == "own_work"
-    expect school.proofread(2).status() == 204
+    expect both.proofread(1).text_at("error") == "own_work"
+    expect both.proofread(2).status() == 204
   })
 }
 

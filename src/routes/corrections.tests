@@ -77,14 +77,14 @@ fn expect_both_refused(school: School, chapter: Int, revision: Int, expected: St
 test "marking is refused wherever a sign-off would be" {
   with_server(() => {
     school = School.open_in_format([(1, 2)], Format { cells_per_line: 20, lines_per_sheet: 10 })
-    both = hire(school.coordinator, "both", Duties { transcribes: true, proofreads: true })
+    both = school.with_both_duties("both")
     _ = school.submit(1, plants.first_page())
     expect_both_refused(school, 1, 1, "409 incomplete")
 
-    _ = School { ..school, transcriber: both }.submit(2, plants.second_page())
+    _ = both.submit(2, plants.second_page())
     expect_both_refused(school, 1, 1, "409 changed")
     expect_both_refused(school, 2, 2, "404 not_found")
-    expect_both_refused(School { ..school, proofreader: both }, 1, 2, "403 own_work")
+    expect_both_refused(both, 1, 2, "403 own_work")
     teaching = School { ..school, proofreader: school.teacher }
     expect_both_refused(teaching, 1, 2, "403 not_a_proofreader")
 
@@ -143,7 +143,7 @@ fn all_but_corrections(school: School) -> List<Text> {
     page.json_at("passages"),
     chapter.json_at("revision"),
     chapter.json_at("proofreading"),
-    school.teacher.get("{school.book}/chapters/1/proof").body,
+    school.fetch("/chapters/1/proof").body,
   ]
 }
 
@@ -155,9 +155,9 @@ test "a check is refused as a ruling would be" {
     expect school.check_correction(page: 3, revision: 1).status() == 404
     expect refusal(school.check_correction(page: 1, revision: 2)) == "409 changed"
 
-    both = hire(school.coordinator, "both", Duties { transcribes: true, proofreads: true })
-    _ = School { ..school, transcriber: both }.submit(2, [])
-    expect refusal(School { ..school, proofreader: both }.check_correction(1, 1)) == "403 own_work"
+    both = school.with_both_duties("both")
+    _ = both.submit(2, [])
+    expect refusal(both.check_correction(1, 1)) == "403 own_work"
     expect refusal(School { ..school, proofreader: school.teacher }.check_correction(1, 1))
       == "403 not_a_proofreader"
     expect state_on(school, 1) == "open"
@@ -183,7 +183,7 @@ test "a correction holds its chapter through any sign-off, until a proofreader a
     _ = school.mark(sheet: 1, line: 4)
     expect school.chapter(1).text_at("proofreading.verdict") == "accept"
     expect refusal(school.release(1)) == "409 not_cleared"
-    expect school.teacher.get("{school.book}/chapters/1/report")
+    expect school.fetch("/chapters/1/report")
       .contains("Marked corrections are waiting for a transcriber on print page 1.")
 
     proofreader = hire(school.coordinator, "second", Duties { proofreads: true })
@@ -207,7 +207,7 @@ test "a chapter lists its corrections after its other holdups, and the open ones
     _ = school.mark(sheet: 1, line: 2)
     expect school.chapter(1).text_at("obstacles.1.holdup") == "correction_open"
     expect school.chapter(1).text_at("obstacles.2.holdup") == "correction_to_check"
-    expect school.teacher.get("{school.book}/chapters/1/report").body.lines()[1..4] == [
+    expect school.fetch("/chapters/1/report").body.lines()[1..4] == [
       "Diagram descriptions are waiting for a teacher on print page 1.",
       "Marked corrections are waiting for a transcriber on print pages 1 to 2.",
       "Marked corrections are waiting for a touch proofreader on print page 1.",

@@ -2,7 +2,7 @@ import json
 import server/scenarios
 import ../duties { Duties }
 import ../samples { english_table, symbols_in }
-import ../school { hire, new_page, passage, refusal, School, with_server }
+import ../school { hire, passage, refusal, School, with_server }
 
 with scenarios
 
@@ -23,12 +23,11 @@ test "a braille reader rules on a finding, and may think again" {
 
 test "someone who transcribed any page of a chapter can't rule on it" {
   with_server(() => {
-    var school = School.open([(1, 2)])
-    school.proofreader =
-      hire(school.coordinator, "both", Duties { transcribes: true, proofreads: true })
+    school = School.open([(1, 2)])
+    both = school.with_both_duties("both")
     _ = school.submit(1, [passage("the", "⠮")])
-    _ = school.proofreader.put("{school.book}/pages/2", new_page([]))
-    expect school.rule(page: 1, revision: 1).text_at("error") == "own_work"
+    _ = both.submit(2, [])
+    expect both.rule(page: 1, revision: 1).text_at("error") == "own_work"
   })
 }
 
@@ -97,8 +96,7 @@ test "a passage that's taken out, and put back by a later edit, has lost its sen
 test "a braille reader who moves a passage doesn't lift their own send-back" {
   with_server(() => {
     opened = School.open([(1, 1)])
-    both = hire(opened.coordinator, "both", Duties { transcribes: true, proofreads: true })
-    school = School { ..opened, transcriber: both, proofreader: both }
+    school = opened.with_both_duties("both")
     cat = passage("cat", "⠉⠕⠞")
     _ = opened.submit(1, [cat])
     _ = school.rule(page: 1, revision: 1, verdict: "send_back")
@@ -184,11 +182,11 @@ test "an edit drops a teacher's acceptance of a removal, but not their send-back
     _ = school.submit(1, [passage(print, cells)])
     reordered = json.object().put("symbols", symbols_in(english_table).reversed())
     _ = school.coordinator.put("/tables/english", reordered.finish())
-    expect school.coordinator.post("{school.book}/recheck", "").json_at("pages") == "[1]"
+    expect school.recheck().json_at("pages") == "[1]"
     expect school.page(1).text_at("removal_review.note") == "The wording is right"
 
     _ = school.submit(1, [passage("a leaf has legs", "⠁ ⠇⠑⠁⠋ ⠓⠁⠎ ⠇⠑⠛⠎")])
-    expect school.teacher.get("{school.book}/pages/1/report").body
+    expect school.fetch("/pages/1/report").body
       .ends_with("A diagram has been removed from this page. It is waiting for a teacher.\n")
     _ = school.proofread(1)
     expect school.chapter(1).json_at("obstacles") == `[{"page":1,"holdup":"review_due"}]`

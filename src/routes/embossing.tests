@@ -12,16 +12,16 @@ with scenarios
 test "a proofreader gets a whole chapter to emboss, with its revision" {
   with_server(() => {
     school = School.open([(1, 2)])
-    path = "{school.book}/chapters/1/proof"
+    path = "/chapters/1/proof"
     _ = school.submit(1, [passage("A cat.", "⠠⠁ ⠉⠁⠞⠲")])
-    expect school.proofreader.get(path).text_at("error") == "incomplete"
+    expect school.fetch(path, school.proofreader).text_at("error") == "incomplete"
 
     _ = school.submit(2, [])
-    proof_copy = school.proofreader.get(path)
+    proof_copy = school.fetch(path, school.proofreader)
     rule = "-".repeat(38)
     expect proof_copy.body.starts_with("{rule}#A\r\n,A CAT4\r\n{rule}#B\r\n")
     expect proof_copy.header("chapter-revision") == "2"
-    expect school.proofreader.get("{path}?encoding=unicode").contains("⠠⠁\u{2800}⠉⠁⠞⠲")
+    expect school.fetch("{path}?encoding=unicode", school.proofreader).contains("⠠⠁\u{2800}⠉⠁⠞⠲")
   })
 }
 
@@ -44,7 +44,7 @@ test "volumes and proof copies have each page's words, whatever its cells and th
   chapters = List.filled_by(1 + rng.below(3), _ => draw_chapter(edit rng))
   with_server(() => {
     school = release_all(chapters, format)
-    book = school.teacher.get(school.book)
+    book = school.fetch("")
     var rows = Deque<Row>()
     for at in 0..book.int_at("volumes.size") {
       sheets = fetch_sheets(school, "volumes/{at + 1}")
@@ -151,8 +151,8 @@ fn as_passages(page: DrawnPage) -> List<Text> {
 
 // Returns each sheet's lines in Braille ASCII, and expects the same cells in Unicode.
 fn fetch_sheets(school: School, path: Str) -> List<List<Text>> {
-  sheets = split_file(school.teacher.get("{school.book}/{path}").body)
-  patterns = split_file(school.teacher.get("{school.book}/{path}?encoding=unicode").body)
+  sheets = split_file(school.fetch("/{path}").body)
+  patterns = split_file(school.fetch("/{path}?encoding=unicode").body)
   expect sheets == patterns.map(sheet => sheet.map(line => to_ascii(brailled(line).lines[0])))
   sheets
 }

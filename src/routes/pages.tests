@@ -14,8 +14,8 @@ test "a transcriber submits a page, and is told its mismatches" {
     expect reply.int_at("passages.0.findings.size") == 0
     expect reply.text_at("passages.1.findings.0.kind") == "unknown_cells"
     expect reply.text_at("passages.1.findings.1.text").starts_with("Braille word 2 reads: dig.")
-    expect school.proofreader.get("{school.book}/pages/1").body == reply.body
-    expect school.proofreader.get("{school.book}/pages/2").status() == 404
+    expect school.fetch("/pages/1", school.proofreader).body == reply.body
+    expect school.fetch("/pages/2", school.proofreader).status() == 404
   })
 }
 
@@ -69,7 +69,7 @@ test "a number that's wider than a line is refused, and one that fills it is tak
     digits = "⠼⠁⠃⠉⠙⠑⠋⠛⠓⠊⠚⠁⠃⠉⠙⠑⠋⠛⠓⠊"
     fitting = passage("1234567890123456789", digits)
     expect school.submit(1, [fitting]).int_at("passages.0.findings.size") == 0
-    expect school.proofreader.get("{school.book}/chapters/1/proof").body.lines()[1..3]
+    expect school.fetch("/chapters/1/proof", school.proofreader).body.lines()[1..3]
       == ["#ABCDEFGHIJABCDEFGHI", ""]
 
     (page, chapter) = (school.page(1).body, school.chapter(1).body)

@@ -49,7 +49,7 @@ test "a disabled account's decisions still count" {
     expect school.coordinator.put("/people/{id}/access", `{"is_active":false}`).status() == 204
 
     expect school.release(1).status() == 201
-    expect school.teacher.get("{school.book}/report").body.lines().last_items(2)
+    expect school.fetch("/report").body.lines().last_items(2)
       == ["Volume 1 has print page 1, on 1 sheet.", "Every print page is in a volume."]
   })
 }

@@ -1,20 +1,13 @@
-import server/scenarios { Reply, kill, start }
+import server/scenarios { kill, start }
 import ../samples { english_table }
 import ../school { passage, refusal, School, with_server }
 
 with scenarios
 
-fn add_contraction(school: School) {
-  table = english_table.replace(`{"symbols": [`, `{"symbols": [{"braille":"⠮","print":"the"},`)
-  expect school.coordinator.put("/tables/english", table).int_at("version") == 2
-}
-
-fn ask_for_recheck(school: School) -> Reply { school.coordinator.post("{school.book}/recheck", "") }
-
 test "cells that are dropped from a table go to a person, even in a cleared chapter" {
   with_server(() => {
     school = School.open([(1, 1)])
-    add_contraction(school)
+    school.add_contraction()
     expect school.submit(1, [passage("the", "⠮")]).int_at("passages.0.findings.size") == 0
     _ = school.proofread(1)
 
@@ -22,7 +15,7 @@ test "cells that are dropped from a table go to a person, even in a cleared chap
     expect school.chapter(1).text_at("obstacles.0.holdup") == "table_changed"
     expect school.release(1).status() == 409
 
-    _ = ask_for_recheck(school)
+    _ = school.recheck()
     expect school.page(1).text_at("passages.0.findings.0.kind") == "unknown_cells"
     expect school.release(1).status() == 409
     _ = school.rule(page: 1, revision: 2)
@@ -36,8 +29,8 @@ test "a new symbol ends its findings, and the other rulings stay with theirs" {
     _ = school.submit(1, [passage("the cat", "⠮ ⠉⠕⠞")])
     _ = school.rule(page: 1, revision: 1, finding: 1)
     _ = school.rule(page: 1, revision: 1, finding: 2, verdict: "send_back")
-    add_contraction(school)
-    _ = ask_for_recheck(school)
+    school.add_contraction()
+    _ = school.recheck()
     expect school.page(1).int_at("passages.0.findings.size") == 1
     expect school.page(1).text_at("passages.0.findings.0.ruling.verdict") == "send_back"
   })
@@ -52,8 +45,8 @@ fn rechecked_after(verdict: Str?) -> School {
     _ = school.rule(page: 1, revision: 1, verdict: given, note: "Class 1 has not met this")
   }
 
-  add_contraction(school)
-  expect ask_for_recheck(school).json_at("pages") == "[1]"
+  school.add_contraction()
+  expect school.recheck().json_at("pages") == "[1]"
   school
 }
 
@@ -68,7 +61,7 @@ test "a finding that was sent back outlasts new tables, until a braille reader a
     expect school.release(1).text_at("error") == "not_cleared"
 
     _ = school.coordinator.put("/tables/english", english_table)
-    _ = ask_for_recheck(school)
+    _ = school.recheck()
     expect school.page(1).int_at("revision") == 3
     expect school.page(1).json_at("passages") == page.json_at("passages")
     expect school.rule(page: 1, revision: 3).status() == 204
@@ -136,8 +129,8 @@ test "a ruling doesn't pass to a different finding about the same word" {
     school = School.open([(1, 1)])
     _ = school.submit(1, [passage("and", "⠮")])
     expect school.rule(page: 1, revision: 1).status() == 204
-    add_contraction(school)
-    _ = ask_for_recheck(school)
+    school.add_contraction()
+    _ = school.recheck()
     expect school.page(1).text_at("passages.0.findings.0.kind") == "different_word"
     expect school.chapter(1).json_at("obstacles") == `[{"page":1,"holdup":"ruling_due"}]`
     expect school.rule(page: 1, revision: 1).text_at("error") == "changed"
@@ -147,25 +140,25 @@ test "a ruling doesn't pass to a different finding about the same word" {
 test "a page's report says that it needs a recheck, until it's had one or been released" {
   with_server(() => {
     school = School.open([(1, 1)])
-    path = "{school.book}/pages/1/report"
-    add_contraction(school)
+    path = "/pages/1/report"
+    school.add_contraction()
     _ = school.submit(1, [passage("the cat", "⠮ ⠉⠁⠞")])
     _ = school.coordinator.put("/tables/english", english_table)
-    expect school.proofreader.get(path).body == """
+    expect school.fetch(path, school.proofreader).body == """
       Print page 1, revision 1. It has 0 findings.
       A symbol table has changed, so this page needs a recheck.
 
       """
 
-    _ = ask_for_recheck(school)
-    expect school.proofreader.get(path).body
+    _ = school.recheck()
+    expect school.fetch(path, school.proofreader).body
       .starts_with("Print page 1, revision 2. It has 1 finding.\nPassage 1,")
 
     _ = school.rule(page: 1, revision: 2)
     _ = school.proofread(1)
     expect school.release(1).status() == 201
     expect school.coordinator.put("/tables/english", `{"symbols":[]}`).int_at("version") == 4
-    expect not school.proofreader.get(path).contains("recheck")
+    expect not school.fetch(path, school.proofreader).contains("recheck")
   })
 }
 
@@ -175,9 +168,9 @@ test "released pages are left alone" {
     for page in 1..=2 { _ = school.submit(page, [passage("a", "⠁")]) }
     _ = school.proofread(1)
     _ = school.release(1)
-    add_contraction(school)
-    expect ask_for_recheck(school).json_at("pages") == "[2]"
-    expect ask_for_recheck(school).json_at("pages") == "[]"
+    school.add_contraction()
+    expect school.recheck().json_at("pages") == "[2]"
+    expect school.recheck().json_at("pages") == "[]"
     expect school.chapter(1).json_at("obstacles") == "[]"
   })
 }
@@ -186,9 +179,9 @@ test "whatever fails during a recheck, another finishes it" {
   with_server(() => {
     school = School.open([(1, 2)])
     for page in 1..=2 { _ = school.submit(page, [passage("the", "⠮")]) }
-    add_contraction(school)
-    _ = simulate(() => ask_for_recheck(school))
-    expect ask_for_recheck(school).status() == 200
+    school.add_contraction()
+    _ = simulate(() => school.recheck())
+    expect school.recheck().status() == 200
     expect school.chapter(1).json_at("obstacles") == "[]"
     for page in 1..=2 { expect school.page(page).int_at("revision") == 2 }
   })
