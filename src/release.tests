@@ -1,6 +1,7 @@
 import tasks
 import server/scenarios { kill, start }
-import ./school { passage, School, with_server }
+import ./samples { numeral }
+import ./school { chapter_ranges, passage, School, with_server }
 
 with scenarios
 
@@ -118,12 +119,7 @@ data Planned { lines: ChapterLines, is_released_at_once: Bool }
 type Plan = List<Planned> where 1 <= it.size <= 4
 
 test "the embossed volumes have every line of every page once, in order" (plan: Plan) {
-  var ranges = List<(Int, Int)>(), next = 1
-  for chapter in plan {
-    ranges.push((next, next + chapter.lines.size - 1))
-    next += chapter.lines.size
-  }
-
+  ranges = chapter_ranges(plan.map(chapter => chapter.lines.size))
   with_server(() => {
     school = open_with_small_volumes(ranges)
     var expected = List<Text>()
@@ -132,7 +128,7 @@ test "the embossed volumes have every line of every page once, in order" (plan: 
         number = ranges[at].0 + offset
         lines = List.filled(count, "⠁".repeat(number)).join("\n")
         _ = school.submit(number, [passage(lines.replace("⠁", "a"), lines)])
-        expected.push(page_rule(number))
+        expected.push(numeral(number).pad_start(40, '-'))
         expected.grow_by(count, "A".repeat(number))
       }
 
@@ -155,11 +151,6 @@ test "a page that no volume could hold is refused" {
 // A volume has three sheets, each with nine lines of text.
 fn open_with_small_volumes(chapters: [(Int, Int)]) -> School {
   School.open_in_format(chapters, layout.Format { lines_per_sheet: 10, sheets_per_volume: 3 })
-}
-
-fn page_rule(number: Int) -> Text {
-  letters = "{number}".bytes.map(digit => "{Char("JABCDEFGHI"[digit - '0'])}")
-  "#{letters.join("")}".pad_start(40, '-')
 }
 
 // Leaves out blank lines, and the last line of each sheet.

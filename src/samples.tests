@@ -16,6 +16,11 @@ pub fn hindi() -> Reader { Reader(symbols_in(hindi_table)) }
 pub fn sequence(text: Str) -> Sequence { Sequence.read(text) else panic("it isn't a sequence") }
 pub fn brailled(text: Str) -> Braille { Braille.read(text) else panic("it isn't braille") }
 
+// A number as it's embossed, in Braille ASCII.
+pub fn numeral(number: Int) -> Text {
+  "#" + "{number}".bytes.map(digit => "{Char("JABCDEFGHI"[digit - '0'])}").join("")
+}
+
 // A page with one passage of text, and no findings.
 pub fn page_of(cells: Str) -> Page {
   transcript = Transcript { kind: :text, print: "", braille: brailled(cells), table: "english" }

@@ -36,6 +36,17 @@ pub fn id_of(client: TestClient, name: Str) -> Text {
 
 pub fn refusal(reply: Reply) -> Text { "{reply.status()} {reply.text_at("error")}" }
 
+// Returns the first and last print page of chapters that have these numbers of pages.
+pub fn chapter_ranges(sizes: [Int]) -> List<(Int, Int)> {
+  var ranges = List<(Int, Int)>(), next = 1
+  for size in sizes {
+    ranges.push((next, next + size - 1))
+    next += size
+  }
+
+  ranges
+}
+
 // Takes the first and last print page of each chapter.
 pub fn headings(chapters: [(Int, Int)]) -> List<SentHeading> {
   chapters.map(((first, last)) => SentHeading {
@@ -150,9 +161,10 @@ pub fn School.review(
   revision: Int,
   verdict: Str = "accept",
   note: Str = "",
+  in_passage: Int = 1,
 ) -> Reply {
   body = json.object().put("revision", revision).put("verdict", verdict).put("note", note)
-  @teacher.post("{@book}/pages/{page}/reviews", body.put("passage", 1).finish())
+  @teacher.post("{@book}/pages/{page}/reviews", body.put("passage", in_passage).finish())
 }
 
 pub fn School.review_removal(

@@ -109,9 +109,8 @@ test "findings are listed until they're accepted, and before any correction on t
     ]
     expect_items(school, starts)
 
-    for ruling in [`"finding":1,"verdict":"accept"}`, `"finding":2,"verdict":"send_back"}`] {
-      body = `{"revision":1,"passage":2,` + ruling
-      expect school.proofreader.post("{school.book}/pages/1/rulings", body).status() == 204
+    for (finding, verdict) in [(1, "accept"), (2, "send_back")] {
+      expect school.rule(1, 1, finding, verdict, in_passage: 2).status() == 204
     }
 
     _ = starts.remove(1)

@@ -153,11 +153,12 @@ test "only a teacher's acceptance ends the wait for a removal, and any edit star
     expect school.submit(1, [leaf]).json_at("diagram_removed") == "true"
 
     _ = school.submit(1, [leaf, cat])
-    reviews = "{school.book}/pages/1/reviews"
-    for (named, status) in [("1", 204), ("2", 204), ("null", 400)] {
-      review = `{"revision":3,"verdict":"accept","passage":` + named + "}"
-      expect school.teacher.post(reviews, review).status() == status
+    for number in 1..=2 {
+      expect school.review(page: 1, revision: 3, in_passage: number).status() == 204
     }
+
+    null_passage = `{"revision":3,"verdict":"accept","passage":null}`
+    expect school.teacher.post("{school.book}/pages/1/reviews", null_passage).status() == 400
 
     expect school.chapter(1).json_at("obstacles") == waiting
     expect school.review_removal(page: 1, revision: 3).status() == 204
@@ -209,8 +210,7 @@ test "a relabelled description waits for a teacher, even if another diagram is a
     page = school.submit(1, [passage("a leaf", "⠁ ⠇⠑⠁⠋"), passage("a root", "⠁ ⠗⠕⠕⠞", "diagram")])
     expect page.json_at("diagram_removed") == "true"
 
-    review = `{"revision":2,"passage":2,"verdict":"accept"}`
-    expect school.teacher.post("{school.book}/pages/1/reviews", review).status() == 204
+    expect school.review(page: 1, revision: 2, in_passage: 2).status() == 204
     _ = school.proofread(1)
     expect refusal(school.release(1)) == "409 not_cleared"
     expect school.chapter(1).json_at("obstacles") == `[{"page":1,"holdup":"review_due"}]`

@@ -3,8 +3,8 @@ import random { Rng }
 import server/scenarios
 import ../braille { blank, Braille, Cell, Sequence, to_ascii }
 import ../layout { Format }
-import ../samples { brailled }
-import ../school { passage, School, with_server }
+import ../samples { brailled, numeral }
+import ../school { chapter_ranges, passage, School, with_server }
 import ../symbols { Symbol }
 
 with scenarios
@@ -90,12 +90,7 @@ fn as_print(cells: [Cell]) -> Text {
 }
 
 fn release_all(chapters: [DrawnChapter], format: Format) -> School {
-  var ranges = List<(Int, Int)>(), next = 1
-  for chapter in chapters {
-    ranges.push((next, next + chapter.size - 1))
-    next += chapter.size
-  }
-
+  ranges = chapter_ranges(chapters.map(chapter => chapter.size))
   school = School.open_in_format(ranges, format)
   symbols = List.filled_by(63, at => {
     cells: List<Cell> = [Cell(at + 1)]
@@ -163,10 +158,6 @@ fn split_file(file: Str) -> List<List<Text>> {
   file.trim_suffix(sheet_end)
     .split_text(sheet_end)
     .map(sheet => sheet.split_text("\r\n").map(line => Text(line)))
-}
-
-fn numeral(number: Int) -> Text {
-  "#" + "{number}".bytes.map(digit => "{Char("JABCDEFGHI"[digit - '0'])}").join("")
 }
 
 data Row { text: Text, is_at_top: Bool }
