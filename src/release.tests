@@ -1,7 +1,7 @@
 import tasks
 import server/scenarios { kill, start }
 import ./samples { numeral }
-import ./school { chapter_ranges, passage, School, with_server }
+import ./school { chapter_ranges, passage, refusal, School, with_server }
 
 with scenarios
 
@@ -23,7 +23,7 @@ test "an early chapter goes out first, and the rest follow in volumes of their o
     expect school.release(3).json_at("volumes.1")
       == `{"number":2,"pages":{"first":6,"last":7},"sheets":2}`
     expect school.fetch("/volumes/1").body == first_volume
-    expect school.release(3).text_at("error") == "released"
+    expect refusal(school.release(3)) == "409 released"
     expect school.release(4).status() == 404
   })
 }
@@ -38,7 +38,7 @@ test "a chapter isn't released while any one check is missing, or has sent it ba
     }
 
     if is_sent_back { decide(school, missing, "send_back") }
-    expect school.release(1).text_at("error") == "not_cleared"
+    expect refusal(school.release(1)) == "409 not_cleared"
     decide(school, missing, "accept")
     expect School { ..school, coordinator: school.transcriber }.release(1).status() == 403
     expect school.release(1).status() == 201
@@ -77,7 +77,7 @@ test "nothing about a released chapter can change" {
       school.proofread(1, "send_back"),
     ]
 
-    expect replies.all(reply => reply.text_at("error") == "released")
+    expect replies.all(reply => refusal(reply) == "409 released")
   })
 }
 
@@ -108,7 +108,7 @@ test "whatever fails, an acknowledged release is kept, and a retry adds no secon
     _ = school.proofread(1)
     reply = simulate(() => school.release(1))
     retry = school.release(1)
-    if reply.end is :status(201) { expect retry.text_at("error") == "released" }
+    if reply.end is :status(201) { expect refusal(retry) == "409 released" }
     expect school.fetch("").int_at("volumes.size") == 1
   })
 }
@@ -144,7 +144,7 @@ test "a page that no volume could hold is refused" {
   with_server(() => {
     school = open_with_small_volumes([(1, 1)])
     expect school.submit(1, [passage("", "\n".repeat(25))]).status() == 200
-    expect school.submit(1, [passage("", "\n".repeat(26))]).text_at("error") == "page_too_long"
+    expect refusal(school.submit(1, [passage("", "\n".repeat(26))])) == "400 page_too_long"
   })
 }
 

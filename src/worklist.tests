@@ -1,7 +1,7 @@
 // Scenes about a chapter's worklist. src/plants.tests shows the proof that they begin with.
 import server/scenarios
 import ./plants
-import ./school { passage, School, with_server }
+import ./school { passage, refusal, School, with_server }
 
 with scenarios
 
@@ -28,8 +28,7 @@ test "a worklist needs all of its chapter's pages, and a released one needs no r
   with_server(() => {
     school = School.open([(1, 2)])
     _ = school.submit(1, plants.first_page())
-    expect school.worklist(1).status() == 409
-      and school.worklist(1).text_at("error") == "incomplete"
+    expect refusal(school.worklist(1)) == "409 incomplete"
     expect school.worklist(2).status() == 404
 
     _ = school.submit(2, [])
@@ -52,7 +51,7 @@ test "an edit leaves its page's corrections to be checked, and moves those of la
 
       """
 
-    expect school.check_correction(page: 1, revision: 1).text_at("error") == "changed"
+    expect refusal(school.check_correction(page: 1, revision: 1)) == "409 changed"
     expect school.check_correction(1, 2, verdict: "send_back", note: "Not done").status() == 204
     expect school.fetch("/pages/1/report").body.ends_with(
       "Correction 1, passage 2, braille word 4: Indent this. It is waiting for a transcriber. "
@@ -87,7 +86,7 @@ test "a correction stays closed through a resend and a recheck, but not once its
       .starts_with("Chapter 1, revision 3. It has 1 item.\nSheet 1, line 1. Print page 1, ")
 
     _ = school.proofread(1)
-    expect school.release(1).text_at("error") == "not_cleared"
+    expect refusal(school.release(1)) == "409 not_cleared"
     _ = school.check_correction(page: 1, revision: 3)
     expect school.release(1).status() == 201
   })

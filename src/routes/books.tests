@@ -47,8 +47,8 @@ test "the contents can be corrected around the chapters that have been begun" {
     school = School.open([(2, 2), (3, 9)])
     _ = school.submit(2, [])
     _ = school.proofread(1)
-    expect school.send_contents([(2, 3), (4, 9)]).text_at("error") == "chapter_begun"
-    expect school.send_contents([(2, 2), (4, 9)]).text_at("error") == "bad_contents"
+    expect refusal(school.send_contents([(2, 3), (4, 9)])) == "409 chapter_begun"
+    expect refusal(school.send_contents([(2, 2), (4, 9)])) == "400 bad_contents"
     expect school.send_contents([(1, 1), (2, 2), (3, 5), (6, 12)]).status() == 200
     expect school.chapter(2).json_at("is_cleared") == "true"
   })
@@ -75,7 +75,7 @@ test "no page can be put before those that have been released" {
     _ = school.submit(2, [])
     _ = school.proofread(1)
     _ = school.release(1)
-    expect school.send_contents([(1, 1), (2, 2)]).text_at("error") == "chapter_begun"
+    expect refusal(school.send_contents([(1, 1), (2, 2)])) == "409 chapter_begun"
     expect school.send_contents([(2, 2), (3, 3)]).status() == 200
   })
 }

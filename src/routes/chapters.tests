@@ -1,5 +1,5 @@
 import server/scenarios
-import ../school { passage, School, with_server }
+import ../school { passage, refusal, School, with_server }
 
 with scenarios
 
@@ -22,7 +22,7 @@ test "a transcriber can't proofread their chapter, even after someone has redone
     both = school.with_both_duties("both")
     _ = both.submit(1, [])
     for page in 1..=2 { _ = school.submit(page, [passage("a", "⠁")]) }
-    expect both.proofread(1).text_at("error") == "own_work"
+    expect refusal(both.proofread(1)) == "403 own_work"
     expect both.proofread(2).status() == 204
   })
 }
@@ -38,7 +38,7 @@ test "changing a page undoes the sign-off, and sending it again doesn't" {
     expect school.chapter(1).contains(`"accept"`)
     _ = school.submit(1, [passage("b", "⠃")])
     expect not school.chapter(1).contains(`"accept"`)
-    expect school.proofread_revision(1, revision).text_at("error") == "changed"
+    expect refusal(school.proofread_revision(1, revision)) == "409 changed"
   })
 }
 

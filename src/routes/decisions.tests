@@ -27,7 +27,7 @@ test "someone who transcribed any page of a chapter can't rule on it" {
     both = school.with_both_duties("both")
     _ = school.submit(1, [passage("the", "⠮")])
     _ = both.submit(2, [])
-    expect both.rule(page: 1, revision: 1).text_at("error") == "own_work"
+    expect refusal(both.rule(page: 1, revision: 1)) == "403 own_work"
   })
 }
 
@@ -40,7 +40,7 @@ test "only a teacher of the book's subject reviews a description" {
     expect School { ..school, teacher: historian }.review(page: 1, revision: 1).status() == 403
     expect school.review(page: 1, revision: 1).status() == 204
     expect school.page(1).text_at("passages.0.review.verdict") == "accept"
-    expect school.review(page: 2, revision: 1).text_at("error") == "not_a_diagram"
+    expect refusal(school.review(page: 2, revision: 1)) == "409 not_a_diagram"
   })
 }
 
@@ -102,7 +102,7 @@ test "a braille reader who moves a passage doesn't lift their own send-back" {
     _ = school.rule(page: 1, revision: 1, verdict: "send_back")
     page = school.submit(1, [passage("a", "⠁"), cat])
     expect page.text_at("passages.1.findings.0.ruling.verdict") == "send_back"
-    expect school.rule(page: 1, revision: 2, in_passage: 2).text_at("error") == "own_work"
+    expect refusal(school.rule(page: 1, revision: 2, in_passage: 2)) == "403 own_work"
   })
 }
 
@@ -111,8 +111,8 @@ test "a decision about an earlier revision is refused" {
     school = School.open([(1, 1)])
     _ = school.submit(1, [passage("the", "⠮", "diagram")])
     _ = school.submit(1, [passage("the", "⠿", "diagram")])
-    expect school.rule(page: 1, revision: 1).text_at("error") == "changed"
-    expect school.review(page: 1, revision: 1).text_at("error") == "changed"
+    expect refusal(school.rule(page: 1, revision: 1)) == "409 changed"
+    expect refusal(school.review(page: 1, revision: 1)) == "409 changed"
   })
 }
 
@@ -123,22 +123,21 @@ test "a diagram that's relabelled as text waits for a teacher of the subject" {
     _ = school.review(page: 1, revision: 1, verdict: "send_back")
     relabelled = school.submit(1, [passage("a leaf", "⠁ ⠇⠑⠁⠋")])
     _ = school.proofread(1)
-    expect school.release(1).status() == 409
-    expect school.release(1).text_at("error") == "not_cleared"
+    expect refusal(school.release(1)) == "409 not_cleared"
     expect relabelled.json_at("diagram_removed") == "true"
     expect not relabelled.contains("removal_review")
 
     historian = hire(school.coordinator, "historian", Duties { teaches: ["History"] })
     expect School { ..school, teacher: historian }.review_removal(page: 1, revision: 2).status()
       == 403
-    expect school.review_removal(page: 1, revision: 1).text_at("error") == "changed"
+    expect refusal(school.review_removal(page: 1, revision: 1)) == "409 changed"
     expect school.review_removal(page: 1, revision: 2, verdict: "send_back").status() == 204
     expect school.page(1).text_at("removal_review.verdict") == "send_back"
-    expect school.release(1).text_at("error") == "not_cleared"
+    expect refusal(school.release(1)) == "409 not_cleared"
     expect school.review_removal(page: 1, revision: 2).status() == 204
     expect school.release(1).status() == 201
-    expect school.review_removal(page: 1, revision: 2, verdict: "send_back").text_at("error")
-      == "released"
+    expect refusal(school.review_removal(page: 1, revision: 2, verdict: "send_back"))
+      == "409 released"
   })
 }
 
@@ -149,7 +148,7 @@ test "only a teacher's acceptance ends the wait for a removal, and any edit star
     waiting = `[{"page":1,"holdup":"review_due"}]`
     expect school.submit(1, [leaf, cat]).json_at("diagram_removed") == "false"
     refused = school.review_removal(page: 1, revision: 1)
-    expect refused.status() == 409 and refused.text_at("error") == "no_removal"
+    expect refusal(refused) == "409 no_removal"
     expect school.submit(1, [leaf]).json_at("diagram_removed") == "true"
 
     _ = school.submit(1, [leaf, cat])

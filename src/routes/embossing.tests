@@ -4,7 +4,7 @@ import server/scenarios
 import ../braille { blank, Braille, Cell, Sequence, to_ascii }
 import ../layout { Format }
 import ../samples { brailled, numeral }
-import ../school { chapter_ranges, passage, School, with_server }
+import ../school { chapter_ranges, passage, refusal, School, with_server }
 import ../symbols { Symbol }
 
 with scenarios
@@ -14,7 +14,7 @@ test "a proofreader gets a whole chapter to emboss, with its revision" {
     school = School.open([(1, 2)])
     path = "/chapters/1/proof"
     _ = school.submit(1, [passage("A cat.", "⠠⠁ ⠉⠁⠞⠲")])
-    expect school.fetch(path, school.proofreader).text_at("error") == "incomplete"
+    expect refusal(school.fetch(path, school.proofreader)) == "409 incomplete"
 
     _ = school.submit(2, [])
     proof_copy = school.fetch(path, school.proofreader)
@@ -116,7 +116,7 @@ fn submit_and_divide(school: School, number: Int, page: DrawnPage, width: Int) {
   for at, cells in page {
     index = cells.words().find_where(word => word.cells.size > width) else continue
     refused = school.submit(number, as_passages(page))
-    expect refused.status() == 400 and refused.text_at("error") == "word_too_long"
+    expect refusal(refused) == "400 word_too_long"
     expect refused.contains("passage {at + 1}, braille word {index + 1} ")
     break
   }

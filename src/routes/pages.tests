@@ -23,7 +23,7 @@ test "a passage can be in another language" {
   with_server(() => {
     school = School.open([(1, 1)])
     in_hindi: Text = `{"kind":"text","table":"hindi","print":"भारत","braille":"⠘⠜⠗⠞"}`
-    expect school.submit(1, [in_hindi]).text_at("error") == "no_such_table"
+    expect refusal(school.submit(1, [in_hindi])) == "400 no_such_table"
     _ = school.coordinator.put("/tables/hindi", hindi_table)
     expect school.submit(1, [in_hindi]).int_at("passages.0.findings.size") == 0
   })
@@ -76,7 +76,7 @@ test "a number that's wider than a line is refused, and one that fills it is tak
     second = hire(school.coordinator, "second", Duties { transcribes: true })
     too_wide = passage("a 12345678901234567890", "⠁ {digits}⠚")
     reply = School { ..school, transcriber: second }.submit(1, [fitting, too_wide])
-    expect reply.status() == 400 and reply.text_at("error") == "word_too_long"
+    expect refusal(reply) == "400 word_too_long"
     expect reply.text_at("message")
       == "In passage 2, braille word 2 is wider than a line of 20 cells. Divide it."
     expect school.page(1).body == page and school.chapter(1).body == chapter
@@ -95,7 +95,7 @@ test "a transcriber who names the revision that they replace can't overwrite a l
 
     second = hire(school.coordinator, "second", Duties { transcribes: true })
     refused = second.put(path, page_replacing(0, [dog]))
-    expect refused.status() == 409 and refused.text_at("error") == "changed"
+    expect refusal(refused) == "409 changed"
     expect school.page(1).text_at("passages.0.print") == "cat"
     expect school.chapter(1).int_at("transcribers.size") == 1
     expect second.put(path, page_replacing(1, [dog])).int_at("revision") == 2

@@ -1,5 +1,5 @@
 import server/scenarios { anonymous, start }
-import ../school { hire, id_of, log_in, new_person, passage, School, with_server }
+import ../school { hire, id_of, log_in, new_person, passage, refusal, School, with_server }
 
 with scenarios
 
@@ -118,7 +118,7 @@ test "a new coordinator shuts out the one who has left" {
     disable = `{"is_active":false}`
     for caller in [meera, ravi] {
       refused = caller.put("/people/{id_of(ravi, "ravi")}/access", disable)
-      expect refused.status() == 403 and refused.text_at("error") == "outranked"
+      expect refusal(refused) == "403 outranked"
     }
 
     expect ravi.put("/people/{id_of(ravi, "meera")}/access", disable).status() == 204
@@ -161,7 +161,7 @@ test "a coordinator manages the accounts of just those who were added before the
         for (part, body) in changes {
           reply = caller.put("/people/{id_of(caller, name)}/{part}", body)
           expect reply.status() == if at < caller_at { 204 } else { 403 }
-          expect at < caller_at or reply.text_at("error") == "outranked"
+          expect at < caller_at or refusal(reply) == "403 outranked"
         }
       }
     }

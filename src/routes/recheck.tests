@@ -58,7 +58,7 @@ test "a finding that was sent back outlasts new tables, until a braille reader a
     expect page.text_at("passages.0.findings.0.text").starts_with("Braille word 1 has cells that")
     expect page.text_at("passages.0.findings.0.ruling.verdict") == "send_back"
     expect page.text_at("passages.0.findings.0.ruling.note") == "Class 1 has not met this"
-    expect school.release(1).text_at("error") == "not_cleared"
+    expect refusal(school.release(1)) == "409 not_cleared"
 
     _ = school.coordinator.put("/tables/english", english_table)
     _ = school.recheck()
@@ -133,7 +133,7 @@ test "a ruling doesn't pass to a different finding about the same word" {
     _ = school.recheck()
     expect school.page(1).text_at("passages.0.findings.0.kind") == "different_word"
     expect school.chapter(1).json_at("obstacles") == `[{"page":1,"holdup":"ruling_due"}]`
-    expect school.rule(page: 1, revision: 1).text_at("error") == "changed"
+    expect refusal(school.rule(page: 1, revision: 1)) == "409 changed"
   })
 }
 
