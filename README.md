@@ -42,6 +42,7 @@ as $meera $book/report
 1. Restart the server with the new coordinator's `COORDINATOR_NAME` and `COORDINATOR_PASSWORD`. The name has to be one that no account has, or nobody is added.
 2. The new coordinator logs in, finds the earlier one's `id` in `GET /people`, and sends `{"is_active":false}` to `PUT /people/:id/access`. That ends their sessions, and a restart with their name doesn't bring them back.
 3. The earlier coordinator may know passwords that they gave out. Reset those, and disable any account that nobody recognizes.
+4. A disabled account's decisions still count, and no report warns of them. If you don't trust an account, look for its `id` as the `by` of a decision in the unreleased chapters and pages, and have someone else decide those again.
 
 A coordinator can disable, enable and reset the password of an earlier coordinator. For a later one, or for themselves, they get 403 `outranked`. Coordinators whom an older build added are equals, so add a new one to shut any of them out.
 
@@ -59,7 +60,7 @@ Everyone who's signed in may use every GET. `…` stands for `/books/:id`. A ref
 | `POST /books` | coordinator | `title`, `subject`, `table`, `chapters`, and optionally a `format` of `cells_per_line` (40), `lines_per_sheet` (25) and `sheets_per_volume` (80) |
 | `PUT …/chapters` | coordinator | `chapters`, to correct the contents |
 | `PUT …/chapters/:number/start` | coordinator | `page`, the print page on which the chapter is to begin, as below |
-| `PUT …/pages/:number` | transcriber | `passages`, each with a `kind` of `text` or `diagram`, `print`, Unicode `braille`, and optionally its own `table`. A blank page has none. A braille word that's wider than the book's line gets 400 `word_too_long`. Give the `revision` that it replaces, or 0 for a new page, to get 409 `changed` if the page is at another |
+| `PUT …/pages/:number` | transcriber | `passages`, each with a `kind` of `text` or `diagram`, `print`, Unicode `braille`, and optionally its own `table`. A blank page has none. A braille word that's wider than the book's line gets 400 `word_too_long`. Give the `revision` that it replaces, or 0 for a new page, to get 409 `changed` if the page is at another. A null `revision` counts as none |
 | `POST …/pages/:number/rulings` | proofreader | the page's `revision`, `passage`, `finding`, `verdict` |
 | `POST …/pages/:number/reviews` | subject teacher | the page's `revision`, `passage`, `verdict`. Leave out `passage` to decide on the removal of a diagram |
 | `POST …/chapters/:number/proofreading` | proofreader | the chapter's `revision`, `verdict` |
@@ -72,9 +73,11 @@ Everyone who's signed in may use every GET. `…` stands for `/books/:id`. A ref
 | `GET …/chapters/:number/worklist` | | Plain text, with each finding that isn't accepted and each correction that isn't closed, by sheet and line of the current proof. A download that takes over two minutes is broken off |
 | `GET …/chapters/:number/proof`, `…/volumes/:number` | | A BRF file, or braille patterns with `?encoding=unicode`. A proof's revision is in its `chapter-revision` header |
 
+An indent that leaves no room for its word becomes an empty line, and the word begins the next.
+
 A `verdict` is `accept` or `send_back`, and may come with a `note`.
 
-An edit removes a diagram if it leaves the page with fewer, or relabels one, so that fewer diagrams and more text passages have exactly its `print`. Relabelling and rewording a description in the same edit isn't noticed, unless the count of diagrams falls. After a removal, the page's JSON has `diagram_removed` as true, and any teacher's decision in `removal_review`. Any later edit drops an acceptance, so the page waits again. For any other page, a review with no `passage` gets 409 `no_removal`.
+An edit removes a diagram if it leaves the page with fewer, or relabels one, so that fewer diagrams and more text passages have exactly its `print`. Relabelling and rewording a description in the same edit isn't noticed, unless the count of diagrams falls. After a removal, the page's JSON has `diagram_removed` as true, and any teacher's decision in `removal_review`. The removed description isn't kept for the teacher to read. Any later edit drops an acceptance, so the page waits again. For any other page, a review with no `passage` gets 409 `no_removal`.
 
 ## Corrections
 
@@ -88,16 +91,17 @@ The line's print page lists its `corrections`. Each has its `page`, `number`, `n
 | `to_check` | any edit of its page, even if it was closed, or a move as below | `correction_to_check` |
 | `closed` | a check with `accept` | none |
 
-There are two limits to keep in mind:
+There are three limits to keep in mind:
 - **After an edit, a correction's place is approximate.** The worklist keeps it as many lines below its page's rule as when it was marked, or on the page's last line if the page is now too short. It doesn't follow the words, so look for its `braille` nearby.
 - **`to_check` doesn't mean that the line was touched,** only that something on its page was.
+- **A note can be silent.** A blank one is refused, but one of only U+200E (a direction mark) or U+00AD (a soft hyphen) is taken, and spoken as "Blank".
 
 ## Moving the start of a chapter
 
 `PUT …/chapters` can't change the range of a chapter that has been begun. To mend contents that were a page or two out, send `{"page":4}` to `PUT …/chapters/2/start`. Chapter 2 then begins on page 4, chapter 1 ends on page 3, and the reply is the book. It works in either direction, whether or not the pages have been submitted.
 
 Nothing has to be sent again. A page keeps its number, text and revision, and takes its findings, rulings, reviews and corrections with it. Proofs, reports, worklists and later releases follow the new ranges. Some checking has to be done again:
-- **Both chapters get new revisions, and need new sign-offs,** since both proofs have changed. One that was sent back keeps that verdict and its note.
+- **Both chapters get new revisions, and need new sign-offs,** since both proofs have changed. One that was sent back keeps that verdict and its note. The note doesn't follow a page that moves, even if it's about that page.
 - **Whoever has changed a page that moves becomes a transcriber of its new chapter too,** so someone else has to proofread it. Older builds didn't record who changed which page, so a page that one of them first saved brings all of its chapter's transcribers.
 - **A closed correction becomes `to_check`** if its page joins a chapter that its closer has transcribed, or its chapter gains a page that they have.
 
@@ -110,6 +114,13 @@ Otherwise, naming the page on which the chapter already begins succeeds, and cha
 
 A move is saved all at once. One that would make corrections `to_check` on too many huge pages, such as 150 with 5,000 findings each, gets 413 or 422 and changes nothing. Move fewer pages at a time, or first have a proofreader who transcribed neither chapter check those corrections.
 
+A move changes only where a chapter starts. To change the end of a last chapter that has been begun, go by way of a spare chapter. These steps take a book's only chapter from pages 1 to 4 to pages 1 to 6:
+1. Send `PUT …/chapters` with pages 1 to 4, and a spare chapter of pages 5 to 7.
+2. Send `{"page":7}` to `PUT …/chapters/2/start`.
+3. Send `PUT …/chapters` with just pages 1 to 6.
+
+The same steps can shorten a chapter, if the pages to drop haven't been submitted.
+
 ## Symbol tables
 
 A symbol has its `braille` cells and the `print` that they stand for. It may have a `kind`, and may apply only `after` certain kinds, where `start` is the start of a word. The longest match wins, and then the one that names the previous kind.
@@ -118,9 +129,11 @@ A symbol has its `braille` cells and the `print` that they stand for. It may hav
     {"braille": "⠜", "print": "आ"}
     {"braille": "⠜", "print": "ा", "after": ["consonant"]}
 
-List a capital or number sign together with the cell that follows it. tables/ has samples for uncontracted English and for Hindi. They're incomplete, and no braille reader has checked them.
+List a capital or number sign together with the cell that follows it. tables/ has samples for uncontracted English and for Hindi. They're incomplete, and no braille reader has checked them. The English one passes ⠼⠁⠼⠃ as "12", though it has a second number sign. The Hindi one misreads the right braille for "1947-48" and "1,000", as "1947-णदह" and "1,जजज".
 
-In Malayalam, U+0D28 U+0D4D U+200D always counts as the chillu ൻ, even before റ. Some people type ന്റ that way, and their print is then read as ൻറ, so the right braille gets a finding and braille that reads ൻറ doesn't. They have to leave out the U+200D. To bring an older build's findings up to date, reorder the table's symbols and recheck the book.
+A table's name has 1 to 64 small letters (a to z), digits and hyphens, and any other name gets 404. Its body is at most 1 MiB, and a larger one gets 413. A large table can exceed that if it's written with `\u` escapes, so send it as plain UTF-8.
+
+In Malayalam, U+0D28 U+0D4D U+200D always counts as the chillu ൻ, even before റ. Some people type ന്റ that way, and their print is then read as ൻറ, so the right braille gets a finding and braille that reads ൻറ doesn't. They have to leave out the U+200D. To bring an older build's Malayalam, Marathi or Bengali findings up to date, reorder the table's symbols and recheck the book.
 
 ## What's proved, and what isn't
 
