@@ -1,22 +1,53 @@
 # Braille textbook checking
 
-An HTTP service for a school that makes its own braille textbooks. Transcribers submit each print page with its braille, and the service reads the cells back through the school's symbol tables and lists the mismatches. A braille reader rules on those and proofreads the chapter by touch, marking any corrections, and a subject teacher reviews the descriptions of diagrams. Cleared chapters are released as volumes to emboss, so the first can reach pupils while the rest are being transcribed.
+This is an HTTP service for a school that makes its own braille textbooks. It compares the braille with the print, sends whatever is doubtful to a person, and lays out the checked chapters as volumes to emboss. A book's first chapters can then reach pupils while the rest are being transcribed. Its reports are plain sentences, for people who listen to them.
+
+Its main rules are proved: no print page is lost or repeated, unknown cells always go to a person, and no chapter goes out without a second person's proofreading. [What's proved, and what isn't](#whats-proved-and-what-isnt) says how far that goes.
+
+## How a chapter is checked
+
+1. A **coordinator** adds the staff and gives them their duties. They also save the school's **symbol tables**, which say what print the braille cells stand for, and list each book's chapters.
+2. A **transcriber** submits each print page as a list of **passages**. A passage is a paragraph, a heading or the description of a diagram, in both print and braille. Submitting a new or changed page is an **edit**.
+3. The service reads the braille back through the tables. Each mismatch is a **finding**: a different word, an extra one, missing words, or cells that aren't in the table.
+4. A **proofreader**, who reads braille by touch, gives a **ruling** on each finding. They accept the braille as it is, or send it back to be mended. Reports call them a braille reader or a touch proofreader.
+5. A **teacher** of the book's subject gives a **review** of each diagram's description, and of any removal of a diagram. They too accept it or send it back.
+6. A proofreader reads the chapter's **proof**, which is a trial copy of it. They may mark a **correction** on any line, which is a note of something to mend. It stays in the chapter's way until a proofreader checks it and closes it.
+7. A proofreader accepts the whole chapter, which is its **sign-off**, or sends it back. Any later edit undoes a sign-off.
+8. The chapter is **cleared** once it's signed off, all of those rulings and reviews are acceptances, and its corrections are closed. The coordinator can then **release** it. Chapters go out in order, and a released one is frozen, with no errata or second editions.
+
+Everyone who has ever edited one of a chapter's pages is a transcriber of that chapter. They can't rule on its findings, mark or check its corrections, or proofread it.
+
+Each page and each chapter has a **revision**, which is a number that rises when its text changes. Every decision names the revision that the person read, and gets 409 `changed` if that's out of date.
 
 ## Running it
 
-    stet build
-    COORDINATOR_NAME=meera COORDINATOR_PASSWORD='a long password' tmp/main
+Build the server and start it, from the top of the project:
+
+```sh
+stet build
+COORDINATOR_NAME=meera COORDINATOR_PASSWORD='a long password' tmp/main
+```
 
 That makes the first coordinator's account. The server listens on `HOST` and `PORT` (127.0.0.1:8080), and saves its data in the folder `DATA` (data/).
 
-This takes a first chapter from transcription to the embosser:
+To check a change to the code, run `stet prove --thorough`, and then `stet test --thorough --scripts`. AGENTS.md says how the code is arranged.
+
+## An example
+
+These steps take a chapter of one page from transcription to the embosser. Leave a new server running, and paste them in order into a second shell, also at the top of the project. They need curl 7.82 or later.
+
+**1. Define three helpers.** `field` picks a value out of a reply, `log_in` gets a person's token, and `as` sends a request with it.
 
 ```sh
 url=127.0.0.1:8080
 field() { sed -E "s/.*\"$1\":\"([^\"]*)\".*/\1/"; }
 log_in() { curl -s $url/login -d "name=$1" -d 'password=a long password' | field token; }
-as() { token=$1 route=$2; shift 2; curl -s -H "Authorization: Bearer $token" "$url$route" "$@"; }
+as() { token=$1 route=$2; shift 2; curl -s -w '\n' -H "Authorization: Bearer $token" "$url$route" "$@"; }
+```
 
+**2. Set up the school.** Meera, the coordinator, adds Tara as a transcriber and Pranav as a proofreader. She saves the sample Hindi table, and plans a book of two chapters, whose path is kept in `book`.
+
+```sh
 meera=$(log_in meera)
 as $meera /people --json '{"name":"tara","password":"a long password","duties":{"transcribes":true}}'
 as $meera /people --json '{"name":"pranav","password":"a long password","duties":{"proofreads":true}}'
@@ -24,17 +55,69 @@ as $meera /tables/hindi -X PUT --json @tables/hindi.json
 book=/books/$(as $meera /books --json '{"title":"हमारा भारत","subject":"Geography","table":"hindi",
   "chapters":[{"title":"देश","pages":{"first":1,"last":1}},
               {"title":"नदियाँ","pages":{"first":2,"last":20}}]}' | field id)
+```
 
+That prints the two people and the table. Their ids differ each time, and are left out here.
+
+```text
+{"id":"…","name":"tara","is_active":true,"duties":{"transcribes":true,"proofreads":false,"teaches":[]}}
+{"id":"…","name":"pranav","is_active":true,"duties":{"transcribes":false,"proofreads":true,"teaches":[]}}
+{"name":"hindi","version":1,"symbol_count":130}
+```
+
+**3. Submit the page.** Tara sends page 1, and the reply is the page as JSON, which is discarded here. Pranav asks for the page's report.
+
+```sh
 tara=$(log_in tara) pranav=$(log_in pranav)
-as $tara $book/pages/1 -X PUT --json '{"passages":[{"kind":"text","print":"१ भारत","braille":"⠼⠁ ⠘⠜⠗⠞"}]}'
+as $tara $book/pages/1 -X PUT --json '{"passages":[{"kind":"text","print":"१ भारत","braille":"⠼⠁ ⠘⠜⠗⠞"}]}' > /dev/null
 as $pranav $book/pages/1/report
+```
+
+```text
+Print page 1, revision 1. It has 1 finding.
+Passage 1, finding 1. Braille word 1 reads: 1. The print has: १. At character 1, the print has the devanagari digit १, and the braille has the digit 1. The cells are dots 3 4 5 6, then dot 1. It is waiting for a braille reader.
+```
+
+There's a finding, though Tara made no mistake. Braille writes both १ and 1 as ⠼⠁, and a table can give those cells only one meaning, which in the sample is 1. The service doesn't guess that a difference is harmless, so it asks a person.
+
+**4. Check the chapter.** Pranav knows that the braille is right, so he accepts the finding. He then reads the proof, and signs the chapter off. The ruling names the page's revision and the sign-off names the chapter's, which are both 1.
+
+```sh
 as $pranav $book/pages/1/rulings --json '{"revision":1,"passage":1,"finding":1,"verdict":"accept"}'
 as $pranav $book/chapters/1/proof
 as $pranav $book/chapters/1/proofreading --json '{"revision":1,"verdict":"accept"}'
+```
 
-as $meera $book/releases --json '{"through_chapter":1}'
+The two decisions get empty replies. The proof is a BRF file, which has one ASCII character for each cell, so `#A` is ⠼⠁. It has a rule that ends in the print page's number, then the text, and the sheet's number at the foot. The `…` stands for 22 empty lines.
+
+```text
+--------------------------------------#A
+#A ^>RT
+…
+                                      #A
+```
+
+**5. Release it.** Meera releases chapter 1, and the reply is the book as JSON, which is discarded here. She fetches the first volume, and the book's report.
+
+```sh
+as $meera $book/releases --json '{"through_chapter":1}' > /dev/null
 as $meera $book/volumes/1
 as $meera $book/report
+```
+
+The volume is the file to give the embosser. It's like the proof, with the volume's number on the left of the footer. The report accounts for every print page.
+
+```text
+--------------------------------------#A
+#A ^>RT
+…
+#A                                    #A
+
+हमारा भारत.
+Chapter 1, print page 1: देश. It has been released.
+Chapter 2, print pages 2 to 20: नदियाँ. It has not been cleared.
+Volume 1 has print page 1, on 1 sheet.
+Not yet in a volume: print pages 2 to 20.
 ```
 
 ## Handing over to a new coordinator
@@ -60,7 +143,7 @@ Everyone who's signed in may use every GET. `…` stands for `/books/:id`. A ref
 | `POST /books` | coordinator | `title`, `subject`, `table`, `chapters`, and optionally a `format` of `cells_per_line` (40), `lines_per_sheet` (25) and `sheets_per_volume` (80) |
 | `PUT …/chapters` | coordinator | `chapters`, to correct the contents |
 | `PUT …/chapters/:number/start` | coordinator | `page`, the print page on which the chapter is to begin, as below |
-| `PUT …/pages/:number` | transcriber | `passages`, each with a `kind` of `text` or `diagram`, `print`, Unicode `braille`, and optionally its own `table`. A blank page has none. A braille word that's wider than the book's line gets 400 `word_too_long`. Give the `revision` that it replaces, or 0 for a new page, to get 409 `changed` if the page is at another. A null `revision` counts as none |
+| `PUT …/pages/:number` | transcriber | `passages`, each with a `kind` of `text` or `diagram`, `print`, Unicode `braille`, and optionally its own `table`. A blank page has none. The body may also have a `revision`, as below |
 | `POST …/pages/:number/rulings` | proofreader | the page's `revision`, `passage`, `finding`, `verdict` |
 | `POST …/pages/:number/reviews` | subject teacher | the page's `revision`, `passage`, `verdict`. Leave out `passage` to decide on the removal of a diagram |
 | `POST …/chapters/:number/proofreading` | proofreader | the chapter's `revision`, `verdict` |
@@ -73,15 +156,21 @@ Everyone who's signed in may use every GET. `…` stands for `/books/:id`. A ref
 | `GET …/chapters/:number/worklist` | | Plain text, with each finding that isn't accepted and each correction that isn't closed, by sheet and line of the current proof. A download that takes over two minutes is broken off |
 | `GET …/chapters/:number/proof`, `…/volumes/:number` | | A BRF file, or braille patterns with `?encoding=unicode`. A proof's revision is in its `chapter-revision` header |
 
-An indent that leaves no room for its word becomes an empty line, and the word begins the next.
+A `verdict` is `accept` or `send_back`, and may come with a `note`. A chapter's JSON lists its `obstacles`, each with a `page` and a `holdup`, which says what that page is waiting for.
 
-A `verdict` is `accept` or `send_back`, and may come with a `note`.
+## Editing a page
 
-An edit removes a diagram if it leaves the page with fewer, or relabels one, so that fewer diagrams and more text passages have exactly its `print`. Relabelling and rewording a description in the same edit isn't noticed, unless the count of diagrams falls. After a removal, the page's JSON has `diagram_removed` as true, and any teacher's decision in `removal_review`. The removed description isn't kept for the teacher to read. Any later edit drops an acceptance, so the page waits again. For any other page, a review with no `passage` gets 409 `no_removal`.
+To avoid overwriting someone else's work, give the `revision` that a submission replaces, or 0 for a new page. An edit then gets 409 `changed` if the page is at another. One that gives none replaces whatever is there, and a null `revision` counts as none.
+
+A page with a braille word that's wider than the book's line gets 400 `word_too_long`, which names the first such word. An indent that leaves no room for its word isn't refused. It becomes an empty line, and the word begins the next.
+
+An edit removes a diagram if it leaves the page with fewer, or relabels one, so that fewer diagrams and more text passages have exactly its `print`. Relabelling and rewording a description in the same edit isn't noticed, unless the count of diagrams falls.
+
+After a removal, the page waits until a teacher accepts that. The removed description isn't kept for them to read. The page's JSON has `diagram_removed` as true, and their decision in `removal_review`. Its chapter has the holdup `review_due` or `description_sent_back`, as for a description. Any later edit drops an acceptance, so the page waits again, but a send-back lasts through edits, unless one removes another diagram. For any other page, a review with no `passage` gets 409 `no_removal`.
 
 ## Corrections
 
-A touch proofreader marks a correction on a line of the chapter's proof. A footer, the padding after the last page, or a place beyond the proof gets 400 `no_such_line`, and a page's 201st gets 409 `too_many_corrections`.
+Anyone who could sign a chapter off just then may mark a correction on a line of its proof, even a page's rule or an empty line. A footer, the padding after the last page, or a place beyond the proof gets 400 `no_such_line`, and a page's 201st gets 409 `too_many_corrections`.
 
 The line's print page lists its `corrections`. Each has its `page`, `number`, `note`, `by`, `state` and any latest `decision`. It also has the line as it was marked: its `braille`, its `passage`, and the number of the first braille `word` on it. An empty line has no `word`, and a page's rule has no `passage` either.
 
@@ -98,12 +187,12 @@ There are three limits to keep in mind:
 
 ## Moving the start of a chapter
 
-`PUT …/chapters` can't change the range of a chapter that has been begun. To mend contents that were a page or two out, send `{"page":4}` to `PUT …/chapters/2/start`. Chapter 2 then begins on page 4, chapter 1 ends on page 3, and the reply is the book. It works in either direction, whether or not the pages have been submitted.
+`PUT …/chapters` can't change the range of a chapter that has been begun, which is one that has ever had a submitted page. To mend contents that were a page or two out, send `{"page":4}` to `PUT …/chapters/2/start`. Chapter 2 then begins on page 4, chapter 1 ends on page 3, and the reply is the book. It works in either direction, whether or not the pages have been submitted.
 
 Nothing has to be sent again. A page keeps its number, text and revision, and takes its findings, rulings, reviews and corrections with it. Proofs, reports, worklists and later releases follow the new ranges. Some checking has to be done again:
 - **Both chapters get new revisions, and need new sign-offs,** since both proofs have changed. One that was sent back keeps that verdict and its note. The note doesn't follow a page that moves, even if it's about that page.
-- **Whoever has changed a page that moves becomes a transcriber of its new chapter too,** so someone else has to proofread it. Older builds didn't record who changed which page, so a page that one of them first saved brings all of its chapter's transcribers.
-- **A closed correction becomes `to_check`** if its page joins a chapter that its closer has transcribed, or its chapter gains a page that they have.
+- **Whoever has changed a page that moves becomes a transcriber of its new chapter too,** so someone else has to proofread it. They stay a transcriber of its old chapter. Older builds didn't record who changed which page, so a page that one of them first saved brings all of its chapter's transcribers.
+- **A closed correction becomes `to_check`** if its page joins a chapter that its closer has transcribed, or its chapter gains a page that they have. This is called reopening it, and its latest `decision` stays. It happens even if they closed it before their first edit, but pages that move together don't reopen each other's corrections.
 
 These refusals come in this order, and change nothing:
 1. 404 if the book has no such chapter.
