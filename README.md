@@ -127,7 +127,7 @@ Not yet in a volume: print pages 2 to 20.
 3. The earlier coordinator may know passwords that they gave out. Reset those, and disable any account that nobody recognizes.
 4. A disabled account's decisions still count, and no report warns of them. If you don't trust an account, look for its `id` as the `by` of a decision in the unreleased chapters and pages, and have someone else decide those again.
 
-A coordinator can disable, enable and reset the password of an earlier coordinator. For a later one, or for themselves, they get 403 `outranked`. Coordinators whom an older build added are equals, so add a new one to shut any of them out.
+A coordinator can disable, enable and reset the password of an earlier coordinator. For a later one, or for themselves, they get 403 `outranked`.
 
 ## Routes
 
@@ -191,7 +191,7 @@ There are three limits to keep in mind:
 
 Nothing has to be sent again. A page keeps its number, text and revision, and takes its findings, rulings, reviews and corrections with it. Proofs, reports, worklists and later releases follow the new ranges. Some checking has to be done again:
 - **Both chapters get new revisions, and need new sign-offs,** since both proofs have changed. One that was sent back keeps that verdict and its note. The note doesn't follow a page that moves, even if it's about that page.
-- **Whoever has changed a page that moves becomes a transcriber of its new chapter too,** so someone else has to proofread it. They stay a transcriber of its old chapter. Older builds didn't record who changed which page, so a page that one of them first saved brings all of its chapter's transcribers.
+- **Whoever has changed a page that moves becomes a transcriber of its new chapter too,** so someone else has to proofread it. They stay a transcriber of its old chapter.
 - **A closed correction becomes `to_check`** if its page joins a chapter that its closer has transcribed, or its chapter gains a page that they have. This is called reopening it, and its latest `decision` stays. It happens even if they closed it before their first edit, but pages that move together don't reopen each other's corrections.
 
 These refusals come in this order, and change nothing:
@@ -222,69 +222,94 @@ List a capital or number sign together with the cell that follows it. tables/ ha
 
 A table's name has 1 to 64 small letters (a to z), digits and hyphens, and any other name gets 404. Its body is at most 1 MiB, and a larger one gets 413. A large table can exceed that if it's written with `\u` escapes, so send it as plain UTF-8.
 
-In Malayalam, U+0D28 U+0D4D U+200D always counts as the chillu ൻ, even before റ. Some people type ന്റ that way, and their print is then read as ൻറ, so the right braille gets a finding and braille that reads ൻറ doesn't. They have to leave out the U+200D. To bring an older build's Malayalam, Marathi or Bengali findings up to date, reorder the table's symbols and recheck the book.
+In Malayalam, U+0D28 U+0D4D U+200D always counts as the chillu ൻ, even before റ. Some people type ന്റ that way, and their print is then read as ൻറ, so the right braille gets a finding and braille that reads ൻറ doesn't. They have to leave out the U+200D.
 
 ## What's proved, and what isn't
 
-The numbers are those of the rules in NOTES.md.
+What's proved holds for every input, and what's tested holds for the inputs that were tried. In short, it's proved that each released page is in exactly one volume, and that every word with unknown cells gets a finding. It's also proved that a chapter goes out only when its findings and descriptions have been accepted, its corrections are closed, and an account that never edited it has signed it off. Signing in, reading requests, splitting print into words and the wording of reports are only tested. Nothing has been tried with an embosser or a screen reader.
 
-**1. Every page once**
-- Proved: Each chapter begins on the page after the one before it ends. Each page of a released chapter is in exactly one volume, and no other page is in any. A volume's file has each page's heading and then all of its dotted cells, in order, wrapped to fit the line. It has as many sheets as the book lists, and no more than `sheets_per_volume`. No edit leaves a page with a braille word that's wider than the line.
-- Only tested: That wrapping keeps a word whole if it fits on a line, and the cells and width of headings and footers.
-- Not checked: That the contents list every page of the print book, and that each page was sent under its own number.
+The numbers below are those of the rules in NOTES.md.
 
-**2. Unknown cells go to a person**
-- Proved: Every dotted cell is in a braille word. A word is known exactly when its table reads all of it, as described under Symbol tables. Each unknown word on a stored page has a finding that says so. After a table changes, that's true again once the page is rechecked, and it can't be released until then.
-- Only tested: Refusing a table whose symbols clash, and which cells a finding names.
+### 1. Every page comes once
+It's proved that each chapter begins on the page after the one before it ends. Each page of a released chapter is in exactly one volume, and no other page is in any. A volume's file has each page's heading and then all of its dotted cells, in order, wrapped to fit the line. It has as many sheets as the book lists, and no more than `sheets_per_volume`. No edit leaves a page with a braille word that's wider than the line.
 
-**3. A second person proofreads**
-- Proved: Each released chapter was signed off from an account that never edited it. Only a transcriber edits a page. An edit records them for good, and undoes the sign-off. Whoever has changed a page is a transcriber of the chapter that has it now, however it has moved. Only a proofreader signs, in their own name, and only a coordinator gives out duties.
-- Only tested: That an older build's page takes all of its chapter's transcribers with it.
-- Not checked: That two accounts are two people.
+Only tests show that wrapping keeps a word whole if it fits on a line, and that headings and footers have the right cells and width.
 
-**4. Everything is accepted first**
-- Proved: A chapter is released only if it's signed off, its pages were compared through the current tables, and every finding and description that it then has was accepted. Only a proofreader rules on a finding, and not while they're a transcriber of its chapter. Only a teacher of the subject reviews a description. Each does so in their own name. The comparison reports every different, extra or missing word.
-- Only tested: How print is split into words, and which ways of typing a letter count as the same. A mistake there could hide a wrong word. Also that a page is saved with all of its findings (rule 2 covers unknown cells), that matching braille gets none, and how a teacher's subjects are matched with the book's.
-- Not checked: That an edit corrects what was sent back. Any edit to a passage drops its decisions, even a send-back. The chapter then has to be signed off again.
+Nothing checks that the contents list every page of the print book, or that each page was sent under its own number.
 
-**5. Pupils get what was checked**
-- Proved: A passage that changes loses its decisions, and a ruling never moves to a different finding. Only a send-back follows a passage to another place, or to a twin, which is a passage with the same kind, print, braille and table. Changing a page's text gives the page and its chapter new revisions, and new findings give the page one. A move gives both of its chapters new revisions, and undoes their sign-offs. A released page never changes, and nor does anything else that its volume is laid out from.
-- Only tested: That the routes refuse a decision about an old revision, or a submission that names one. The functions that record a decision are proved to, but a new route could go round those. All 64 cells are checked against Braille ASCII, as glibc has it. No file has been tried on an embosser.
+### 2. Unknown cells go to a person
+It's proved that every dotted cell is in a braille word. A word is known exactly when its table reads all of it, as described under Symbol tables. Each unknown word on a stored page has a finding that says so. After a table changes, that's true again once the page is rechecked, and it can't be released until then.
 
-**6. Findings are speakable**
-- Only tested: That findings and reports have only letters, digits and pauses, that a pause follows a cell's dots, and that no two characters are named alike. The tests use random titles, notes, print and braille, and every character in Unicode. Nothing has been tried with a screen reader.
+Only tests show that a table is refused if its symbols clash, and that a finding names the right cells.
 
-**7. A send-back outlasts a change of table or of place**
-- Proved: While a passage is unchanged and in its place, a finding that was sent back stays until a proofreader rules on it again. Any other passage of an edited page has each send-back of the twins that the page had. So if a passage changes place, and the page has as many twins of it as before, one of them has the send-back. By rule 4, it holds the chapter until a proofreader accepts it.
-- Only tested: That it's listed just once, in what order, and that it has the first one's note if several passages had it.
-- Not checked: A passage loses its send-backs if it goes to another page, or is taken out and put back by a later edit.
+### 3. A second person proofreads
+It's proved that each released chapter was signed off from an account that never edited it. Only a transcriber edits a page. An edit records them for good, and undoes the sign-off. Whoever has changed a page is a transcriber of the chapter that has it now, however it has moved. Only a proofreader signs, in their own name, and only a coordinator gives out duties.
 
-**8. A lost diagram goes to a teacher**
-- Proved: An edit that lowers a page's count of diagrams, or relabels one as text with the same print, marks the page, and drops any earlier decision about a removal. The mark stays, and the page is released only once a teacher of the subject has accepted the removal, in their own name. No edit leaves such an acceptance in place.
-- Only tested: Counting a page's diagrams and text passages, and what the reports say.
-- Not checked: An edit that deletes a diagram, or both relabels and rewords it, doesn't start the wait if it also adds another, though the new description needs its own review. Nor is a diagram noticed if it was never submitted as one, or was removed under a build that didn't watch for that. An acceptance that an older build kept through an edit stands until the next.
+Nothing checks that two accounts are two people. The service takes each account for one person.
 
-**9. Corrections are closed first**
-- Proved: Every correction on a released page is closed. Only a proofreader closes one, in their own name, and not while they're a transcriber of its chapter. Any edit of its page leaves it to be checked again. So does a move that brings its page together with its closer's work from the other chapter.
-- Only tested: Which of the two holdups a correction has, and what the reports and the worklist say.
-- Not checked: That the braille was corrected. A proofreader can close a correction with no edit made.
+### 4. Everything is accepted first
+It's proved that a chapter is released only if it's signed off, its pages were compared through the current tables, and every finding and description that it then has was accepted. Only a proofreader rules on a finding, and not while they're a transcriber of its chapter. Only a teacher of the subject reviews a description. Each does so in their own name. The comparison reports every different, extra or missing word.
 
-**10. A correction is never lost**
-- Proved: A stored correction keeps its page and its number, and its note, who marked it and the marked line never change.
-- Only tested: That it has the line that its `sheet` and `line` named, with the right passage and word, and the places in the worklist. Those are compared with every line of randomly drawn proofs.
+Only tests cover how print is split into words, and which ways of typing a letter count as the same. A mistake there could hide a wrong word. It's also only tested that a page is saved with all of its findings (rule 2 covers unknown cells), that matching braille gets none, and that a teacher's subjects are rightly matched with the book's.
 
-**11. A move loses nothing**
-- Proved: After a move, every page is still stored and is just as it was, except that a correction's state may have become `to_check`.
-- Only tested: That proofs, reports and worklists then show a page in its new chapter.
+Nothing checks that an edit corrects what was sent back. Any edit to a passage drops its decisions, even a send-back. The chapter then has to be signed off again.
 
-**12. A move changes only its two chapters**
-- Proved: The chapter begins on the page that was named. Together, it and the one before it have the same pages as they did. Every chapter keeps its number and title, and the book's other chapters don't change at all. Apart from the server's own limits, a move is refused exactly when one of the three reasons under Moving the start of a chapter applies.
-- Only tested: Which refusal it gets, and that naming the chapter's own first page changes nothing.
+### 5. Pupils get what was checked
+It's proved that a passage that changes loses its decisions, and that a ruling never moves to a different finding. Only a send-back follows a passage to another place, or to a **twin**, which is a passage with the same kind, print, braille and table. Changing a page's text gives the page and its chapter new revisions, and new findings give the page one. A move gives both of its chapters new revisions, and undoes their sign-offs. A released page never changes, and nor does anything else that its volume is laid out from.
 
-**For every rule**
+Only tests show that the routes refuse a decision about an old revision, or a submission that names one. The functions that record a decision are proved to, but a new route could go round those. Tests also check all 64 cells against Braille ASCII, as glibc has it.
+
+### 6. Findings are speakable
+None of this rule is proved. Tests show that findings and reports have only letters, digits and pauses, that a pause follows a cell's dots, and that no two characters are named alike. They use random titles, notes, print and braille, and every character in Unicode.
+
+### 7. A send-back outlasts a change of table or of place
+It's proved that while a passage is unchanged and in its place, a finding that was sent back stays until a proofreader rules on it again. Any other passage of an edited page has each send-back of the twins that the page had just before. So if a passage changes place, and the page has as many twins of it as before, one of them has the send-back. By rule 4, it holds the chapter until a proofreader accepts it.
+
+Only tests show that such a finding is listed just once, in the right order, and with the first twin's note if several had it.
+
+Nothing keeps a passage's send-backs if it goes to another page, or is taken out and put back by a later edit.
+
+### 8. A lost diagram goes to a teacher
+It's proved that an edit that lowers a page's count of diagrams, or relabels one as text with the same print, marks the page, and drops any earlier decision about a removal. The mark stays, and the page is released only once a teacher of the subject has accepted the removal, in their own name. No edit leaves such an acceptance in place.
+
+Only tests cover the counting of a page's diagrams and text passages, and what the reports say.
+
+Nothing notices a diagram that was never submitted as one. An edit that deletes a diagram, or both relabels and rewords it, doesn't start the wait if it also adds another, though the new description needs its own review.
+
+### 9. Corrections are closed first
+It's proved that every correction on a released page is closed. Only a proofreader closes one, in their own name, and not while they're a transcriber of its chapter. Any edit of its page reopens it, so that it has to be checked again. So does a move that brings its page together with its closer's work from the other chapter.
+
+Only tests cover which of the two holdups a correction has, and what the reports and the worklist say.
+
+Nothing checks that the braille was corrected. A proofreader can close a correction with no edit made.
+
+### 10. A correction is never lost
+It's proved that a stored correction keeps its page and its number. Its note, who marked it and the marked line never change.
+
+Only tests show that it has the line that its `sheet` and `line` named, with the right passage and word, and that the worklist gives the right places. They compare those with every line of randomly drawn proofs.
+
+### 11. A move loses nothing
+It's proved that after a move, every page is still stored and is just as it was, except that a correction's state may have become `to_check`.
+
+Only tests show that proofs, reports and worklists then have a page in its new chapter.
+
+### 12. A move changes only its two chapters
+It's proved that the chapter begins on the page that was named. Together, it and the one before it have the same pages as they did. Every chapter keeps its number and title, and the book's other chapters don't change at all. Apart from the server's own limits, a move is refused exactly when one of the three reasons under Moving the start of a chapter applies.
+
+Only tests show which refusal it gets, and that naming the chapter's own first page changes nothing.
+
+### For every rule
 - Signing in, reading a request and sending its reply are only tested. So it isn't proved that the text, `kind` or `verdict` that's saved is the one that was sent, that it goes to the chapter, page, finding or correction that was named, or that a reply has the file that was asked for.
-- That fair requests succeed is only tested, against a plain model of the whole workflow. Who may call each route, which coordinator may manage which, races, crashes and a book of the largest size are tested too, as is rechecking one while others work.
-- A ruling stands, and a correction stays closed, if the person who decided it goes on to edit another page of the chapter. A ruling also stands if a move makes them a transcriber of its chapter. Someone else still has to sign the chapter off.
+- It's only tested that fair requests succeed, against a plain model of the whole workflow. Tests also cover who may call each route, which coordinator may manage which, races, crashes, a book of the largest size, and rechecking one while others work.
+- A ruling stands, and a correction stays closed, if the person who decided it goes on to edit another page of the chapter. A ruling also stands if they edit another passage of its page, or a move makes them a transcriber of its chapter. Someone else still has to sign the chapter off.
 - What's proved of stored data holds for every route, including any that's added later. Moves are the exception. Rules 11 and 12, and a move's new revisions and reopened corrections, are proved of the function that makes a move, which a new route could go round.
 - The proofs trust the store to give back what it was given, and say nothing of a request that panics.
-- Data that an older build saved isn't checked again. A page keeps that build's findings until it's edited, or rechecked after its table changes. A word on it that's wider than a line is still cut, with no finding. An older build can't open what this one saves, so take a backup before upgrading.
+
+## Data from an older build
+
+This build opens what an older one saved. An older build can't open what this one saves, so take a backup before upgrading. The old data isn't checked again, which has these effects:
+- **A page keeps the older build's findings** until it's edited, or rechecked after its table changes. Malayalam, Marathi and Bengali pages need that, since older builds misread some letters that are typed with a joiner. Reorder the table's symbols, and recheck the book.
+- **A page may have a word that's wider than a line.** It's cut, with no hyphen and no finding. The page can be sent again unchanged, but any edit has to divide the word.
+- **A removal may not wait for a teacher.** A diagram isn't noticed if it was removed under a build that didn't watch for that. An acceptance that an older build kept through an edit stands until the next edit.
+- **A page may not know who changed it.** One that an older build first saved brings all of its chapter's transcribers with it in a move. That's only tested.
+- **Coordinators whom an older build added are equals,** and can't manage each other's accounts. Add a new one to shut any of them out.
