@@ -27,6 +27,7 @@ None.
 - A recheck isn't an edit. It gives each page that it compares a new revision, and keeps the sign-off, the reviews, the corrections, and the rulings on findings that remain.
 - A finding that was sent back, and that the comparison no longer finds, keeps its text, ruling and note, and is listed after its passage's other findings. Once accepted, it goes at the next comparison that doesn't find it.
 - In the worklist, a finding is where its braille word begins. Missing words go with the braille word before them, or else on their passage's first line. Items on one line are in the order of their page's report. What's waiting for a teacher isn't listed.
+- New contents can put nothing before a released chapter. Books, tables and accounts are never deleted.
 - Each release begins a new volume. A chapter begins on a new sheet, and in a new volume unless all of it fits. One that's longer than a volume is split between print pages, and a single page that's longer is refused.
 - Each print page begins with a rule of dots 3 6 and its number, and each passage on a new line. Long lines wrap at a blank. A sheet's last line has the volume's number on the left, and its own on the right. There's no title page.
 - Reports are in English, and quote the book's words in their own script. A sign that has no name here is spoken as its Unicode number, and so is a vowel sign with no letter. A pause follows that number, and a cell's last dot. In a title or a note, punctuation is named only where it stands alone or begins a word. A title with nothing visible is spoken as "Blank".

@@ -180,6 +180,8 @@ The line's print page lists its `corrections`. Each has its `page`, `number`, `n
 | `to_check` | any edit of its page, even if it was closed, or a move as below | `correction_to_check` |
 | `closed` | a check with `accept` | none |
 
+A correction may be checked in any state. Marking and checking change no revision, and leave the sign-off in place.
+
 There are three limits to keep in mind:
 - **After an edit, a correction's place is approximate.** The worklist keeps it as many lines below its page's rule as when it was marked, or on the page's last line if the page is now too short. It doesn't follow the words, so look for its `braille` nearby.
 - **`to_check` doesn't mean that the line was touched,** only that something on its page was.
