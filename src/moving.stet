@@ -18,44 +18,20 @@ pub fn move_start(edit state: State, book_id: Str, at: Int, first: Int) -> Book 
     state.books.row(book_id) == result and result.is_moved_from(earlier, at, first)
   }
 
-  // Nothing that was decided about a chapter's earlier proof counts for its new one.
-  claim if succeeds
-      and (old state).books.row(book_id) is some(earlier)
-      and earlier.has_counted_edits() {
-    every index, chapter in result.chapters {
-      earlier.chapters.get(index)?.pages == chapter.pages
-        or (not chapter.is_signed_off()
-          and every other in earlier.chapters { other.revision < chapter.revision })
-    }
+  claim if succeeds and (old state).books.row(book_id) is some(earlier) {
+    changed_chapters_need_new_sign_offs(result, earlier)
   }
 
   claim if succeeds and (old state).books.row(book_id) is some(earlier) {
-    has_independent_checks(
-      state,
-      book_id,
-      result.chapters[at],
-      earlier.chapters[at],
-      earlier.chapters[at - 1],
-    )
-      and has_independent_checks(
-        state,
-        book_id,
-        result.chapters[at - 1],
-        earlier.chapters[at - 1],
-        earlier.chapters[at],
-      )
+    (now, was) = (result.chapters, earlier.chapters)
+    has_independent_checks(state, book_id, now[at], was[at], was[at - 1])
+      and has_independent_checks(state, book_id, now[at - 1], was[at - 1], was[at])
   }
 
-  claim every id: Text {
-    every number: Int {
-      if (old state).pages.row((id, number)) is some(earlier) {
-        state.pages.row((id, number)) is some(page) and has_lost_nothing(page, earlier)
-      }
-    }
-  }
+  claim no_page_has_lost_anything(state, old state)
 
   var book = state.book(book_id)
-  spec earlier_book = book
+  spec unmoved = book
   move = book.plan_move(at, first) else return book
   arriving = transcribers_of(state, book_id, book.chapters[move.from], move.pages)
   gaining = book.chapters[move.to]
@@ -67,17 +43,9 @@ pub fn move_start(edit state: State, book_id: Str, at: Int, first: Int) -> Book 
   reopen_corrections(edit state, book_id, gaining.pages, arriving)
 
   // These steps show that the store's rules allow the move.
-  proof transcribers_follow_the_move(old state, state, book_id, earlier_book, book, move, arriving)
-  proof rules_recognize_the_longer_chapter(earlier_book, book, move.to)
-  prove changes_only_the_longer_chapter(
-    old state,
-    state,
-    book_id,
-    earlier_book,
-    book,
-    move,
-    arriving,
-  )
+  proof transcribers_follow_the_move(old state, state, book_id, unmoved, book, move, arriving)
+  proof rules_recognize_the_longer_chapter(unmoved, book, move.to)
+  prove changes_only_the_longer_chapter(old state, state, book_id, unmoved, book, move, arriving)
   book
 }
 
@@ -142,6 +110,15 @@ spec fn has_reopened_just_these_pages(
   }
 }
 
+// Nothing that was decided about a chapter's earlier proof counts for its new one.
+spec fn changed_chapters_need_new_sign_offs(book: Book, earlier: Book) -> Bool {
+  not earlier.has_counted_edits() or every index, chapter in book.chapters {
+    earlier.chapters.get(index)?.pages == chapter.pages
+      or (not chapter.is_signed_off()
+        and every other in earlier.chapters { other.revision < chapter.revision })
+  }
+}
+
 // No page that the chapter has gained from its neighbor has a correction that was closed by one of
 // its earlier transcribers, and none of its earlier pages has one closed by that page's.
 spec fn has_independent_checks(
@@ -168,6 +145,16 @@ spec fn has_independent_checks(
 spec fn has_closed(person: Text, page: Page) -> Bool {
   any correction in page.corrections {
     correction.state is :closed and correction.decision?.by == person
+  }
+}
+
+spec fn no_page_has_lost_anything(state: State, before: State) -> Bool {
+  every id: Text {
+    every number: Int {
+      if before.pages.row((id, number)) is some(earlier) {
+        state.pages.row((id, number)) is some(page) and has_lost_nothing(page, earlier)
+      }
+    }
   }
 }
 
