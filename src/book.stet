@@ -257,12 +257,6 @@ pub fn Book.move_start(edit self, at: Int, first: Int, arriving: [Text]) {
     every person in earlier.transcribers { @chapters[index].transcribers.has(person) }
   }
 
-  claim every index, earlier in old @chapters {
-    if @chapters[index].pages.size() > earlier.pages.size() {
-      every person in arriving { @chapters[index].transcribers.has(person) }
-    }
-  }
-
   // A volume's sheets break where they did.
   claim every volume in @volumes {
     every page in volume.pages.first..=volume.pages.last {

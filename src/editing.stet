@@ -7,8 +7,8 @@ import ./page_range { PageNumber }
 import ./state { State }
 
 // Returns the page as it's then stored. If `revision` is given, it's the one that an edit has to
-// replace.
-pub fn submit(
+// replace. It's inline because the proofs of `State.rules` aren't found otherwise.
+pub inline fn submit(
   edit state: State,
   book_id: Str,
   number: PageNumber,

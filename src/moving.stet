@@ -18,8 +18,15 @@ pub fn move_start(edit state: State, book_id: Str, at: Int, first: Int) -> Book 
     state.books.row(book_id) == result and result.is_moved_from(earlier, at, first)
   }
 
-  claim if succeeds and (old state).books.row(book_id) is some(earlier) {
-    changed_chapters_need_new_sign_offs(result, earlier)
+  // Nothing that was decided about a chapter's earlier proof counts for its new one.
+  claim if succeeds
+      and (old state).books.row(book_id) is some(earlier)
+      and earlier.has_counted_edits() {
+    every index, chapter in result.chapters {
+      earlier.chapters.get(index)?.pages == chapter.pages
+        or (not chapter.is_signed_off()
+          and every other in earlier.chapters { other.revision < chapter.revision })
+    }
   }
 
   claim if succeeds and (old state).books.row(book_id) is some(earlier) {
@@ -28,7 +35,27 @@ pub fn move_start(edit state: State, book_id: Str, at: Int, first: Int) -> Book 
       and has_independent_checks(state, book_id, now[at - 1], was[at - 1], was[at])
   }
 
-  claim no_page_has_lost_anything(state, old state)
+  claim every id: Text {
+    every number: Int {
+      if (old state).pages.row((id, number)) is some(earlier) {
+        state.pages.row((id, number)) is some(page) and has_lost_nothing(page, earlier)
+      }
+    }
+  }
+
+  // The rest are for the proofs of `State.rules`, and moving_proofs.stet has their terms.
+  claim keeps_rulings_and_reviews(old state, state)
+  claim every id: Text {
+    id == book_id or identical(state.books.row(id), (old state).books.row(id))
+  }
+
+  claim if succeeds and (old state).books.row(book_id) is some(earlier) {
+    rules_allow_the_book(old state, book_id, earlier, result)
+  }
+
+  claim if succeeds and (old state).books.row(book_id) is some(earlier) {
+    rules_allow_the_pages(old state, state, book_id, earlier, result)
+  }
 
   var book = state.book(book_id)
   spec unmoved = book
@@ -42,7 +69,7 @@ pub fn move_start(edit state: State, book_id: Str, at: Int, first: Int) -> Book 
   reopen_corrections(edit state, book_id, move.pages, gaining.transcribers)
   reopen_corrections(edit state, book_id, gaining.pages, arriving)
 
-  // These steps show that the store's rules allow the move.
+  // The rest only guides the proof.
   proof transcribers_follow_the_move(old state, state, book_id, unmoved, book, move, arriving)
   proof rules_recognize_the_longer_chapter(unmoved, book, move.to)
   prove changes_only_the_longer_chapter(old state, state, book_id, unmoved, book, move, arriving)
@@ -110,15 +137,6 @@ spec fn has_reopened_just_these_pages(
   }
 }
 
-// Nothing that was decided about a chapter's earlier proof counts for its new one.
-spec fn changed_chapters_need_new_sign_offs(book: Book, earlier: Book) -> Bool {
-  not earlier.has_counted_edits() or every index, chapter in book.chapters {
-    earlier.chapters.get(index)?.pages == chapter.pages
-      or (not chapter.is_signed_off()
-        and every other in earlier.chapters { other.revision < chapter.revision })
-  }
-}
-
 // No page that the chapter has gained from its neighbor has a correction that was closed by one of
 // its earlier transcribers, and none of its earlier pages has one closed by that page's.
 spec fn has_independent_checks(
@@ -145,16 +163,6 @@ spec fn has_independent_checks(
 spec fn has_closed(person: Text, page: Page) -> Bool {
   any correction in page.corrections {
     correction.state is :closed and correction.decision?.by == person
-  }
-}
-
-spec fn no_page_has_lost_anything(state: State, before: State) -> Bool {
-  every id: Text {
-    every number: Int {
-      if before.pages.row((id, number)) is some(earlier) {
-        state.pages.row((id, number)) is some(page) and has_lost_nothing(page, earlier)
-      }
-    }
   }
 }
 

@@ -114,3 +114,55 @@ spec fn changes_only_the_longer_chapter(
     }
   }
 }
+
+// What's released is as it was, no chapter forgets a transcriber, and none has a new verdict.
+spec fn rules_allow_the_book(before: State, book_id: Str, earlier: Book, book: Book) -> Bool {
+  book.volumes == earlier.volumes
+    and book.format == earlier.format
+    and book.released_count == earlier.released_count
+    and every index, was in earlier.chapters {
+      book.chapters.get(index) is some(now)
+        and (every person in was.transcribers { now.transcribers.has(person) })
+        and rules.have_followed(before, book_id, was, book)
+        and (now == was
+          or (index >= earlier.released_count
+            and not now.is_signed_off()
+            and (now.proofreading is none or now.proofreading == was.proofreading)))
+    }
+}
+
+// A page changes only by reopening, and only if it's in an unreleased chapter whose range is new.
+spec fn rules_allow_the_pages(
+  before: State,
+  after: State,
+  book_id: Str,
+  earlier_book: Book,
+  book: Book,
+) -> Bool {
+  every id: Text {
+    every number: Int {
+      identical(after.pages.row((id, number)), before.pages.row((id, number)))
+        or (id == book_id
+          and not earlier_book.has_released(number)
+          and (every volume in earlier_book.volumes { not volume.pages.has(number) })
+          and before.pages.row((id, number)) is some(earlier)
+          and after.pages.row((id, number)) is some(page)
+          and identical(page, Page { ..earlier, corrections: page.corrections })
+          and book.chapters.first_where(chapter => chapter.pages.has(number)) is some(longer)
+          and earlier_book.chapters.all(it => it.pages != longer.pages)
+          and rules.changes_only_by_reopening(page, earlier, longer.transcribers))
+    }
+  }
+}
+
+spec fn keeps_rulings_and_reviews(before: State, after: State) -> Bool {
+  every id: Text {
+    every number: Int {
+      if after.pages.row((id, number)) is some(page) {
+        before.pages.row((id, number)) is some(earlier)
+          and identical(page.passages, earlier.passages)
+          and identical(page.removal_review, earlier.removal_review)
+      }
+    }
+  }
+}

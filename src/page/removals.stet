@@ -26,6 +26,15 @@ fn Page.count_of(self, kind: PassageKind, wording: Text) -> Size {
   @passages.count(it => it.transcript.kind == kind and it.transcript.print == wording)
 }
 
+pub proof fn same_text_loses_no_diagram(page: Page, earlier: Page) {
+  require page.passages.size == earlier.passages.size
+  require every at, passage in page.passages {
+    passage.transcript == earlier.passages[at].transcript
+  }
+
+  claim not page.has_lost_diagram(earlier)
+}
+
 pub fn Page.review_removal(edit self, revision: Int, review: Decision) {
   claim succeeds == (revision == old @revision and old @diagram_removed)
   claim self == if succeeds { Page { ..old self, removal_review: review } } else { old self }

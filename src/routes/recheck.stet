@@ -4,6 +4,7 @@ import server/http { Request, Staff }
 import server/verbs { Verbs }
 import ../book { every_page_is_accounted_for }
 import ../clearance
+import ../page { same_text_loses_no_diagram }
 import ../state { database, State }
 
 pub fn add_routes(edit router: http.Router<Text>) {
@@ -39,8 +40,14 @@ fn recheck_page(edit state: State, id: Str, number: Int) -> Bool {
   if not clearance.needs_recheck(state, id, number) { return false }
   proof if state.books.row(id) is some(book) { every_page_is_accounted_for(book, number) }
 
-  page = state.page(id, number)
-  transcripts = page.transcripts()
-  state.pages.put((id, number), page.compared(transcripts, state.open_tables(transcripts)))
+  earlier = state.page(id, number)
+  transcripts = earlier.transcripts()
+  page = earlier.compared(transcripts, state.open_tables(transcripts))
+
+  // This isn't an edit, so the page still fits a volume, and has all of its diagrams.
+  prove page.transcripts() == earlier.transcripts()
+  prove page.braille_lines() == earlier.braille_lines()
+  proof same_text_loses_no_diagram(page, earlier)
+  state.pages.put((id, number), page)
   true
 }
