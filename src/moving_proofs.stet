@@ -57,17 +57,6 @@ proof fn transcribers_follow_the_move(
   claim if validity.chapters_know_transcribers(before) {
     validity.chapters_know_transcribers(after)
   }
-
-  prove every index, chapter in earlier_book.chapters {
-    every number in chapter.pages.first..=chapter.pages.last {
-      rules.has_page_with_transcribers(
-        book.chapters[if book.chapters[index].pages.has(number) { index } else { move.to }],
-        number,
-        before.pages.row((book_id, number)),
-        chapter,
-      )
-    }
-  }
 }
 
 // The rules find the longer chapter by its pages, and see that its range is new.
@@ -82,7 +71,6 @@ proof fn rules_recognize_the_longer_chapter(earlier_book: Book, book: Book, at: 
   claim every chapter in earlier_book.chapters { chapter.pages != book.chapters[at].pages }
 
   chapters_are_in_order(book, book.chapters.size)
-  chapters_are_in_order(earlier_book, earlier_book.chapters.size)
 }
 
 // Each page that has changed is in the chapter that gained, and in no volume. Its only change is

@@ -42,7 +42,7 @@ pub spec fn have_followed(before: State, book_id: Str, earlier: Chapter, book: B
   }
 }
 
-pub spec fn has_page_with_transcribers(
+spec fn has_page_with_transcribers(
   chapter: Chapter,
   number: Int,
   stored: Page?,
